@@ -1,7 +1,8 @@
 // These tests run the real server on a simulated network, disk and clock.
+import json
 import server/access_test { Customer }
 import server/request_search
-import server/scenarios { TestClient, anonymous, as_user, kill, start }
+import server/scenarios { Reply, TestClient, anonymous, as_user, kill, start }
 
 fn with_server(scene: fn()) { scenarios.run(main, scene) }
 
@@ -10,6 +11,39 @@ fn sign_in_at(path: Str, name: Str) -> TestClient {
 }
 
 fn sign_up(name: Str) -> TestClient { sign_in_at("/join", name) }
+
+// A valley with a host and two mapmakers. `path` is where its routes begin.
+data Game { path: Text, invitation: Text, host: TestClient, ann: TestClient, bo: TestClient }
+
+// Everyone's name begins with `prefix`.
+fn Game.new(days: Int = 30, prefix: Str = "") -> Game {
+  (host, ann, bo) = (sign_up("{prefix}hal"), sign_up("{prefix}ann"), sign_up("{prefix}bo"))
+  opened =
+    host.post("/valleys", json.object().put("name", "{prefix}far").put("days", days).finish())
+  path = "/valleys/{opened.text_at("id")}"
+  game = Game { path, invitation: opened.text_at("invitation"), host, ann, bo }
+  for player in [ann, bo] { expect game.join(player).status() == 201 }
+  game
+}
+
+fn Game.get(self, client: TestClient, path: Str) -> Reply { client.get("{@path}{path}") }
+
+fn Game.post(self, client: TestClient, path: Str, body: Str) -> Reply {
+  client.post("{@path}{path}", body)
+}
+
+fn Game.join(self, client: TestClient) -> Reply {
+  @post(client, "/mapmakers", json.object().put("invitation", @invitation).finish())
+}
+
+fn Game.end_day(self) {
+  day = @get(@host, "").int_at("day")
+  expect @post(@host, "/nightfall", json.object().put("day", day).finish()).status() == 200
+}
+
+fn is_refusal(reply: Reply, status: Int, code: Str) -> Bool {
+  reply.status() == status and reply.body.contains(code)
+}
 
 test "a valley is opened once for each idempotency key, even across a crash" with scenarios {
   with_server(() => {
@@ -32,16 +66,59 @@ test "a valley needs a name, and a season of 1 to 100 days" with scenarios {
   })
 }
 
+test "a mapmaker joins once, by the host's invitation, and is given two hilltops" with scenarios {
+  with_server(() => {
+    (game, cy) = (Game(), sign_up("cy"))
+    expect game.get(cy, "").status() == 404 and cy.get("/valleys").int_at("valleys.size") == 0
+    expect game.post(cy, "/mapmakers", `{"invitation":"guess"}`).status() == 404
+    expect is_refusal(game.join(game.host), 409, "is_host")
+
+    joined = game.join(cy)
+    expect joined.json_at("mapmakers") == `["ann","bo","cy"]`
+      and not joined.contains(game.invitation)
+    expect joined.int_at("hilltops.size") == 2
+    expect joined.json_at("hilltops.1") == game.get(game.host, "/ground").json_at("landmarks.1")
+    expect cy.get("/valleys").json_at("valleys.0") == joined.body
+    expect is_refusal(game.join(cy), 409, "already_joined")
+  })
+}
+
+test "the host ends each day once, and the ground is hidden until the last has ended"
+    with scenarios {
+  with_server(() => {
+    game = Game(days: 2)
+    expect is_refusal(game.post(game.ann, "/nightfall", `{"day":1}`), 403, "host_only")
+    expect game.post(game.host, "/nightfall", `{"day":1}`).int_at("day") == 2
+    expect is_refusal(game.post(game.host, "/nightfall", `{"day":1}`), 409, "wrong_day")
+    expect is_refusal(game.get(game.ann, "/ground"), 403, "ground_hidden")
+
+    game.end_day()
+    expect game.get(game.ann, "/ground").body == game.get(game.host, "/ground").body
+    expect is_refusal(game.post(game.host, "/nightfall", `{"day":2}`), 409, "season_over")
+    expect is_refusal(game.join(sign_up("cy")), 409, "season_over")
+  })
+}
+
 // To the next two tests, which find each route by themselves, a customer is one valley's people.
 fn set_up_valley(name: Str) -> Customer {
-  (host, spare) = (sign_up(name), sign_in_at("/login", name))
-  _ = host.post("/valleys", `{"name":"NAME","days":3}`.replace("NAME", name))
-  Customer { people: [host], leavers: [(spare, spare.new_request("POST", "/logout", ""))] }
+  game = Game(days: 4, prefix: name)
+  game.end_day()
+
+  spare = sign_in_at("/login", "{name}hal")
+  Customer {
+    people: [game.host, game.ann, game.bo],
+    leavers: [(spare, spare.new_request("POST", "/logout", ""))],
+  }
 }
 
 test "each route keeps valleys apart" with scenarios {
   set_time_limit(5m)
-  access_test.run(with_server, set_up_valley)
+
+  // An invitation is meant to work for whoever has it.
+  exceptions: List<access_test.Exception> = [
+    :shared_input("POST /valleys/:valley/mapmakers", "invitation"),
+  ]
+  access_test.run(with_server, set_up_valley, exceptions)
 }
 
 // This sends thousands of generated requests, and fails if one breaks a rule in state.stet, causes

@@ -1,6 +1,7 @@
 // The stored data, and the rules that every change to it has to follow.
 import server/saved_state { Tx }
 import server/store
+import ./ground { Ground, Point }
 
 pub const longest_season = 100
 
@@ -12,6 +13,7 @@ pub data Valley {
   name: ValleyName,
   host: Text,
   invitation: Text,
+  hilltops: [Point; 2],
   last_day: Day,
   day: Day = 1,
   is_over: Bool = false,
@@ -23,11 +25,36 @@ pub ValleyIndexes is store.Indexes<Text, Valley> {
   fn add_keys(edit self, _id: Text, valley: Valley) { @host.add(valley.host) }
 }
 
+// `name` is the member's, which is unique and never changes.
+pub data Mapmaker { name: Text }
+
+pub data MapmakerIndexes { member: store.Index<Text> }
+
+pub MapmakerIndexes is store.Indexes<(Text, Text), Mapmaker> {
+  fn add_keys(edit self, key: (Text, Text), _mapmaker: Mapmaker) { @member.add(key.1) }
+}
+
+// Every key begins with a valley's id.
 pub type State {
   pub valleys: store.Table<Text, Valley, store.InMemory, ValleyIndexes> = store.Table(),
+  grounds: store.Table<Text, Ground> = store.Table(),
+
+  // By member.
+  pub mapmakers: store.Table<(Text, Text), Mapmaker, store.InMemory, MapmakerIndexes> =
+    store.Table(),
 }
 
 pub State is store.Tables
+
+pub fn State.add_valley(edit self, id: Str, take valley: Valley, take ground: Ground) {
+  @valleys.insert(id, valley)
+  @grounds.insert(id, ground)
+}
+
+// The ground is the game's secret, so package.stet lists the modules that may call this.
+pub fn State.ground(self, valley: Str) -> Ground {
+  @grounds.get(valley) else panic("every valley has its ground")
+}
 
 pub const database = saved_state.Database<State>.new()
 
@@ -37,11 +64,31 @@ pub State is saved_state.Stored {
   // This runs after every change, whichever route made it. If a rule is broken, nothing is saved.
   fn rules(before: State, after: State, edit tx: Tx) {
     // A new table won't compile until it's listed here.
-    State { valleys } = after
+    State { valleys, grounds, mapmakers } = after
 
     by_host = valleys.all_old_rows(before.valleys, valley => valley.host == tx.user_id)
       and valleys.all_new_values(before.valleys, valley => valley.host, id => id == tx.user_id)
     tx.guard_rule("only its host changes a valley", by_host)
+
+    tx.guard_rule("the ground never changes", grounds.all_old_rows(before.grounds, _ => false))
+
+    host_is_out = mapmakers.all_changes(before.mapmakers, ((valley, member), _, _) => {
+      valleys.get(valley) is some(it) and it.host != member
+    })
+
+    tx.guard_rule("the host doesn't play", host_is_out)
+
+    has_room = mapmakers.all_changes(before.mapmakers, ((valley, _), _, _) => {
+      mapmakers.count_under(valley) <= 16
+    })
+
+    tx.guard_rule("a valley has at most 16 mapmakers", has_room, message: "The valley is full.")
+
+    tx.guard_rule(
+      "a member plays in at most 200 valleys",
+      mapmakers.count_by(it => it.member, tx.user_id) <= 200,
+      message: "You can't play in more than 200 valleys.",
+    )
 
     tx.guard_rule(
       "a member hosts at most 200 valleys",

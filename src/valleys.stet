@@ -1,11 +1,34 @@
 // The routes that open a valley and run its season.
 import codec
+import error
 import json { Json }
+import sha256
 import server/http { Created, Reply, Request, Response, SignedIn }
 import server/verbs { Verbs }
-import ./state { database, Day, Valley, ValleyName }
+import ./access
+import ./ground { cell_size, cells_across, Point, width }
+import ./landmarks { hilltops, Landmark }
+import ./landscape
+import ./state { database, Day, Mapmaker, State, Valley, ValleyName }
 
-pub fn add_routes(edit router: http.Router<Text>) { router.write("POST /valleys", open) }
+pub fn add_routes(edit router: http.Router<Text>) {
+  router.write("POST /valleys", open)
+  router.read("GET /valleys", list)
+  router.read("GET /valleys/:valley", show)
+  router.write("POST /valleys/:valley/mapmakers", join)
+  router.write("POST /valleys/:valley/nightfall", end_day)
+  router.read("GET /valleys/:valley/ground", show_ground)
+}
+
+pub fn check_in_season(valley: Valley) {
+  if valley.is_over {
+    fail error.conflict("the season is over", code: "season_over")
+  }
+}
+
+data Site is Json { landmark: Landmark, x: Int, y: Int }
+
+fn Site.new(landmark: Landmark, point: Point) -> Site { Site { landmark, x: point.x, y: point.y } }
 
 data ValleyReply is Json {
   id: Text,
@@ -14,9 +37,13 @@ data ValleyReply is Json {
   last_day: Int,
   is_over: Bool,
   invitation: Text?,  // Only the host is shown this.
+  width: Int,
+  hilltops: List<Site>,
+  mapmakers: List<Text>,
 }
 
-fn describe(id: Str, valley: Valley, member: Str) -> ValleyReply {
+fn describe(state: State, id: Str, member: Str) -> ValleyReply {
+  valley = access.valley(state, id, member)
   ValleyReply {
     id,
     name: valley.name,
@@ -24,17 +51,97 @@ fn describe(id: Str, valley: Valley, member: Str) -> ValleyReply {
     last_day: valley.last_day,
     is_over: valley.is_over,
     invitation: if member == valley.host { valley.invitation } else { none },
+    width,
+    hilltops: hilltops.map(hilltop => Site(hilltop, valley.hilltops[Int(hilltop)])),
+    mapmakers: state.mapmakers.all().under(id).values().map(it => it.name).sorted(),
   }
 }
 
 data NewValley is Json { name: ValleyName, days: Day = 30 }
 
 fn open(caller: SignedIn<Text>, request: Request, new: NewValley) -> Response {
+  // Nobody may choose the seed, since whoever knew it could work out the ground.
+  seed = Random.bytes(8).load_le64(0)
+  made = request.compute(() => landscape.generate(seed))
   invitation = codec.hex(Random.bytes(16))
+
   database.write(request, caller, (state, tx) => {
     id = tx.new_id()
-    valley = Valley { name: new.name, host: tx.user_id, invitation, last_day: new.days }
-    state.valleys.insert(id, valley)
-    Created(describe(id, valley, tx.user_id)).respond()
+    valley = Valley {
+      name: new.name,
+      host: tx.user_id,
+      invitation,
+      hilltops: [made.site(:beacon_hill), made.site(:crown_hill)],
+      last_day: new.days,
+    }
+
+    state.add_valley(id, valley, made)
+    Created(describe(state, id, tx.user_id)).respond()
+  })
+}
+
+data ValleysReply is Json { valleys: List<ValleyReply> }
+
+fn list(caller: SignedIn<Text>, request: Request) -> ValleysReply {
+  database.read(request, state => {
+    hosted = state.valleys.all_with_key(it => it.host, caller.id).keys()
+    joined = state.mapmakers.all_with_key(it => it.member, caller.id).keys().map(key => key.0)
+    ValleysReply { valleys: (hosted + joined).sorted().map(id => describe(state, id, caller.id)) }
+  })
+}
+
+fn show(caller: SignedIn<Text>, request: Request, valley: Str) -> ValleyReply {
+  database.read(request, state => describe(state, valley, caller.id))
+}
+
+data Joining is Json { invitation: Text }
+
+fn join(caller: SignedIn<Text>, request: Request, valley: Str, joining: Joining) -> Response {
+  database.write(request, caller, (state, tx) => {
+    found = error.found(state.valleys.get(valley))
+    if not sha256.constant_time_eq(found.invitation, joining.invitation) { fail error.not_found() }
+    check_in_season(found)
+    if found.host == tx.user_id {
+      fail error.conflict("the host has seen the ground, so can't play", code: "is_host")
+    }
+
+    if state.mapmakers.has((valley, tx.user_id)) {
+      fail error.conflict("you have already joined", code: "already_joined")
+    }
+
+    member = tx.members.get(tx.user_id) else panic("a member who's signed in has an account")
+    state.mapmakers.insert((valley, tx.user_id), Mapmaker { name: member.name })
+    Created(describe(state, valley, tx.user_id)).respond()
+  })
+}
+
+// The host names the day, so that a request that's sent twice doesn't end two.
+data Nightfall is Json { day: Day }
+
+fn end_day(caller: SignedIn<Text>, request: Request, valley: Str, night: Nightfall) -> Response {
+  database.write(request, caller, (state, tx) => {
+    var found = access.hosted_valley(state, valley, tx.user_id)
+    check_in_season(found)
+    if night.day != found.day {
+      fail error.conflict("it's day {found.day}", code: "wrong_day")
+    }
+
+    if found.day < found.last_day { found.day += 1 } else { found.is_over = true }
+    state.valleys.put(valley, found)
+    http.json_of(200, describe(state, valley, tx.user_id))
+  })
+}
+
+// `heights` has the rows from south to north, and each runs from west to east.
+data GroundReply is Json { cell_size: Int, landmarks: List<Site>, heights: List<List<u16>> }
+
+fn show_ground(caller: SignedIn<Text>, request: Request, valley: Str) -> GroundReply {
+  database.read(request, state => {
+    real = access.ground_to_show(state, valley, caller.id)
+    GroundReply {
+      cell_size,
+      landmarks: Landmark.all.map(landmark => Site(landmark, real.site(landmark))),
+      heights: real.terrain.heights.chunks(cells_across).map(row => copy row),
+    }
   })
 }
