@@ -7,5 +7,6 @@ limits src/main.stet
   // `including` lets an operator link a subfolder to another disk, which they name in MORE_DATA.
   may edit ($DATA or data) including $MORE_DATA
 
-  // These are the only ways to the real ground.
-  only src/access may use src/state.State.ground
+  // These are the only ways to the real ground, and to what's in a note.
+  only src/access, src/walks may use src/state.State.ground
+  only src/access may use src/state.State.note

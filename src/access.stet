@@ -2,6 +2,7 @@
 // doesn't exist.
 import error
 import ./ground { Ground }
+import ./notes { Note }
 import ./state { Mapmaker, State, Valley }
 
 // Returns the valley for its host or any of its mapmakers.
@@ -21,13 +22,26 @@ pub fn hosted_valley(state: State, id: Str, member: Str) -> Valley {
 }
 
 // A mapmaker's place in a valley.
-pub check Seat { pub valley_id: Text, pub valley: Valley, pub member: Text, pub mapmaker: Mapmaker }
+pub check Seat {
+  pub readonly valley_id: Text,
+  pub readonly valley: Valley,
+  pub readonly member: Text,
+  pub readonly mapmaker: Mapmaker,
+}
 
 pub fn seat(state: State, id: Str, member: Str) -> Seat {
   found = valley(state, id, member)
   mapmaker = state.mapmakers.get((id, member))
     else fail error.forbidden("the host doesn't play", code: "mapmakers_only")
   Seat { valley_id: id, valley: found, member, mapmaker }
+}
+
+// Returns a note from the mapmaker's own notebook, bearings and all.
+pub fn note(state: State, holder: Seat, number: Int) -> Note {
+  claim if succeeds { holder.mapmaker.notebook.numbers.has(number) }
+
+  if not holder.mapmaker.notebook.numbers.has(number) { fail error.not_found() }
+  state.note(holder.valley_id, number)
 }
 
 // Returns the real ground, if this member may be shown it.

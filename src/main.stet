@@ -12,10 +12,12 @@ import server/saved_state
 import ./accounts
 import ./state { database }
 import ./valleys
+import ./walks
 
 fn add_routes(edit router: http.Router<Text>) {
   accounts.add_routes(edit router)
   valleys.add_routes(edit router)
+  walks.add_routes(edit router)
   router.health("/healthz", () => true)
 }
 

@@ -1,5 +1,6 @@
 // These tests run the real server on a simulated network, disk and clock.
 import json
+import tasks
 import server/access_test { Customer }
 import server/request_search
 import server/scenarios { Reply, TestClient, anonymous, as_user, kill, start }
@@ -40,6 +41,14 @@ fn Game.end_day(self) {
   day = @get(@host, "").int_at("day")
   expect @post(@host, "/nightfall", json.object().put("day", day).finish()).status() == 200
 }
+
+// Walks a square from a hilltop, which makes five notes.
+fn Game.walk(self, client: TestClient, from: Str = "beacon_hill") -> Reply {
+  legs = [0, 90, 180, 270].map(bearing => "\{\"bearing\":{bearing},\"metres\":500}").join(",")
+  @post(client, "/walks", "\{\"from\":\"{from}\",\"legs\":[{legs}]}")
+}
+
+fn Game.note_count(self, client: TestClient) -> Int { @get(client, "/notes").int_at("notes.size") }
 
 fn is_refusal(reply: Reply, status: Int, code: Str) -> Bool {
   reply.status() == status and reply.body.contains(code)
@@ -99,9 +108,59 @@ test "the host ends each day once, and the ground is hidden until the last has e
   })
 }
 
+test "a mapmaker has one walk a day, and only they get its notes" with scenarios {
+  with_server(() => {
+    game = Game(days: 2)
+    walked = game.walk(game.ann)
+    expect walked.status() == 201 and walked.text_at("notes.0.at") == "beacon_hill"
+    expect game.get(game.ann, "/notes").body == walked.body and game.note_count(game.bo) == 0
+    expect is_refusal(game.walk(game.ann), 409, "already_walked")
+    expect is_refusal(game.walk(game.host), 403, "mapmakers_only")
+    expect is_refusal(game.walk(game.bo, "needle"), 409, "not_on_map")
+
+    game.end_day()
+    expect game.walk(game.ann).int_at("notes.4.number") == 10
+    expect game.get(game.ann, "/notes?after=2&limit=4").int_at("next") == 6
+    expect not game.get(game.ann, "/notes?after=6&limit=4").body.contains("next")
+
+    game.end_day()
+    expect is_refusal(game.walk(game.bo), 409, "season_over")
+  })
+}
+
+test "a walk has at most four legs and 2 km, on real bearings" with scenarios {
+  with_server(() => {
+    game = Game()
+    step = `{"bearing":0,"metres":1}`
+    for legs in [
+      `{"bearing":360,"metres":1}`,
+      `{"bearing":-1,"metres":1}`,
+      `{"bearing":0,"metres":0}`,
+      `{"bearing":0,"metres":2000},{"bearing":0,"metres":1}`,
+      List.filled(5, step).join(","),
+    ] {
+      body = `{"from":"crown_hill","legs":[LEGS]}`.replace("LEGS", legs)
+      expect game.post(game.ann, "/walks", body).status() == 400
+    }
+
+    expect game.note_count(game.ann) == 0
+  })
+}
+
+test "of walks that are ordered at once, each mapmaker gets one" with scenarios {
+  with_server(() => {
+    game = Game()
+    players = [game.ann, game.bo, game.ann, game.bo]
+    statuses = simulate(only: [], () => tasks.map_index(4, i => game.walk(players[i]).status()))
+    expect statuses.sorted() == [201, 201, 409, 409]
+    expect game.note_count(game.ann) == 5 and game.note_count(game.bo) == 5
+  })
+}
+
 // To the next two tests, which find each route by themselves, a customer is one valley's people.
 fn set_up_valley(name: Str) -> Customer {
   game = Game(days: 4, prefix: name)
+  for player in [game.ann, game.bo] { _ = game.walk(player) }
   game.end_day()
 
   spare = sign_in_at("/login", "{name}hal")

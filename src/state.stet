@@ -2,6 +2,7 @@
 import server/saved_state { Tx }
 import server/store
 import ./ground { Ground, Point }
+import ./notes { Note, Notebook }
 
 pub const longest_season = 100
 
@@ -26,13 +27,16 @@ pub ValleyIndexes is store.Indexes<Text, Valley> {
 }
 
 // `name` is the member's, which is unique and never changes.
-pub data Mapmaker { name: Text }
+pub data Mapmaker { name: Text, notebook: Notebook = Notebook.empty() }
 
 pub data MapmakerIndexes { member: store.Index<Text> }
 
 pub MapmakerIndexes is store.Indexes<(Text, Text), Mapmaker> {
   fn add_keys(edit self, key: (Text, Text), _mapmaker: Mapmaker) { @member.add(key.1) }
 }
+
+// The numbers of the notes that were written on a walk.
+pub data Walk { notes: List<Int> }
 
 // Every key begins with a valley's id.
 pub type State {
@@ -42,6 +46,12 @@ pub type State {
   // By member.
   pub mapmakers: store.Table<(Text, Text), Mapmaker, store.InMemory, MapmakerIndexes> =
     store.Table(),
+
+  // By member and day.
+  pub walks: store.Table<(Text, Text, Int), Walk> = store.Table(),
+
+  // By number.
+  notes: store.Table<(Text, Int), Note> = store.Table(),
 }
 
 pub State is store.Tables
@@ -56,6 +66,22 @@ pub fn State.ground(self, valley: Str) -> Ground {
   @grounds.get(valley) else panic("every valley has its ground")
 }
 
+// Notes are private, so package.stet lists the modules that may call this too.
+pub fn State.note(self, valley: Str, number: Int) -> Note {
+  @notes.get((valley, number)) else panic("a notebook only has the numbers of real notes")
+}
+
+// Returns the new note's number.
+pub fn State.add_note(edit self, valley: Str, take note: Note) -> Int {
+  number = @notes.count_under(valley) + 1
+  @notes.insert((valley, number), note)
+  number
+}
+
+fn State.is_today(self, valley: Str, day: Int) -> Bool {
+  @valleys.get(valley) is some(it) and it.day == day and not it.is_over
+}
+
 pub const database = saved_state.Database<State>.new()
 
 pub State is saved_state.Stored {
@@ -64,7 +90,7 @@ pub State is saved_state.Stored {
   // This runs after every change, whichever route made it. If a rule is broken, nothing is saved.
   fn rules(before: State, after: State, edit tx: Tx) {
     // A new table won't compile until it's listed here.
-    State { valleys, grounds, mapmakers } = after
+    State { valleys, grounds, mapmakers, walks, notes } = after
 
     by_host = valleys.all_old_rows(before.valleys, valley => valley.host == tx.user_id)
       and valleys.all_new_values(before.valleys, valley => valley.host, id => id == tx.user_id)
@@ -77,6 +103,23 @@ pub State is saved_state.Stored {
     })
 
     tx.guard_rule("the host doesn't play", host_is_out)
+
+    one_walk = walks.all_changes(before.walks, ((valley, member, day), earlier, _) => {
+      earlier is none and member == tx.user_id and before.is_today(valley, day)
+    })
+
+    tx.guard_rule("a mapmaker has one walk a day", one_walk)
+
+    // So a copy of a note can't be saved under a second number, as by a trade.
+    from_a_walk = notes.all_changes(before.notes, ((valley, number), earlier, later) => {
+      earlier is none
+        and later is some(note)
+        and not before.walks.has((valley, tx.user_id, note.day))
+        and walks.get((valley, tx.user_id, note.day)) is some(walk)
+        and walk.notes.has(number)
+    })
+
+    tx.guard_rule("a note is written on a walk, and never changes", from_a_walk)
 
     has_room = mapmakers.all_changes(before.mapmakers, ((valley, _), _, _) => {
       mapmakers.count_under(valley) <= 16

@@ -1,17 +1,30 @@
 // These tests break each rule in `State.rules` on purpose. The routes never do, so nothing else
 // would notice if a rule were weakened or removed.
 import ./landscape
+import ./notes { Stop }
 
 fn valley_of(host: Str) -> Valley {
   hilltops = [Point { x: 1, y: 1 }, Point { x: 2, y: 2 }]
   Valley { name: "Far", host, invitation: "", hilltops, last_day: 9 }
 }
 
-// Hal hosts the valley "v", where Ann and Bo play.
+fn note_by(author: Str, day: Int) -> Note {
+  Note { author, day, stop: Stop { at: none, paced: 0, halted_by: none, sightings: [] } }
+}
+
+fn take_walk(edit state: State, name: Str, day: Int) {
+  number = state.add_note("v", note_by(name, day))
+  state.walks.put(("v", name, day), Walk { notes: [number] })
+  _ = state.mapmakers.update(("v", name), it => it.notebook.add([number]))
+}
+
+// Hal hosts the valley "v", where Ann and Bo play. It's day 1, and Bo has walked and written
+// note 1.
 fn game() -> State {
   var state = State {}
   state.add_valley("v", valley_of("hal"), landscape.generate(1))
   for name in ["ann", "bo"] { state.mapmakers.put(("v", name), Mapmaker { name }) }
+  take_walk(edit state, "bo", 1)
   state
 }
 
@@ -83,4 +96,19 @@ test "a member plays in at most 200 valleys" {
   after.mapmakers.put(("w", "ann"), Mapmaker { name: "ann" })
   saved_state.run_rules(before, after, edit tx)
   expect tx.broken_rule is some(rule) and "{rule}".contains("play in more than 200")
+}
+
+test "a mapmaker has one walk a day" {
+  expect broken_by("ann", state => take_walk(edit state, "ann", 1)) == ""
+  expect broken_by("bo", state => take_walk(edit state, "bo", each(1, 2))).contains("one walk")
+  expect broken_by("bo", state => take_walk(edit state, "ann", 1)).contains("one walk")
+  expect broken_by("bo", state => state.walks.remove(("v", "bo", 1))).contains("one walk")
+}
+
+test "a note is written on a walk, and never changes" {
+  name = each("ann", "bo")
+  expect broken_by(name, state => { _ = state.add_note("v", state.note("v", 1)) })
+    .contains("a note is")
+  expect broken_by(name, state => state.notes.put(("v", 1), note_by("cy", 1))).contains("a note is")
+  expect broken_by(name, state => state.notes.remove(("v", 1))).contains("a note is")
 }

@@ -1,0 +1,39 @@
+// What surveyors write down, and which of those notes a mapmaker holds. A note never has a true
+// position in it.
+import json { Json }
+import server/store
+import ./compass { Bearing }
+import ./ground { Obstacle }
+import ./landmarks { Landmark }
+
+pub data Sighting is Json { landmark: Landmark, bearing: Bearing }
+
+// One stop on a walk. `at` is the landmark that the surveyor stood at, if any, and `paced` is how
+// many metres they counted since their last stop.
+pub data Stop { at: Landmark?, paced: Int, halted_by: Obstacle?, sightings: List<Sighting> }
+
+// A note is stored once, under a number that's unique in its valley, and never changes.
+pub data Note { author: Text, day: Int, stop: Stop }
+
+// The numbers of the notes that a mapmaker holds.
+pub type Notebook { pub readonly numbers: Set<Int> = Set() }
+pub Notebook is store.Row
+
+pub fn Notebook.empty() -> Notebook { Notebook {} }
+
+pub fn Notebook.add(edit self, numbers: [Int]) {
+  claim every number: Int {
+    @numbers.has(number) == ((old @numbers).has(number) or numbers.has(number))
+  }
+
+  @numbers.extend(numbers)
+}
+
+// Returns the notes' numbers, oldest first, so that a map doesn't depend on how they were come by.
+pub fn Notebook.in_order(self) -> List<Int> {
+  claim every number: Int {
+    result.count(it => it == number) == if @numbers.has(number) { 1 } else { 0 }
+  }
+
+  @numbers.keys().sorted()
+}
