@@ -1,0 +1,70 @@
+import random
+
+const two_hills = [vec2(0.0, 0.0), vec2(2_000.0, 0.0)]
+
+fn fit_all(rays: [Ray]) -> Map<Size, Estimate> {
+  fixes = fixing.find_fixes(rays, 30)
+  estimates = estimate(two_hills, rays, fixes, 30)
+  Map.of_pairs(List.filled_by(fixes.size, i => (fixes[i].spot, estimates[i])))
+}
+
+fn Estimate.variance(self) -> F64 { @covariance.xx + @covariance.yy }
+
+const right_angle = [Ray { from: 0, to: 2, bearing: 45.0 }, Ray { from: 1, to: 2, bearing: 315.0 }]
+
+test "two rays at right angles give their crossing, to within a degree's width" {
+  found = fit_all(right_angle).get(2) else panic("it's fixed")
+  expect (found.position - vec2(1_000.0, 1_000.0)).length() < 0.01
+
+  // One degree at 1414 m is 24.68 m.
+  expect (found.covariance.xx.sqrt() - 24.68).abs() < 0.01
+  expect (found.covariance.yy.sqrt() - 24.68).abs() < 0.01
+  expect found.covariance.xy.abs() < 0.01
+}
+
+test "fresh bearings along the same rays halve the variance, and are averaged" {
+  again = [Ray { from: 0, to: 2, bearing: 44.0 }, Ray { from: 0, to: 2, bearing: 46.0 }]
+  found = fit_all(again + [right_angle[1], right_angle[1]]).get(2) else panic("it's fixed")
+  expect (found.position - vec2(1_000.0, 1_000.0)).length() < 0.1
+  expect (found.variance() - 24.68 * 24.68).abs() < 1.0
+}
+
+// Landmarks 2 and 3 are only seen from the stops 24 to 26, and stop 27 only sees those two.
+const places: List<(Size, Vector)> = [
+  (0, two_hills[0]),
+  (1, two_hills[1]),
+  (2, vec2(300.0, 1_900.0)),
+  (3, vec2(1_800.0, 1_700.0)),
+  (24, vec2(200.0, 900.0)),
+  (25, vec2(1_100.0, 700.0)),
+  (26, vec2(1_900.0, 800.0)),
+  (27, vec2(1_000.0, 2_600.0)),
+]
+
+fn noisy_rays(edit rng: random.Rng) -> List<Ray> {
+  var rays = List<Ray>()
+  for (from, here) in places[3..] {
+    for (to, there) in places[if from == 3 or from == 27 { 2 } else { 0 }..4] {
+      if from == to { continue }
+      rays.push(Ray { from, to, bearing: compass.bearing_along(there - here, rng.normal()) })
+    }
+  }
+
+  rays
+}
+
+test "the stated covariance is how far repeated surveys really scatter" {
+  var rng = random.new(7)
+  fits = List.filled_by(1_000, _ => fit_all(noisy_rays(edit rng)))
+  for (spot, truth) in places[2..] {
+    var (scatter, stated) = (Block {}, Block {})
+    for fitted in fits {
+      found = fitted.get(spot) else panic("it's fixed")
+      scatter = scatter.plus(Block.outer(found.position - truth, found.position - truth))
+      stated = stated.plus(found.covariance)
+    }
+
+    ratio = stated.inverse().times(scatter)
+    expect 0.85 < ratio.xx < 1.15 and 0.85 < ratio.yy < 1.15
+  }
+}
