@@ -14,13 +14,13 @@ import ./matrix { Block, Matrix, Vector }
 pub const first_stop = Landmark.all.size
 
 // A fit nearly always settles in a few rounds.
-const most_rounds = 20
+const most_rounds = 50
 
 // As if everything were already known to within 10 km. That's too weak to move a fit, but it keeps
 // the arithmetic sound, and holds still the landmarks that aren't being fitted.
 const damping = 1e-8
 
-// Two spots that are fitted closer than this are weighed as if they were this far apart.
+// A surveyor who's this close to a landmark nearly always goes and stands at it.
 const least_range = 30.0
 
 // The covariance is in square metres.
@@ -42,14 +42,19 @@ pub fn estimate(
   }
 
   usable = rays.filter(ray => is_fixed[ray.from] and is_fixed[ray.to])
-  var solution = solve(usable, positions)
-  for _ in 1..most_rounds {
+  for _ in 0..most_rounds {
+    solution = solve(usable, ray => pulls_of(ray, positions))
     if solution.move(edit positions) < 0.05 { break }
-    solution = solve(usable, positions)
   }
 
-  covariances = solution.covariances(spot_count)
-  fixes.map(fix => Estimate { position: positions[fix.spot], covariance: covariances[fix.spot] })
+  // If the fit misses the bearings by more than compasses explain, it's that much less certain.
+  misfit = usable.sum(ray => pulls_of(ray, positions).sum(pull => pull.miss * pull.miss))
+  doubt = Block.diagonal(if misfit > F64(usable.size) { misfit / F64(usable.size) } else { 1.0 })
+
+  covariances = solve(usable, ray => [Pull.across(ray, positions)]).covariances(spot_count)
+  fixes.map(fix => {
+    Estimate { position: positions[fix.spot], covariance: covariances[fix.spot].times(doubt) }
+  })
 }
 
 fn heading_of(ray: Ray) -> Vector { compass.direction(compass.degrees_of(ray.bearing)) }
@@ -67,20 +72,33 @@ fn first_guess(fix: Fix, positions: [Vector]) -> Vector {
 // What a ray asks for, in compass errors: that `slope · (to's move - from's move)` be `miss`.
 data Pull { to: Size, slope: Vector, miss: F64 }
 
-fn Pull.new(ray: Ray, positions: [Vector]) -> Pull {
+fn Pull.across(ray: Ray, positions: [Vector]) -> Pull {
   (offset, heading) = (positions[ray.to] - positions[ray.from], heading_of(ray))
   range = max(offset.length(), least_range)
   weight = 1.0 / (range * compass_error.to_radians())
 
   // The true slope is across the fitted line. But while that's far from the bearing, it may lead
   // anywhere, so until then the ray just pulls its ends onto the bearing's line.
-  is_close = heading.dot(offset) > range * (4.0).to_radians().cos()
+  is_close = heading.dot(offset) > range * (45.0).to_radians().cos()
   along = if is_close { offset.scale(1.0 / range) } else { heading }
   Pull {
     to: ray.to,
     slope: along.perpendicular().scale(weight),
     miss: offset.cross(heading) * weight,
   }
+}
+
+// A pull across a ray is just as content if the landmark is behind the surveyor, or under their
+// feet. Left at that, a survey with a short baseline can shrink to a point, and look very sure of
+// it. So this pushes the ends apart if they're too close, or the wrong way round.
+fn Pull.forward(ray: Ray, positions: [Vector]) -> List<Pull> {
+  heading = heading_of(ray)
+  shortfall = least_range - heading.dot(positions[ray.to] - positions[ray.from])
+  if shortfall > 0.0 { [Pull { to: ray.to, slope: heading, miss: shortfall }] } else { [] }
+}
+
+fn pulls_of(ray: Ray, positions: [Vector]) -> List<Pull> {
+  [Pull.across(ray, positions)] + Pull.forward(ray, positions)
 }
 
 // A stop's pulls, and the covariance that it would have if the landmarks were known exactly.
@@ -128,7 +146,7 @@ fn Equations.add_from_stop(edit self, spot: Size, take pulls: List<Pull>) -> Sta
 data Solution { moves: List<Vector>, covariance: Matrix, stations: List<Station> }
 
 // All of a stop's rays have to be next to each other.
-fn solve(rays: [Ray], positions: [Vector]) -> Solution {
+fn solve(rays: [Ray], pulls_for: fn(Ray) -> List<Pull>) -> Solution {
   var equations = Equations {
     matrix: Matrix.diagonal(first_stop, damping),
     totals: List.filled(first_stop, vec2(0.0, 0.0)),
@@ -136,7 +154,7 @@ fn solve(rays: [Ray], positions: [Vector]) -> Solution {
 
   var stations = List<Station>()
   for run in rays.chunks_by(ray => ray.from) {
-    (from, pulls) = (run[0].from, run.map(ray => Pull(ray, positions)))
+    (from, pulls) = (run[0].from, run.flat_map(pulls_for))
     if from >= first_stop {
       stations.push(equations.add_from_stop(from, pulls))
     } else {

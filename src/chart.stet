@@ -1,0 +1,110 @@
+// A mapmaker's map. It's worked out afresh from their notes and the two hilltops, and from nothing
+// else, so it can't give away the real ground.
+import json { Json }
+import vectors { vec2 }
+import ./compass { Bearing }
+import ./fit { Estimate, first_stop }
+import ./fixing { Fix, is_well_founded, Ray }
+import ./ground { Obstacle, Point }
+import ./landmarks { Landmark }
+import ./matrix { Block }
+import ./notes { Stop }
+
+// A spot whose bearings leave it more uncertain than this many metres isn't put on the map yet.
+const widest_error = 300
+
+// The true position is in this ellipse 19 times in 20. `major` and `minor` are its half axes in
+// metres, and `bearing` is the direction of the longer.
+pub data Ellipse is Json { major: Int, minor: Int, bearing: Bearing }
+
+// `bearings` counts those that were taken to the landmark or from it.
+pub data Placed is Json { landmark: Landmark, x: Int, y: Int, error: Ellipse, bearings: Int }
+pub data Unplaced is Json { landmark: Landmark, bearings: Int }
+pub data PlacedStop is Json { note: Int, x: Int, y: Int, error: Ellipse, halted_by: Obstacle? }
+
+pub data Chart is Json {
+  landmarks: List<Placed>,
+  unplaced: List<Unplaced>,
+  stops: List<PlacedStop>,
+}
+
+pub fn Chart.find(self, landmark: Landmark) -> Placed? {
+  @landmarks.first_where(placed => placed.landmark == landmark)
+}
+
+// `notes` has each note's number and stop.
+pub fn draw(hilltops: [Point; 2], notes: [(Int, Stop)]) -> Chart {
+  // A landmark is on the map only if it was given, or the notes' bearings fix it.
+  claim every placed in result.landmarks {
+    placed.landmark.is_hilltop() or fixes_in(notes).any(fix => fix.spot == Int(placed.landmark))
+  }
+
+  (rays, fixes) = (rays_in(notes), fixes_in(notes))
+  given = [hilltops[0].vector(), hilltops[1].vector()]
+  estimates = fit.estimate(given, rays, fixes, first_stop + notes.size)
+
+  var landmarks = List<Placed>(), unplaced = List<Unplaced>()
+  for landmark in Landmark.all {
+    spot = Int(landmark)
+    bearings = rays.count(ray => ray.from == spot or ray.to == spot)
+    estimate = if landmark.is_hilltop() {
+      some(Estimate { position: given[spot], covariance: Block {} })
+    } else {
+      fixes.find_where(fix => fix.spot == spot).map(i => estimates[i])
+    }
+
+    if estimate is some(found) and plot(found) is some((x, y, error)) {
+      landmarks.push(Placed { landmark, x, y, error, bearings })
+    } else if bearings > 0 {
+      unplaced.push(Unplaced { landmark, bearings })
+    }
+  }
+
+  var stops = List<PlacedStop>()
+  for i, fix in fixes {
+    if fix.spot < first_stop { continue }
+    (x, y, error) = plot(estimates[i]) else continue
+    (note, stop) = notes[fix.spot - first_stop]
+    stops.push(PlacedStop { note, x, y, error, halted_by: stop.halted_by })
+  }
+
+  Chart { landmarks, unplaced, stops: stops.sorted_by(stop => stop.note) }
+}
+
+// A ray for each sighting. A stop at a landmark is that landmark, and any other is a spot of its
+// own.
+fn rays_in(notes: [(Int, Stop)]) -> List<Ray> {
+  claim result.size == notes.sum(note => note.1.sightings.size)
+
+  var rays = List<Ray>()
+  for i, (_, stop) in notes {
+    from = if stop.at is some(landmark) { Int(landmark) } else { first_stop + i }
+    for sighting in stop.sightings {
+      rays.push(Ray { from, to: Int(sighting.landmark), bearing: sighting.bearing })
+    }
+  }
+
+  rays
+}
+
+fn fixes_in(notes: [(Int, Stop)]) -> List<Fix> {
+  claim is_well_founded(result, rays_in(notes))
+
+  fixing.find_fixes(rays_in(notes), first_stop + notes.size)
+}
+
+// Returns x, y and their error, or none if that's too wide for the map.
+fn plot(estimate: Estimate) -> (Int, Int, Ellipse)? {
+  Block { xx, xy, yy, .. } = estimate.covariance
+  (mean, spread) = ((xx + yy) / 2.0, vec2((xx - yy) / 2.0, xy).length())
+
+  // 95% of a normal distribution in a plane is within the root of this many variances.
+  variances = 5.991
+  major = try (variances * (mean + spread)).sqrt().ceil().to_int(0, widest_error)
+  minor = whole((variances * (mean - spread)).sqrt().ceil())
+  angle = (2.0 * xy).atan2(xx - yy) / 2.0
+  error = Ellipse { major, minor, bearing: compass.bearing_along(vec2(angle.cos(), angle.sin())) }
+  (whole(estimate.position.x.round()), whole(estimate.position.y.round()), error)
+}
+
+fn whole(metres: F64) -> Int { metres.to_int() else panic("a fit is finite") }

@@ -1,0 +1,101 @@
+import random
+import ./compass { Degrees }
+import ./ground { Ground }
+import ./landscape
+import ./notes { Sighting }
+import ./surveyor
+import ./travel { Leg }
+
+const two_hills = [Point { x: 1_000, y: 1_000 }, Point { x: 3_000, y: 1_000 }]
+
+fn stop_at(at: Landmark?, seen: [(Landmark, Bearing)]) -> Stop {
+  sightings = seen.map(((landmark, bearing)) => Sighting { landmark, bearing })
+  Stop { at, paced: 0, halted_by: none, sightings }
+}
+
+test "a blank sheet has just the two hilltops, exactly" {
+  blank = draw(two_hills, [])
+  expect blank.landmarks.map(it => (it.landmark, it.x, it.y, it.error.major))
+    == [(:beacon_hill, 1_000, 1_000, 0), (:crown_hill, 3_000, 1_000, 0)]
+  expect blank.unplaced == [] and blank.stops == []
+}
+
+test "a landmark waits off the map until a second bearing crosses the first" {
+  first = (1, stop_at(:beacon_hill, [(:needle, 45.0)]))
+  expect draw(two_hills, [first]).unplaced == [Unplaced { landmark: :needle, bearings: 1 }]
+
+  // This stop fixes itself at (2000, 500), by its bearings to the hilltops.
+  second = (2, stop_at(none, [(:beacon_hill, 296.6), (:crown_hill, 63.4), (:needle, 0.0)]))
+  drawn = draw(two_hills, [first, second])
+  expect drawn.find(:needle) is some(Placed { x: 2_000, y: 2_000, bearings: 2, .. })
+  expect drawn.unplaced == [] and drawn.stops.map(it => (it.note, it.x, it.y)) == [(2, 2_000, 499)]
+}
+
+test "the ellipse is longest along the rays, and one that's too long keeps a landmark off the map" {
+  for (lean, is_placed) in [(20, true), (6, false)] {
+    from_beacon = stop_at(:beacon_hill, [(:needle, Degrees.units(lean * 10))])
+    from_crown = stop_at(:crown_hill, [(:needle, Degrees.units(3_600 - lean * 10))])
+    needle = draw(two_hills, [(1, from_beacon), (2, from_crown)]).find(:needle)
+    expect (needle is not none) == is_placed
+    if needle is some(found) {
+      // A degree is 51.03 m there. These are 2.448 × 51.03 / √2, over sin 20° and over cos 20°.
+      expect found.error.major == 259 and found.error.minor == 94
+      expect found.error.bearing == 0.0 or found.error.bearing == 180.0
+    }
+  }
+}
+
+test "even bearings that make no sense give a map" (stops: [Stop]) {
+  expect draw(two_hills, List.filled_by(stops.size, i => (i, stops[i]))).landmarks.size >= 2
+}
+
+// Walks at random from the landmarks that are on the map so far, and returns each day's map.
+fn explore(real: Ground, seed: Int, days: Int, metres: travel.Metres) -> List<Chart> {
+  given = [real.site(:beacon_hill), real.site(:crown_hill)]
+  var rng = random.new(seed), book = List<(Int, Stop)>(), charts = List<Chart>()
+  var latest = draw(given, book)
+  for _ in 0..days {
+    from = rng.choice(latest.landmarks) else panic("the hilltops are on every map")
+    legs = List.filled_by(4, _ => Leg { bearing: Degrees.units(rng.below(3_600)), metres })
+    for stop in surveyor.walk(real, from.landmark, legs, edit rng) { book.push((book.size, stop)) }
+    latest = draw(given, book)
+    charts.push(latest)
+  }
+
+  charts
+}
+
+// For each fitted landmark, how far out it really is, where 1 is the edge of its ellipse.
+fn misses(real: Ground, drawn: Chart) -> List<F64> {
+  drawn.landmarks[2..].map(placed => {
+    off = real.site(placed.landmark).vector() - vec2(F64(placed.x), F64(placed.y))
+    axis = compass.direction(compass.degrees_of(placed.error.bearing))
+    vec2(off.dot(axis) / F64(placed.error.major), off.cross(axis) / F64(placed.error.minor))
+      .length()
+  })
+}
+
+test "on real ground, 19 landmarks in 20 are inside their ellipses, and a week places most" {
+  set_time_limit(120s)
+  var early = List<F64>(), late = List<F64>()
+  for seed in 0..60 {
+    real = landscape.generate(u64(seed))
+    charts = explore(real, seed, 7, 500)
+    early += misses(real, charts[1])
+    late += misses(real, charts[6])
+  }
+
+  expect late.size > 60 * 17
+  for found in [early, late] {
+    expect 92 <= found.count(miss => miss <= 1.0) * 100 / found.size <= 97
+    expect found.all(miss => miss < 2.0)
+  }
+}
+
+// An early version of the fit shrank these surveys to a point, or put a landmark behind the
+// surveyor.
+test "a survey with short baselines isn't sure of a wrong answer" {
+  (seed, metres) = each((98, 100), (151, 100), (314, 30), (552, 100))
+  real = landscape.generate(u64(seed))
+  for drawn in explore(real, seed, 8, metres) { expect misses(real, drawn).all(miss => miss < 2.2) }
+}
