@@ -6,8 +6,8 @@ pub table Landmark | height: u8 {
   beacon_hill      | 12
   crown_hill       | 12
   abbey_spire      | 30
-  broken_tower     | 20
-  charcoal_kiln    | 8
+  yew_tree         | 20
+  viaduct          | 8
   dovecote         | 10
   eagle_rock       | 18
   flagstaff        | 16

@@ -10,6 +10,7 @@ import server/http
 import server/members
 import server/saved_state
 import ./accounts
+import ./maps
 import ./state { database }
 import ./valleys
 import ./walks
@@ -18,6 +19,7 @@ fn add_routes(edit router: http.Router<Text>) {
   accounts.add_routes(edit router)
   valleys.add_routes(edit router)
   walks.add_routes(edit router)
+  maps.add_routes(edit router)
   router.health("/healthz", () => true)
 }
 

@@ -4,6 +4,7 @@ import tasks
 import server/access_test { Customer }
 import server/request_search
 import server/scenarios { Reply, TestClient, anonymous, as_user, kill, start }
+import ./chart { Chart }
 
 fn with_server(scene: fn()) { scenarios.run(main, scene) }
 
@@ -49,6 +50,16 @@ fn Game.walk(self, client: TestClient, from: Str = "beacon_hill") -> Reply {
 }
 
 fn Game.note_count(self, client: TestClient) -> Int { @get(client, "/notes").int_at("notes.size") }
+
+// Has the mapmakers walk from each hilltop, which takes two days.
+fn Game.survey(self, players: [TestClient]) {
+  for hilltop in ["beacon_hill", "crown_hill"] {
+    for player in players { expect @walk(player, hilltop).status() == 201 }
+    @end_day()
+  }
+}
+
+fn Game.map(self, client: TestClient) -> Chart { json.decode<Chart>(@get(client, "/map").body) }
 
 fn is_refusal(reply: Reply, status: Int, code: Str) -> Bool {
   reply.status() == status and reply.body.contains(code)
@@ -157,11 +168,24 @@ test "of walks that are ordered at once, each mapmaker gets one" with scenarios 
   })
 }
 
+test "walks fill in the walker's own map, and the next may start from anywhere on it"
+    with scenarios {
+  with_server(() => {
+    game = Game()
+    game.survey([game.ann])
+    expect game.map(game.bo).landmarks.size == 2 and game.map(game.bo).stops == []
+
+    found = game.map(game.ann).landmarks[2].landmark.name
+    expect game.get(game.ann, "/map.txt").body.contains(found)
+    expect game.walk(game.ann, found).text_at("notes.0.at") == found
+    expect is_refusal(game.walk(game.bo, found), 409, "not_on_map")
+  })
+}
+
 // To the next two tests, which find each route by themselves, a customer is one valley's people.
 fn set_up_valley(name: Str) -> Customer {
   game = Game(days: 4, prefix: name)
-  for player in [game.ann, game.bo] { _ = game.walk(player) }
-  game.end_day()
+  game.survey([game.ann, game.bo])
 
   spare = sign_in_at("/login", "{name}hal")
   Customer {

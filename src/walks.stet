@@ -7,6 +7,7 @@ import server/verbs { Verbs }
 import ./access
 import ./ground { Obstacle }
 import ./landmarks { Landmark }
+import ./maps
 import ./notes { Note, Sighting }
 import ./state { database, Walk }
 import ./surveyor
@@ -52,6 +53,8 @@ data Order is Json { from: Landmark, legs: Legs }
 fn order(caller: SignedIn<Text>, request: Request, valley: Str, wanted: Order) -> Response {
   metres = wanted.legs.sum(leg => Int(leg.metres))
   error.check(metres <= longest_walk, "a walk is at most {longest_walk} m", code: "too_far")
+  is_on_map =
+    wanted.from.is_hilltop() or maps.read(caller, request, valley).find(wanted.from) is not none
   seed = Random.bytes(8).load_le64(0)
 
   database.write(request, caller, (state, tx) => {
@@ -62,7 +65,7 @@ fn order(caller: SignedIn<Text>, request: Request, valley: Str, wanted: Order) -
       fail error.conflict("you have had today's walk", code: "already_walked")
     }
 
-    if not wanted.from.is_hilltop() {
+    if not is_on_map {
       fail error.conflict("a walk starts at a landmark on your map", code: "not_on_map")
     }
 
