@@ -1,9 +1,11 @@
 // Who may do what in a valley. To anyone who's neither its host nor one of its mapmakers, a valley
 // doesn't exist.
 import error
+import json { Json }
 import ./ground { Ground }
+import ./landmarks { Landmark }
 import ./notes { Note }
-import ./state { Mapmaker, State, Valley }
+import ./state { Mapmaker, Offer, State, Valley }
 
 // Returns the valley for its host or any of its mapmakers.
 pub fn valley(state: State, id: Str, member: Str) -> Valley {
@@ -42,6 +44,53 @@ pub fn note(state: State, holder: Seat, number: Int) -> Note {
 
   if not holder.mapmaker.notebook.numbers.has(number) { fail error.not_found() }
   state.note(holder.valley_id, number)
+}
+
+// What any mapmaker in the valley may know of a note, so as to ask for it. It has no bearings.
+pub data Listing is Json {
+  number: Int,
+  author: Text,
+  day: Int,
+  at: Landmark?,
+  sighted: List<Landmark>,
+  is_held: Bool,  // by the one who's asking
+}
+
+pub fn listing(state: State, asker: Seat, number: Int) -> Listing {
+  found = state.note(asker.valley_id, number)
+  Listing {
+    number,
+    author: found.author,
+    day: found.day,
+    at: found.stop.at,
+    sighted: found.stop.sightings.map(sighting => sighting.landmark),
+    is_held: asker.mapmaker.notebook.numbers.has(number),
+  }
+}
+
+// An offer is only seen by its two parties.
+pub fn offer(state: State, party: Seat, id: Str) -> Offer {
+  found = error.found(state.offers.get((party.valley_id, id)))
+  if not found.involves(party.member) { fail error.not_found() }
+  found
+}
+
+pub fn offers(state: State, party: Seat) -> List<(Text, Offer)> {
+  var found = List<(Text, Offer)>()
+  for row in state.offers.all().under(party.valley_id) {
+    if row.value().involves(party.member) { found.push((row.key().1, row.value())) }
+  }
+
+  found
+}
+
+pub fn offer_to_accept(state: State, party: Seat, id: Str) -> Offer {
+  found = offer(state, party, id)
+  if found.to != party.member {
+    fail error.forbidden("it's your own offer", code: "own_offer")
+  }
+
+  found
 }
 
 // Returns the real ground, if this member may be shown it.

@@ -1,4 +1,5 @@
 // The landmarks. Every valley has the same ones, in different places.
+import error
 import json { Json }
 
 // `height` is how many metres it stands above the ground. A sighting is of its top.
@@ -35,3 +36,10 @@ pub Landmark is Json
 pub const hilltops: [Landmark; 2] = [:beacon_hill, :crown_hill]
 
 pub fn Landmark.is_hilltop(self) -> Bool { self is :beacon_hill | :crown_hill }
+
+// Requests name a landmark in plain text. If they had a `Landmark`, the tests that search every
+// route would try all 24 in each, and take many times as long.
+pub fn named(name: Str) -> Landmark {
+  Landmark.from_name(name)
+    else fail error.bad_request("there's no such landmark", code: "unknown_landmark")
+}

@@ -12,6 +12,7 @@ import server/saved_state
 import ./accounts
 import ./maps
 import ./state { database }
+import ./trades
 import ./valleys
 import ./walks
 
@@ -20,6 +21,7 @@ fn add_routes(edit router: http.Router<Text>) {
   valleys.add_routes(edit router)
   walks.add_routes(edit router)
   maps.add_routes(edit router)
+  trades.add_routes(edit router)
   router.health("/healthz", () => true)
 }
 

@@ -61,6 +61,23 @@ fn Game.survey(self, players: [TestClient]) {
 
 fn Game.map(self, client: TestClient) -> Chart { json.decode<Chart>(@get(client, "/map").body) }
 
+fn Game.offer(self, from: TestClient, to: Str, gives: List<Int>, wants: List<Int>) -> Reply {
+  @post(
+    from,
+    "/offers",
+    json.object().put("to", to).put("gives", gives).put("wants", wants).finish(),
+  )
+}
+
+fn Game.accept(self, client: TestClient, offer: Reply) -> Reply {
+  @post(client, "/offers/{offer.text_at("id")}/accept", "")
+}
+
+fn Game.numbers(self, client: TestClient) -> List<Int> {
+  held = @get(client, "/notes")
+  List.filled_by(Size(held.int_at("notes.size")), i => held.int_at("notes.{i}.number"))
+}
+
 fn is_refusal(reply: Reply, status: Int, code: Str) -> Bool {
   reply.status() == status and reply.body.contains(code)
 }
@@ -128,6 +145,7 @@ test "a mapmaker has one walk a day, and only they get its notes" with scenarios
     expect is_refusal(game.walk(game.ann), 409, "already_walked")
     expect is_refusal(game.walk(game.host), 403, "mapmakers_only")
     expect is_refusal(game.walk(game.bo, "needle"), 409, "not_on_map")
+    expect is_refusal(game.walk(game.bo, "atlantis"), 400, "unknown_landmark")
 
     game.end_day()
     expect game.walk(game.ann).int_at("notes.4.number") == 10
@@ -182,10 +200,99 @@ test "walks fill in the walker's own map, and the next may start from anywhere o
   })
 }
 
+test "bearings that come back through trading don't change a map" with scenarios {
+  with_server(() => {
+    (game, cy) = (Game(), sign_up("cy"))
+    _ = game.join(cy)
+    game.survey([game.ann])
+    (own, numbers) = (game.map(game.ann), game.numbers(game.ann))
+
+    // They go round a ring, in another order and with repeats.
+    _ = game.accept(game.bo, game.offer(game.ann, "bo", numbers[5..] + numbers, []))
+    _ = game.accept(game.bo, game.offer(cy, "bo", [], numbers.reversed()))
+    receipt = game.accept(game.ann, game.offer(cy, "ann", numbers, []))
+    expect receipt.json_at("new_notes") == "[]" and receipt.int_at("already_held.size") == 10
+    for player in [game.ann, game.bo, cy] { expect game.map(player) == own }
+
+    // A rival's own bearings are new, so they do count.
+    fresh = game.walk(game.bo).int_at("notes.0.number")
+    _ = game.accept(game.ann, game.offer(game.bo, "ann", [fresh], []))
+    expect game.map(game.ann).landmarks[0].bearings > own.landmarks[0].bearings
+  })
+}
+
+test "rivals see no bearings until both have agreed, and then each gets their side" with scenarios {
+  with_server(() => {
+    (game, cy) = (Game(), sign_up("cy"))
+    _ = game.join(cy)
+    (anns, _) = (game.walk(game.ann), game.walk(game.bo, "crown_hill"))
+    listed = game.get(game.bo, "/mapmakers/ann/notes")
+    expect listed.int_at("notes.size") == 5 and not listed.body.contains("bearing")
+    expect listed.json_at("notes.0.sighted.0") == anns.json_at("notes.0.sightings.0.landmark")
+
+    offer = game.offer(game.ann, "bo", [1], [6, 7])
+    expect game.get(game.bo, "/offers").json_at("offers.0") == offer.body
+    expect game.get(cy, "/offers").int_at("offers.size") == 0
+    expect game.accept(cy, offer).status() == 404
+    expect is_refusal(game.accept(game.ann, offer), 403, "own_offer")
+    expect game.note_count(game.ann) == 5 and game.note_count(game.bo) == 5
+
+    expect game.accept(game.bo, offer).json_at("new_notes") == "[1]"
+    expect game.numbers(game.ann) == [1, 2, 3, 4, 5, 6, 7]
+    expect game.get(game.bo, "/notes").json_at("notes.0") == anns.json_at("notes.0")
+    expect game.accept(game.bo, offer).status() == 404
+  })
+}
+
+test "an offer is of held notes, to one rival at a time, and can be declined" with scenarios {
+  with_server(() => {
+    game = Game(days: 1)
+    _ = game.walk(game.ann)
+    expect is_refusal(game.offer(game.ann, "bo", [6], []), 409, "not_held")
+    expect is_refusal(game.offer(game.ann, "bo", [1], [2]), 409, "not_held")
+    expect is_refusal(game.offer(game.ann, "bo", [], []), 400, "empty_offer")
+    expect is_refusal(game.offer(game.ann, "ann", [1], []), 400, "own_offer")
+    expect game.offer(game.ann, "hal", [1], []).status() == 404
+
+    declined = game.offer(game.ann, "bo", [1], [])
+    expect is_refusal(game.offer(game.ann, "bo", [2], []), 409, "offer_open")
+    expect game.bo.delete("{game.path}/offers/{declined.text_at("id")}").status() == 204
+
+    late = game.offer(game.ann, "bo", [2], [])
+    game.end_day()
+    expect is_refusal(game.accept(game.bo, late), 409, "season_over")
+    expect game.note_count(game.bo) == 0
+  })
+}
+
+test "whatever fails, and though it's withdrawn at that moment, a trade is all or nothing"
+    with scenarios {
+  with_server(() => {
+    game = Game()
+    _ = [game.walk(game.ann), game.walk(game.bo)]
+    offer = game.offer(game.ann, "bo", [1], [6])
+    replies = simulate(() => tasks.map_index(2, i => {
+      if i == 0 {
+        game.accept(game.bo, offer)
+      } else {
+        game.ann.delete("{game.path}/offers/{offer.text_at("id")}")
+      }
+    }))
+
+    counts = [game.note_count(game.ann), game.note_count(game.bo)]
+    expect counts == [5, 5] or counts == [6, 6]
+    if replies[0].end is :status(200) { expect counts == [6, 6] }
+    if replies[1].end is :status(204) { expect counts == [5, 5] }
+  })
+}
+
 // To the next two tests, which find each route by themselves, a customer is one valley's people.
 fn set_up_valley(name: Str) -> Customer {
   game = Game(days: 4, prefix: name)
   game.survey([game.ann, game.bo])
+  _ = game.accept(game.bo, game.offer(game.ann, "{name}bo", [1], [6]))
+  _ = game.offer(game.ann, "{name}bo", [2], [7])
+  _ = game.get(game.bo, "/mapmakers/{name}ann/notes")
 
   spare = sign_in_at("/login", "{name}hal")
   Customer {
@@ -207,5 +314,6 @@ test "each route keeps valleys apart" with scenarios {
 // This sends thousands of generated requests, and fails if one breaks a rule in state.stet, causes
 // a panic or gets a 500.
 test "no sequence of requests breaks a rule" (seed: request_search.Seed) with scenarios {
+  set_time_limit(5m)
   request_search.run(with_server, seed, set_up_valley)
 }

@@ -21,6 +21,10 @@ pub Notebook is store.Row
 
 pub fn Notebook.empty() -> Notebook { Notebook {} }
 
+pub fn Notebook.has_all(self, numbers: [Int]) -> Bool {
+  numbers.all(number => @numbers.has(number))
+}
+
 pub fn Notebook.add(edit self, numbers: [Int]) {
   claim every number: Int {
     @numbers.has(number) == ((old @numbers).has(number) or numbers.has(number))

@@ -38,6 +38,20 @@ pub MapmakerIndexes is store.Indexes<(Text, Text), Mapmaker> {
 // The numbers of the notes that were written on a walk.
 pub data Walk { notes: List<Int> }
 
+// An open offer, from one member to another, of some notes for others. It's removed once it's
+// settled.
+pub data Offer { from: Text, to: Text, gives: List<Int>, wants: List<Int> }
+
+pub fn Offer.involves(self, member: Str) -> Bool { member == @from or member == @to }
+
+pub data OfferIndexes { parties: store.Index<(Text, Text, Text)> }
+
+pub OfferIndexes is store.Indexes<(Text, Text), Offer> {
+  fn add_keys(edit self, key: (Text, Text), offer: Offer) {
+    @parties.add_unique((key.0, offer.from, offer.to))
+  }
+}
+
 // Every key begins with a valley's id.
 pub type State {
   pub valleys: store.Table<Text, Valley, store.InMemory, ValleyIndexes> = store.Table(),
@@ -52,6 +66,9 @@ pub type State {
 
   // By number.
   notes: store.Table<(Text, Int), Note> = store.Table(),
+
+  // By id.
+  pub offers: store.Table<(Text, Text), Offer, store.InMemory, OfferIndexes> = store.Table(),
 }
 
 pub State is store.Tables
@@ -78,6 +95,30 @@ pub fn State.add_note(edit self, valley: Str, take note: Note) -> Int {
   number
 }
 
+pub fn State.mapmaker(self, valley: Str, member: Str) -> Mapmaker {
+  @mapmakers.get((valley, member)) else panic("a mapmaker never leaves a valley")
+}
+
+fn State.holds(self, valley: Str, member: Str, numbers: [Int]) -> Bool {
+  @mapmakers.get((valley, member)) is some(it) and it.notebook.has_all(numbers)
+}
+
+// The notes that `member` is owed by the offers that `user` accepted in a change. An offer only
+// counts if both of its parties got their side.
+fn traded_to(member: Str, valley: Str, user: Str, before: State, after: State) -> Set<Int> {
+  var owed = Set<Int>()
+  for row in before.offers.all().under(valley) {
+    if after.offers.has(row.key()) { continue }
+    Offer { from, to, gives, wants } = row.value()
+    if to == user and after.holds(valley, to, gives) and after.holds(valley, from, wants) {
+      if member == to { owed.extend(gives) }
+      if member == from { owed.extend(wants) }
+    }
+  }
+
+  owed
+}
+
 fn State.is_today(self, valley: Str, day: Int) -> Bool {
   @valleys.get(valley) is some(it) and it.day == day and not it.is_over
 }
@@ -90,7 +131,7 @@ pub State is saved_state.Stored {
   // This runs after every change, whichever route made it. If a rule is broken, nothing is saved.
   fn rules(before: State, after: State, edit tx: Tx) {
     // A new table won't compile until it's listed here.
-    State { valleys, grounds, mapmakers, walks, notes } = after
+    State { valleys, grounds, mapmakers, walks, notes, offers } = after
 
     by_host = valleys.all_old_rows(before.valleys, valley => valley.host == tx.user_id)
       and valleys.all_new_values(before.valleys, valley => valley.host, id => id == tx.user_id)
@@ -120,6 +161,34 @@ pub State is saved_state.Stored {
     })
 
     tx.guard_rule("a note is written on a walk, and never changes", from_a_walk)
+
+    honest_offers = offers.all_changes(before.offers, ((valley, _), earlier, later) => {
+      match (earlier, later) {
+        (none, some(offer)) => offer.from == tx.user_id
+          and before.holds(valley, offer.from, offer.gives)
+          and before.holds(valley, offer.to, offer.wants)
+        (some(offer), none) => offer.involves(tx.user_id)
+        _ => false
+      }
+    })
+
+    tx.guard_rule(
+      "an offer is its maker's own, of notes that are held, and never changes",
+      honest_offers,
+    )
+
+    fairly_gained = mapmakers.all_changes(before.mapmakers, ((valley, member), earlier, later) => {
+      had = earlier.map(it => copy it.notebook.numbers) else Set<Int>()
+      traded = traded_to(member, valley, tx.user_id, before, after)
+      later is some(now)
+        and now.notebook.numbers.has_all(had)
+        and now.notebook.numbers.difference(had).all(number => {
+          is_new = notes.has((valley, number)) and not before.notes.has((valley, number))
+          traded.has(number) or (is_new and member == tx.user_id)
+        })
+    })
+
+    tx.guard_rule("a notebook only grows, by its owner's walk or an agreed trade", fairly_gained)
 
     has_room = mapmakers.all_changes(before.mapmakers, ((valley, _), _, _) => {
       mapmakers.count_under(valley) <= 16

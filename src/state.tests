@@ -30,7 +30,10 @@ fn game() -> State {
 
 // Returns the rule that `user_id` would break by this edit of `game()`, or "" if there's none.
 fn broken_by(user_id: Str, make_edit: fn(edit State)) -> Text {
-  before = game()
+  broken_from(game(), user_id, make_edit)
+}
+
+fn broken_from(before: State, user_id: Str, make_edit: fn(edit State)) -> Text {
   var after = copy before, tx = saved_state.fake_tx(user_id, Moment.epoch())
   make_edit(edit after)
   saved_state.run_rules(before, after, edit tx)
@@ -111,4 +114,44 @@ test "a note is written on a walk, and never changes" {
     .contains("a note is")
   expect broken_by(name, state => state.notes.put(("v", 1), note_by("cy", 1))).contains("a note is")
   expect broken_by(name, state => state.notes.remove(("v", 1))).contains("a note is")
+}
+
+// Bo asks for nothing in return for note 1.
+const gift = Offer { from: "bo", to: "ann", gives: [1], wants: [] }
+
+test "an offer is its maker's own, of notes that are held" {
+  expect broken_by("bo", state => state.offers.put(("v", "o"), gift)) == ""
+  expect broken_by("ann", state => state.offers.put(("v", "o"), gift)).contains("an offer is")
+
+  unheld = each(Offer { ..gift, gives: [2] }, Offer { ..gift, wants: [1] })
+  expect broken_by("bo", state => state.offers.put(("v", "o"), unheld)).contains("an offer is")
+}
+
+fn give(edit state: State, name: Str, numbers: [Int]) {
+  _ = state.mapmakers.update(("v", name), it => it.notebook.add(numbers))
+}
+
+// Bo has offered note 1 for Ann's note 2. Returns the rule that's broken if `user_id` removes that
+// offer, and gives Ann and Bo these notes.
+fn broken_by_settling(user_id: Str, to_ann: [Int], to_bo: [Int]) -> Text {
+  var before = game()
+  take_walk(edit before, "ann", 1)
+  take_walk(edit before, "bo", 2)
+  before.offers.put(("v", "o"), Offer { ..gift, wants: [2] })
+  broken_from(before, user_id, state => {
+    state.offers.remove(("v", "o"))
+    give(edit state, "ann", to_ann)
+    give(edit state, "bo", to_bo)
+  })
+}
+
+test "a notebook only grows, by its owner's walk or an agreed trade" {
+  expect broken_by_settling("ann", [1], [2]) == "" and broken_by_settling("bo", [], []) == ""
+  expect broken_by_settling("cy", [], []).contains("an offer is")
+  expect broken_by_settling("bo", [1], [2]).contains("a notebook")
+  expect broken_by_settling("ann", [1], []).contains("a notebook")
+  expect broken_by_settling("ann", [1, 3], [2]).contains("a notebook")
+  expect broken_by("ann", state => give(edit state, "ann", [1])).contains("a notebook")
+  expect broken_by("bo", state => state.mapmakers.put(("v", "bo"), Mapmaker { name: "bo" }))
+    .contains("a notebook")
 }

@@ -9,6 +9,7 @@ import ./ground { Obstacle }
 import ./landmarks { Landmark }
 import ./maps
 import ./notes { Note, Sighting }
+import ./paging { Page }
 import ./state { database, Walk }
 import ./surveyor
 import ./travel { Leg }
@@ -44,17 +45,16 @@ fn NoteReply.new(number: Int, note: Note) -> NoteReply {
   }
 }
 
-// `next` is what to send as `after` for the next page, if there is one.
 data NotesReply is Json { notes: List<NoteReply>, next: Int? = none }
 
 type Legs = List<Leg> where it.size <= 4, "a walk has at most 4 legs"
-data Order is Json { from: Landmark, legs: Legs }
+data Order is Json { from: Text, legs: Legs }
 
 fn order(caller: SignedIn<Text>, request: Request, valley: Str, wanted: Order) -> Response {
+  from = landmarks.named(wanted.from)
   metres = wanted.legs.sum(leg => Int(leg.metres))
   error.check(metres <= longest_walk, "a walk is at most {longest_walk} m", code: "too_far")
-  is_on_map =
-    wanted.from.is_hilltop() or maps.read(caller, request, valley).find(wanted.from) is not none
+  is_on_map = from.is_hilltop() or maps.read(caller, request, valley).find(from) is not none
   seed = Random.bytes(8).load_le64(0)
 
   database.write(request, caller, (state, tx) => {
@@ -70,7 +70,7 @@ fn order(caller: SignedIn<Text>, request: Request, valley: Str, wanted: Order) -
     }
 
     var rng = random.new(seed), written = List<NoteReply>()
-    for stop in surveyor.walk(state.ground(valley), wanted.from, wanted.legs, edit rng) {
+    for stop in surveyor.walk(state.ground(valley), from, wanted.legs, edit rng) {
       note = Note { author: seat.mapmaker.name, day, stop }
       written.push(NoteReply(state.add_note(valley, note), note))
     }
@@ -82,17 +82,13 @@ fn order(caller: SignedIn<Text>, request: Request, valley: Str, wanted: Order) -
   })
 }
 
-type PageSize = Int where 1 <= it <= 1_000
-data Page is http.Query { after: Int = 0, limit: PageSize = 200 }
-
 fn list_notes(caller: SignedIn<Text>, request: Request, valley: Str, page: Page) -> NotesReply {
   database.read(request, state => {
     seat = access.seat(state, valley, caller.id)
-    later = seat.mapmaker.notebook.in_order().filter(number => number > page.after)
-    shown = later.first_items(page.limit)
+    (numbers, next) = page.of(seat.mapmaker.notebook)
     NotesReply {
-      notes: shown.map(number => NoteReply(number, access.note(state, seat, number))),
-      next: if shown.size < later.size { shown.last() } else { none },
+      notes: numbers.map(number => NoteReply(number, access.note(state, seat, number))),
+      next,
     }
   })
 }

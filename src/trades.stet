@@ -1,0 +1,127 @@
+// The routes for trading notes. A trade copies notes' numbers between notebooks, and never the
+// notes themselves, so a note that comes back is the one that's already there.
+import error
+import json { Json }
+import server/http { Created, Reply, Request, Response, SignedIn }
+import server/verbs { Verbs }
+import ./access { Listing }
+import ./paging { Page }
+import ./state { database, Mapmaker, Offer, State }
+import ./valleys
+
+pub fn add_routes(edit router: http.Router<Text>) {
+  router.read("GET /valleys/:valley/mapmakers/:name/notes", browse)
+  router.read("GET /valleys/:valley/offers", list)
+  router.write("POST /valleys/:valley/offers/:id/accept", accept)
+  router.write("DELETE /valleys/:valley/offers/:id", drop)
+
+  // There's room to offer every note of the longest season for every other.
+  router.with(http.Options { max_body: 131_072 }, group => {
+    group.write("POST /valleys/:valley/offers", propose)
+  })
+}
+
+// Returns a mapmaker's member id too.
+fn named(state: State, valley: Str, name: Str) -> (Text, Mapmaker) {
+  for row in state.mapmakers.all().under(valley) {
+    if row.value().name == name { return (row.key().1, row.value()) }
+  }
+
+  fail error.not_found("the valley has no such mapmaker")
+}
+
+data Catalogue is Json { notes: List<Listing>, next: Int? }
+
+fn browse(
+  caller: SignedIn<Text>,
+  request: Request,
+  valley: Str,
+  name: Str,
+  page: Page,
+) -> Catalogue {
+  database.read(request, state => {
+    seat = access.seat(state, valley, caller.id)
+    (numbers, next) = page.of(named(state, valley, name).1.notebook)
+    Catalogue { notes: numbers.map(number => access.listing(state, seat, number)), next }
+  })
+}
+
+data OfferReply is Json { id: Text, from: Text, to: Text, gives: List<Int>, wants: List<Int> }
+
+fn describe(state: State, valley: Str, id: Str, offer: Offer) -> OfferReply {
+  OfferReply {
+    id,
+    from: state.mapmaker(valley, offer.from).name,
+    to: state.mapmaker(valley, offer.to).name,
+    gives: offer.gives,
+    wants: offer.wants,
+  }
+}
+
+data Proposal is Json { to: Text, gives: List<Int> = [], wants: List<Int> = [] }
+
+fn propose(caller: SignedIn<Text>, request: Request, valley: Str, proposal: Proposal) -> Response {
+  (gives, wants) = (Set.of(proposal.gives).keys().sorted(), Set.of(proposal.wants).keys().sorted())
+  error.check(gives.size + wants.size > 0, "an offer needs a note", code: "empty_offer")
+
+  database.write(request, caller, (state, tx) => {
+    seat = access.seat(state, valley, tx.user_id)
+    valleys.check_in_season(seat.valley)
+    (to, rival) = named(state, valley, proposal.to)
+    error.check(to != tx.user_id, "you can't trade with yourself", code: "own_offer")
+
+    // Notebooks only grow, so this still holds when the offer is accepted.
+    if not seat.mapmaker.notebook.has_all(gives) or not rival.notebook.has_all(wants) {
+      fail error.conflict("a mapmaker can only give notes that they hold", code: "not_held")
+    }
+
+    (id, offer) = (tx.new_id(), Offer { from: tx.user_id, to, gives, wants })
+    if state.offers.has_conflict((valley, id), offer) {
+      fail error.conflict("your last offer to them is still open", code: "offer_open")
+    }
+
+    state.offers.insert((valley, id), offer)
+    Created(describe(state, valley, id, offer)).respond()
+  })
+}
+
+data OffersReply is Json { offers: List<OfferReply> }
+
+fn list(caller: SignedIn<Text>, request: Request, valley: Str) -> OffersReply {
+  database.read(request, state => {
+    own = access.offers(state, access.seat(state, valley, caller.id))
+    OffersReply { offers: own.map(((id, offer)) => describe(state, valley, id, offer)) }
+  })
+}
+
+data Receipt is Json { new_notes: List<Int>, already_held: List<Int> }
+
+fn accept(caller: SignedIn<Text>, request: Request, valley: Str, id: Str) -> Response {
+  database.write(request, caller, (state, tx) => {
+    seat = access.seat(state, valley, tx.user_id)
+    offer = access.offer_to_accept(state, seat, id)
+    valleys.check_in_season(seat.valley)
+
+    var maker = state.mapmaker(valley, offer.from), taker = copy seat.mapmaker
+    receipt = Receipt {
+      new_notes: offer.gives.filter(number => not taker.notebook.numbers.has(number)),
+      already_held: offer.gives.filter(number => taker.notebook.numbers.has(number)),
+    }
+
+    taker.notebook.add(offer.gives)
+    maker.notebook.add(offer.wants)
+    state.mapmakers.put((valley, offer.from), maker)
+    state.mapmakers.put((valley, offer.to), taker)
+    state.offers.remove((valley, id))
+    http.json_of(200, receipt)
+  })
+}
+
+// Withdraws an offer, or declines it.
+fn drop(caller: SignedIn<Text>, request: Request, valley: Str, id: Str) -> Response {
+  database.write(request, caller, (state, tx) => {
+    _ = access.offer(state, access.seat(state, valley, tx.user_id), id)
+    state.offers.remove((valley, id))
+    http.empty(204)
+  })
+}
