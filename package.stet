@@ -8,5 +8,5 @@ limits src/main.stet
   may edit ($DATA or data) including $MORE_DATA
 
   // These are the only ways to the real ground, and to what's in a note.
-  only src/access, src/walks may use src/state.State.ground
+  only src/access, src/commissions, src/walks may use src/state.State.ground
   only src/access may use src/state.State.note

@@ -5,7 +5,8 @@ import json { Json }
 import ./ground { Ground }
 import ./landmarks { Landmark }
 import ./notes { Note }
-import ./state { Mapmaker, Offer, State, Valley }
+import ./state { Mapmaker, Offer, State, Trail, Valley }
+import ./travel { Leg }
 
 // Returns the valley for its host or any of its mapmakers.
 pub fn valley(state: State, id: Str, member: Str) -> Valley {
@@ -91,6 +92,14 @@ pub fn offer_to_accept(state: State, party: Seat, id: Str) -> Offer {
   }
 
   found
+}
+
+// Until a commission closes, a trail's legs are only shown to its maker, so that no rival can copy
+// it.
+pub fn legs_to_show(state: State, valley_id: Str, trail: Trail, member: Str) -> List<Leg>? {
+  commission = state.commissions.get((valley_id, trail.destination.name))
+    else panic("every trail has its commission")
+  if member == trail.maker or not state.is_open(valley_id, commission) { trail.legs } else { none }
 }
 
 // Returns the real ground, if this member may be shown it.

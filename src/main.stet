@@ -10,6 +10,7 @@ import server/http
 import server/members
 import server/saved_state
 import ./accounts
+import ./commissions
 import ./maps
 import ./state { database }
 import ./trades
@@ -22,6 +23,7 @@ fn add_routes(edit router: http.Router<Text>) {
   walks.add_routes(edit router)
   maps.add_routes(edit router)
   trades.add_routes(edit router)
+  commissions.add_routes(edit router)
   router.health("/healthz", () => true)
 }
 

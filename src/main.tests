@@ -59,7 +59,9 @@ fn Game.survey(self, players: [TestClient]) {
   }
 }
 
-fn Game.map(self, client: TestClient) -> Chart { json.decode<Chart>(@get(client, "/map").body) }
+fn Game.map(self, client: TestClient) -> Chart {
+  json.try_decode<Chart>(@get(client, "/map").body) else panic("the reply is a map")
+}
 
 fn Game.offer(self, from: TestClient, to: Str, gives: List<Int>, wants: List<Int>) -> Reply {
   @post(
@@ -76,6 +78,23 @@ fn Game.accept(self, client: TestClient, offer: Reply) -> Reply {
 fn Game.numbers(self, client: TestClient) -> List<Int> {
   held = @get(client, "/notes")
   List.filled_by(Size(held.int_at("notes.size")), i => held.int_at("notes.{i}.number"))
+}
+
+fn Game.commission(self, destination: Str) -> Reply {
+  @post(
+    @host,
+    "/commissions",
+    json.object().put("destination", destination).put("prize", 50).finish(),
+  )
+}
+
+fn Game.publish(self, client: TestClient, destination: Str, from: Str = "beacon_hill") -> Reply {
+  @post(client, "/commissions/{destination}/trails", json.object().put("from", from).finish())
+}
+
+// The landmarks that a mapmaker has fitted, with the best known first.
+fn Game.best_known(self, client: TestClient) -> List<Text> {
+  @map(client).landmarks[2..].sorted_by(it => it.error.major).map(it => copy it.landmark.name)
 }
 
 fn is_refusal(reply: Reply, status: Int, code: Str) -> Bool {
@@ -286,6 +305,53 @@ test "whatever fails, and though it's withdrawn at that moment, a trade is all o
   })
 }
 
+test "only the host opens a commission, and only for a new destination" with scenarios {
+  with_server(() => {
+    game = Game()
+    expect is_refusal(
+      game.post(game.ann, "/commissions", `{"destination":"needle"}`),
+      403,
+      "host_only",
+    )
+    opened = game.commission("needle")
+    expect opened.body == `{"destination":"needle","prize":50,"is_open":true}`
+    expect game.get(game.bo, "/commissions").json_at("commissions.0") == opened.body
+    for known in ["needle", "crown_hill"] {
+      expect is_refusal(game.commission(known), 409, "not_new")
+    }
+  })
+}
+
+test "a mapmaker has one trail a day, to where their map puts the destination" with scenarios {
+  with_server(() => {
+    game = Game()
+    game.survey([game.ann])
+    goal = game.best_known(game.ann)[0]
+    expect game.publish(game.ann, goal).status() == 404
+    _ = game.commission(goal)
+    expect is_refusal(game.publish(game.bo, goal), 409, "not_on_map")
+    expect is_refusal(game.publish(game.ann, goal, from: goal), 400, "not_a_hilltop")
+
+    via = `{"from":"crown_hill","via":[{"x":2000,"y":2000}]}`
+    published = game.post(game.ann, "/commissions/{goal}/trails", via)
+    expect published.status() == 201 and published.int_at("legs.size") == 2
+    end = game.map(game.ann).landmarks.first_where(it => it.landmark.name == goal)
+      else panic("it's placed")
+    (east, north) = (F64(end.x - 2_000), F64(end.y - 2_000))
+    expect F64(published.int_at("legs.1.metres")) == (east * east + north * north).sqrt().round()
+    expect is_refusal(game.publish(game.ann, goal), 409, "already_published")
+
+    // A rival sees how it went, but can't copy it.
+    seen = game.get(game.bo, "/commissions/{goal}/trails")
+    expect seen.json_at("trails.0.hikers") == published.json_at("hikers")
+    expect not seen.body.contains("bearing")
+
+    game.end_day()
+    again = game.post(game.ann, "/commissions/{goal}/trails", via)
+    expect again.json_at("hikers") == published.json_at("hikers")
+  })
+}
+
 // To the next two tests, which find each route by themselves, a customer is one valley's people.
 fn set_up_valley(name: Str) -> Customer {
   game = Game(days: 4, prefix: name)
@@ -293,6 +359,9 @@ fn set_up_valley(name: Str) -> Customer {
   _ = game.accept(game.bo, game.offer(game.ann, "{name}bo", [1], [6]))
   _ = game.offer(game.ann, "{name}bo", [2], [7])
   _ = game.get(game.bo, "/mapmakers/{name}ann/notes")
+  goal = game.best_known(game.ann)[0]
+  _ = game.commission(goal)
+  _ = game.publish(game.ann, goal)
 
   spare = sign_in_at("/login", "{name}hal")
   Customer {

@@ -2,7 +2,10 @@
 import server/saved_state { Tx }
 import server/store
 import ./ground { Ground, Point }
+import ./hikers { Report }
+import ./landmarks { Landmark }
 import ./notes { Note, Notebook }
+import ./travel { Leg }
 
 pub const longest_season = 100
 
@@ -52,6 +55,33 @@ pub OfferIndexes is store.Indexes<(Text, Text), Offer> {
   }
 }
 
+pub type Prize = Int where 1 <= it <= 1_000
+
+// `party` is the secret seed of its hikers. The same ones try every trail, so luck can't separate
+// two that are alike. `winner` is a member's id.
+pub data Commission { destination: Landmark, prize: Prize, party: u64, winner: Text? = none }
+
+pub data Trail {
+  maker: Text,
+  day: Day,
+  from: Landmark,
+  destination: Landmark,
+  legs: List<Leg>,
+  report: Report,
+}
+
+pub data TrailIndexes {
+  maker_day: store.Index<(Text, Text, Int)>,
+  destination: store.Index<(Text, Text)>,
+}
+
+pub TrailIndexes is store.Indexes<(Text, Int), Trail> {
+  fn add_keys(edit self, key: (Text, Int), trail: Trail) {
+    @maker_day.add_unique((key.0, trail.maker, trail.day))  // A mapmaker has one trail a day.
+    @destination.add((key.0, trail.destination.name))
+  }
+}
+
 // Every key begins with a valley's id.
 pub type State {
   pub valleys: store.Table<Text, Valley, store.InMemory, ValleyIndexes> = store.Table(),
@@ -69,6 +99,12 @@ pub type State {
 
   // By id.
   pub offers: store.Table<(Text, Text), Offer, store.InMemory, OfferIndexes> = store.Table(),
+
+  // By their destination's name.
+  pub commissions: store.Table<(Text, Text), Commission> = store.Table(),
+
+  // By number, in the order that they were published.
+  pub trails: store.Table<(Text, Int), Trail, store.InMemory, TrailIndexes> = store.Table(),
 }
 
 pub State is store.Tables
@@ -97,6 +133,16 @@ pub fn State.add_note(edit self, valley: Str, take note: Note) -> Int {
 
 pub fn State.mapmaker(self, valley: Str, member: Str) -> Mapmaker {
   @mapmakers.get((valley, member)) else panic("a mapmaker never leaves a valley")
+}
+
+pub fn State.is_open(self, valley: Str, commission: Commission) -> Bool {
+  commission.winner is none and @valleys.get(valley) is some(it) and not it.is_over
+}
+
+// Returns each trail with its number, earliest first.
+pub fn State.trails_to(self, valley: Str, destination: Landmark) -> List<(Int, Trail)> {
+  rows = @trails.all_with_key(it => it.destination, (valley, destination.name)).to_list()
+  rows.map((((_, number), trail)) => (number, trail))
 }
 
 fn State.holds(self, valley: Str, member: Str, numbers: [Int]) -> Bool {
@@ -131,7 +177,7 @@ pub State is saved_state.Stored {
   // This runs after every change, whichever route made it. If a rule is broken, nothing is saved.
   fn rules(before: State, after: State, edit tx: Tx) {
     // A new table won't compile until it's listed here.
-    State { valleys, grounds, mapmakers, walks, notes, offers } = after
+    State { valleys, grounds, mapmakers, walks, notes, offers, commissions, trails } = after
 
     by_host = valleys.all_old_rows(before.valleys, valley => valley.host == tx.user_id)
       and valleys.all_new_values(before.valleys, valley => valley.host, id => id == tx.user_id)
@@ -189,6 +235,23 @@ pub State is saved_state.Stored {
     })
 
     tx.guard_rule("a notebook only grows, by its owner's walk or an agreed trade", fairly_gained)
+
+    from_host = commissions.all_changes(before.commissions, ((valley, _), _, _) => {
+      valleys.get(valley) is some(it) and it.host == tx.user_id
+    })
+
+    tx.guard_rule("only the host opens or awards a commission", from_host)
+
+    in_time = trails.all_changes(before.trails, ((valley, _), earlier, later) => {
+      earlier is none
+        and later is some(trail)
+        and trail.maker == tx.user_id
+        and before.is_today(valley, trail.day)
+        and before.commissions.get((valley, trail.destination.name)) is some(commission)
+        and before.is_open(valley, commission)
+    })
+
+    tx.guard_rule("a trail is published today, for an open commission, and never changes", in_time)
 
     has_room = mapmakers.all_changes(before.mapmakers, ((valley, _), _, _) => {
       mapmakers.count_under(valley) <= 16

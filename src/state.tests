@@ -155,3 +155,39 @@ test "a notebook only grows, by its owner's walk or an agreed trade" {
   expect broken_by("bo", state => state.mapmakers.put(("v", "bo"), Mapmaker { name: "bo" }))
     .contains("a notebook")
 }
+
+const to_needle = Commission { destination: :needle, prize: 5, party: 0 }
+
+fn trail_by(maker: Str, arrived: Int) -> Trail {
+  report = Report { arrived, lost: 20 - arrived, halted: [] }
+  Trail { maker, day: 1, from: :beacon_hill, destination: :needle, legs: [], report }
+}
+
+test "only the host opens or awards a commission" {
+  expect broken_by("hal", state => state.commissions.put(("v", "needle"), to_needle)) == ""
+  expect broken_by("ann", state => state.commissions.put(("v", "needle"), to_needle))
+    .contains("only the host")
+}
+
+test "a trail is published today, for an open commission, and never changes" {
+  var before = game()
+  before.commissions.put(("v", "needle"), to_needle)
+  before.commissions.put(("v", "gibbet"), Commission {
+    ..to_needle,
+    destination: :gibbet,
+    winner: "bo",
+  })
+
+  before.trails.put(("v", 1), trail_by("bo", 3))
+  own = trail_by("ann", 3)
+  expect broken_from(before, "ann", state => state.trails.put(("v", 2), own)) == ""
+  expect broken_from(before, "ann", state => state.trails.put(("v", 1), own)).contains("a trail is")
+
+  wrong = each(
+    Trail { ..own, maker: "cy" },
+    Trail { ..own, day: 2 },
+    Trail { ..own, destination: :gibbet },
+  )
+  expect broken_from(before, "ann", state => state.trails.put(("v", 2), wrong))
+    .contains("a trail is")
+}

@@ -1,0 +1,160 @@
+// The routes for the host's commissions, and for the trails that compete for them.
+import error
+import json { Json }
+import vectors { vec2 }
+import server/http { Created, Reply, Request, Response, SignedIn }
+import server/verbs { Verbs }
+import ./access
+import ./chart { Chart }
+import ./ground { Point }
+import ./hikers { Report }
+import ./landmarks { Landmark }
+import ./maps
+import ./state { Commission, database, Prize, State, Trail }
+import ./travel { Leg }
+import ./valleys
+
+pub fn add_routes(edit router: http.Router<Text>) {
+  router.write("POST /valleys/:valley/commissions", open)
+  router.read("GET /valleys/:valley/commissions", list)
+  router.write("POST /valleys/:valley/commissions/:destination/trails", publish)
+  router.read("GET /valleys/:valley/commissions/:destination/trails", list_trails)
+}
+
+data CommissionReply is Json { destination: Landmark, prize: Int, is_open: Bool, winner: Text? }
+
+fn describe(state: State, valley: Str, commission: Commission) -> CommissionReply {
+  CommissionReply {
+    destination: commission.destination,
+    prize: commission.prize,
+    is_open: state.is_open(valley, commission),
+    winner: commission.winner.map(member => state.mapmaker(valley, member).name),
+  }
+}
+
+fn find(state: State, valley: Str, destination: Str) -> Commission {
+  state.commissions.get((valley, destination))
+    else fail error.not_found("there's no such commission")
+}
+
+data NewCommission is Json { destination: Text, prize: Prize = 20 }
+
+fn open(caller: SignedIn<Text>, request: Request, valley: Str, new: NewCommission) -> Response {
+  destination = landmarks.named(new.destination)
+  party = Random.bytes(8).load_le64(0)
+
+  database.write(request, caller, (state, tx) => {
+    valleys.check_in_season(access.hosted_valley(state, valley, tx.user_id))
+    if destination.is_hilltop() or state.commissions.has((valley, destination.name)) {
+      fail error.conflict("a commission needs a new destination", code: "not_new")
+    }
+
+    commission = Commission { destination, prize: new.prize, party }
+    state.commissions.insert((valley, destination.name), commission)
+    Created(describe(state, valley, commission)).respond()
+  })
+}
+
+data CommissionsReply is Json { commissions: List<CommissionReply> }
+
+fn list(caller: SignedIn<Text>, request: Request, valley: Str) -> CommissionsReply {
+  database.read(request, state => {
+    _ = access.valley(state, valley, caller.id)
+    all = state.commissions.all().under(valley).values()
+    CommissionsReply { commissions: all.map(it => describe(state, valley, it)) }
+  })
+}
+
+data TrailReply is Json {
+  number: Int,
+  mapmaker: Text,
+  day: Int,
+  from: Landmark,
+  legs: List<Leg>?,
+  hikers: Report,
+}
+
+fn describe_trail(state: State, valley: Str, number: Int, trail: Trail, reader: Str) -> TrailReply {
+  TrailReply {
+    number,
+    mapmaker: state.mapmaker(valley, trail.maker).name,
+    day: trail.day,
+    from: trail.from,
+    legs: access.legs_to_show(state, valley, trail, reader),
+    hikers: trail.report,
+  }
+}
+
+type Waypoints = List<Point> where it.size <= 12, "a trail has at most 12 waypoints"
+data NewTrail is Json { from: Text, via: Waypoints = [] }
+
+// A trail ends wherever its maker's map puts the destination. Returns none if that's not on the
+// map.
+fn lay_out(drawn: Chart, from: Landmark, via: [Point], destination: Landmark) -> List<Leg>? {
+  (start, end) = (try drawn.find(from), try drawn.find(destination))
+  hikers.legs_through(
+    [vec2(F64(start.x), F64(start.y))] + via.map(it => it.vector()) + [vec2(F64(end.x), F64(end.y))]
+  )
+}
+
+fn publish(
+  caller: SignedIn<Text>,
+  request: Request,
+  valley: Str,
+  destination: Str,
+  new: NewTrail,
+) -> Response {
+  from = landmarks.named(new.from)
+  error.check(from.is_hilltop(), "a trail starts at a known hilltop", code: "not_a_hilltop")
+  drawn = maps.read(caller, request, valley)
+
+  database.write(request, caller, (state, tx) => {
+    seat = access.seat(state, valley, tx.user_id)
+    commission = find(state, valley, destination)
+    check_open(state, valley, commission)
+    if state.trails.find(it => it.maker_day, (valley, tx.user_id, seat.valley.day)) is not none {
+      fail error.conflict("you have published today's trail", code: "already_published")
+    }
+
+    legs = lay_out(drawn, from, new.via, commission.destination)
+      else fail error.conflict("the destination isn't on your map", code: "not_on_map")
+    report = hikers.send(state.ground(valley), from, legs, commission.destination, commission.party)
+    number = state.trails.count_under(valley) + 1
+    trail = Trail {
+      maker: tx.user_id,
+      day: seat.valley.day,
+      from,
+      destination: commission.destination,
+      legs,
+      report,
+    }
+
+    state.trails.insert((valley, number), trail)
+    Created(describe_trail(state, valley, number, trail, tx.user_id)).respond()
+  })
+}
+
+fn check_open(state: State, valley: Str, commission: Commission) {
+  if not state.is_open(valley, commission) {
+    fail error.conflict("the commission is closed", code: "commission_closed")
+  }
+}
+
+data TrailsReply is Json { trails: List<TrailReply> }
+
+fn list_trails(
+  caller: SignedIn<Text>,
+  request: Request,
+  valley: Str,
+  destination: Str,
+) -> TrailsReply {
+  database.read(request, state => {
+    _ = access.valley(state, valley, caller.id)
+    trails = state.trails_to(valley, find(state, valley, destination).destination)
+    TrailsReply {
+      trails: trails.map(
+        ((number, trail)) => describe_trail(state, valley, number, trail, caller.id)
+      ),
+    }
+  })
+}
