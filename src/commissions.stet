@@ -8,8 +8,10 @@ import ./access
 import ./chart { Chart }
 import ./ground { Point }
 import ./hikers { Report }
+import ./judging { Contest, Score }
 import ./landmarks { Landmark }
 import ./maps
+import ./luck { Luck }
 import ./state { Commission, database, Prize, State, Trail }
 import ./travel { Leg }
 import ./valleys
@@ -19,6 +21,8 @@ pub fn add_routes(edit router: http.Router<Text>) {
   router.read("GET /valleys/:valley/commissions", list)
   router.write("POST /valleys/:valley/commissions/:destination/trails", publish)
   router.read("GET /valleys/:valley/commissions/:destination/trails", list_trails)
+  router.write("POST /valleys/:valley/commissions/:destination/award", award)
+  router.read("GET /valleys/:valley/standings", show_standings)
 }
 
 data CommissionReply is Json { destination: Landmark, prize: Int, is_open: Bool, winner: Text? }
@@ -41,7 +45,7 @@ data NewCommission is Json { destination: Text, prize: Prize = 20 }
 
 fn open(caller: SignedIn<Text>, request: Request, valley: Str, new: NewCommission) -> Response {
   destination = landmarks.named(new.destination)
-  party = Random.bytes(8).load_le64(0)
+  party = Luck.seed()
 
   database.write(request, caller, (state, tx) => {
     valleys.check_in_season(access.hosted_valley(state, valley, tx.user_id))
@@ -156,5 +160,38 @@ fn list_trails(
         ((number, trail)) => describe_trail(state, valley, number, trail, caller.id)
       ),
     }
+  })
+}
+
+fn award(caller: SignedIn<Text>, request: Request, valley: Str, destination: Str) -> Response {
+  database.write(request, caller, (state, tx) => {
+    _ = access.hosted_valley(state, valley, tx.user_id)
+    commission = find(state, valley, destination)
+    check_open(state, valley, commission)
+    awarded = state.award(valley, commission)
+    if awarded.winner is none {
+      fail error.conflict("no hiker has arrived yet", code: "no_arrivals")
+    }
+
+    http.json_of(200, describe(state, valley, awarded))
+  })
+}
+
+data Standing is Json { mapmaker: Text, score: Score }
+data StandingsReply is Json { standings: List<Standing> }
+
+// Scores aren't stored, so they can't disagree with the trails and commissions.
+fn show_standings(caller: SignedIn<Text>, request: Request, valley: Str) -> StandingsReply {
+  database.read(request, state => {
+    _ = access.valley(state, valley, caller.id)
+    contests = state.commissions.all().under(valley).values().map(it => {
+      Contest { prize: it.prize, winner: it.winner, entries: state.entries(valley, it.destination) }
+    })
+
+    standings = state.mapmakers.all().under(valley).to_list().map((((_, member), mapmaker)) => {
+      Standing { mapmaker: mapmaker.name, score: judging.score(contests, member) }
+    })
+
+    StandingsReply { standings: standings.sorted_by(it => (-it.score.total, it.mapmaker[..])) }
   })
 }

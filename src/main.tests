@@ -5,6 +5,16 @@ import server/access_test { Customer }
 import server/request_search
 import server/scenarios { Reply, TestClient, anonymous, as_user, kill, start }
 import ./chart { Chart }
+import ./luck { Luck, RealLuck }
+
+// Every valley gets the same ground, which the tests that compare two valleys rely on.
+data FixedLuck {}
+
+FixedLuck is Luck {
+  fn seed(self) -> u64 { 2 }
+}
+
+with Luck = FixedLuck {}
 
 fn with_server(scene: fn()) { scenarios.run(main, scene) }
 
@@ -97,6 +107,23 @@ fn Game.best_known(self, client: TestClient) -> List<Text> {
   @map(client).landmarks[2..].sorted_by(it => it.error.major).map(it => copy it.landmark.name)
 }
 
+fn Game.award(self, destination: Str) -> Reply {
+  @post(@host, "/commissions/{destination}/award", "")
+}
+
+// Opens a commission for each landmark that Ann knows well, and has her try a straight trail to it,
+// one a day, until hikers arrive. Returns that destination, and how many did.
+fn Game.reach_somewhere(self) -> (Text, Int) {
+  for goal in @best_known(@ann) {
+    _ = @commission(goal)
+    arrived = @publish(@ann, goal).int_at("hikers.arrived")
+    if arrived > 0 { return (goal, arrived) }
+    @end_day()
+  }
+
+  panic("no hiker arrived anywhere")
+}
+
 fn is_refusal(reply: Reply, status: Int, code: Str) -> Bool {
   reply.status() == status and reply.body.contains(code)
 }
@@ -110,6 +137,17 @@ test "a valley is opened once for each idempotency key, even across a crash" wit
     kill()
     start([])
     expect hal.post("/valleys", `{"name":"Far"}`).text_at("id") == opened.text_at("id")
+  })
+}
+
+test "each valley has its own ground, and each walk its own errors"
+    with scenarios, Luck = RealLuck {} {
+  with_server(() => {
+    (game, other) = (Game(), Game(prefix: "x"))
+    expect game.get(game.host, "/ground").body != other.get(other.host, "/ground").body
+
+    (anns, bos) = (game.walk(game.ann), game.walk(game.bo))
+    expect anns.json_at("notes.0.sightings") != bos.json_at("notes.0.sightings")
   })
 }
 
@@ -352,16 +390,96 @@ test "a mapmaker has one trail a day, to where their map puts the destination" w
   })
 }
 
+test "a commission goes to the earlier of two equal trails, and is then closed and public"
+    with scenarios {
+  with_server(() => {
+    game = Game()
+    game.survey([game.ann])
+    _ = game.accept(game.bo, game.offer(game.ann, "bo", game.numbers(game.ann), []))
+    (goal, arrived) = game.reach_somewhere()
+    expect game.publish(game.bo, goal).int_at("hikers.arrived") == arrived
+    expect is_refusal(game.post(game.bo, "/commissions/{goal}/award", ""), 403, "host_only")
+
+    expect game.award(goal).text_at("winner") == "ann"
+    expect is_refusal(game.award(goal), 409, "commission_closed")
+    expect game.get(game.bo, "/commissions/{goal}/trails").int_at("trails.0.legs.size") == 1
+    game.end_day()
+    expect is_refusal(game.publish(game.bo, goal), 409, "commission_closed")
+
+    table_now = game.get(game.bo, "/standings")
+    expect table_now.text_at("standings.0.mapmaker") == "ann"
+    expect table_now.int_at("standings.0.score.total") == arrived + 50
+    expect table_now.int_at("standings.1.score.total") == arrived
+  })
+}
+
+test "the season's end awards what's still open, unless nobody arrived" with scenarios {
+  with_server(() => {
+    game = Game()
+    game.survey([game.ann])
+    (goal, _) = game.reach_somewhere()
+    untried = game.best_known(game.ann).last() else panic("the map has landmarks")
+    _ = game.commission(untried)
+    expect is_refusal(game.award(untried), 409, "no_arrivals")
+
+    while game.get(game.host, "").json_at("is_over") == "false" { game.end_day() }
+    listed = game.get(game.bo, "/commissions").body
+    expect listed.contains(
+      `"GOAL","prize":50,"is_open":false,"winner":"ann"}`.replace("GOAL", goal)
+    )
+    expect listed.contains(`"GOAL","prize":50,"is_open":false}`.replace("GOAL", untried))
+    expect game.get(game.bo, "/standings").int_at("standings.0.score.prizes") == 50
+    expect is_refusal(game.commission("needle"), 409, "season_over")
+  })
+}
+
+test "when awards and trails come at once, there's one award and one trail each" with scenarios {
+  with_server(() => {
+    game = Game()
+    game.survey([game.ann])
+    _ = game.accept(game.bo, game.offer(game.ann, "bo", game.numbers(game.ann), []))
+    (goal, _) = game.reach_somewhere()
+    statuses = simulate(only: [], () => tasks.map_index(4, i => {
+      if i < 2 { game.publish(game.bo, goal).status() } else { game.award(goal).status() }
+    }))
+
+    expect statuses[2..].sorted() == [200, 409] and statuses[..2].has(409)
+    trails = game.get(game.bo, "/commissions/{goal}/trails").int_at("trails.size")
+    expect trails == 1 + statuses.count(status => status == 201)
+    expect game.get(game.bo, "/standings").int_at("standings.0.score.prizes") == 50
+  })
+}
+
+// The access test below can't tell one valley's map or ground from another's, so this tries those.
+test "another valley's people can't see a map or the ground, even after the season" with scenarios {
+  with_server(() => {
+    (game, other) = (Game(days: 1), Game(prefix: "x"))
+    game.end_day()
+    for path in ["/map", "/map.txt", "/ground"] {
+      expect game.get(game.ann, path).status() == 200
+      expect game.get(other.host, path).status() == 404
+        and game.get(other.ann, path).status() == 404
+      expect game.get(anonymous(), path).status() == 401
+    }
+  })
+}
+
 // To the next two tests, which find each route by themselves, a customer is one valley's people.
 fn set_up_valley(name: Str) -> Customer {
-  game = Game(days: 4, prefix: name)
+  game = Game(days: 8, prefix: name)
   game.survey([game.ann, game.bo])
   _ = game.accept(game.bo, game.offer(game.ann, "{name}bo", [1], [6]))
   _ = game.offer(game.ann, "{name}bo", [2], [7])
   _ = game.get(game.bo, "/mapmakers/{name}ann/notes")
-  goal = game.best_known(game.ann)[0]
+
+  _ = game.award(game.reach_somewhere().0)
+
+  // This one is left open, for the tests to carry on with.
+  game.end_day()
+  goal = game.best_known(game.ann).last() else panic("the map has landmarks")
   _ = game.commission(goal)
-  _ = game.publish(game.ann, goal)
+  via = `{"from":"crown_hill","via":[{"x":1,"y":2},{"x":3,"y":4}]}`
+  _ = game.post(game.bo, "/commissions/{goal}/trails", via)
 
   spare = sign_in_at("/login", "{name}hal")
   Customer {

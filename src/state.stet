@@ -3,6 +3,7 @@ import server/saved_state { Tx }
 import server/store
 import ./ground { Ground, Point }
 import ./hikers { Report }
+import ./judging { Entry }
 import ./landmarks { Landmark }
 import ./notes { Note, Notebook }
 import ./travel { Leg }
@@ -145,6 +146,18 @@ pub fn State.trails_to(self, valley: Str, destination: Landmark) -> List<(Int, T
   rows.map((((_, number), trail)) => (number, trail))
 }
 
+pub fn State.entries(self, valley: Str, destination: Landmark) -> List<Entry> {
+  @trails_to(valley, destination)
+    .map(((_, trail)) => Entry { maker: trail.maker, arrived: trail.report.arrived })
+}
+
+// Gives an open commission to its best trail. If no hiker has arrived, it stays as it is.
+pub fn State.award(edit self, valley: Str, take commission: Commission) -> Commission {
+  commission.winner = judging.winner(@entries(valley, commission.destination))
+  @commissions.put((valley, commission.destination.name), commission)
+  commission
+}
+
 fn State.holds(self, valley: Str, member: Str, numbers: [Int]) -> Bool {
   @mapmakers.get((valley, member)) is some(it) and it.notebook.has_all(numbers)
 }
@@ -241,6 +254,20 @@ pub State is saved_state.Stored {
     })
 
     tx.guard_rule("only the host opens or awards a commission", from_host)
+
+    paid_once = commissions.all_changes(before.commissions, ((valley, _), earlier, later) => {
+      match (earlier, later) {
+        (none, some(opened)) => opened.winner is none
+        (some(open), some(awarded)) => before.is_open(valley, open)
+          and awarded == Commission {
+            ..open,
+            winner: judging.winner(after.entries(valley, open.destination)),
+          }
+        (_, none) => false
+      }
+    })
+
+    tx.guard_rule("a commission is awarded once, to its best trail", paid_once)
 
     in_time = trails.all_changes(before.trails, ((valley, _), earlier, later) => {
       earlier is none

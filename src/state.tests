@@ -191,3 +191,24 @@ test "a trail is published today, for an open commission, and never changes" {
   expect broken_from(before, "ann", state => state.trails.put(("v", 2), wrong))
     .contains("a trail is")
 }
+
+// Returns the rule that's broken if the host changes the commission like this, when Bo's trail is
+// better than Ann's.
+fn broken_by_awarding(earlier: Commission, later: Commission) -> Text {
+  var before = game()
+  before.commissions.put(("v", "needle"), earlier)
+  before.trails.put(("v", 1), trail_by("ann", 3))
+  before.trails.put(("v", 2), trail_by("bo", 4))
+  broken_from(before, "hal", state => state.commissions.put(("v", "needle"), later))
+}
+
+test "a commission is awarded once, to its best trail" {
+  (to_ann, to_bo) =
+    (Commission { ..to_needle, winner: "ann" }, Commission { ..to_needle, winner: "bo" })
+  expect broken_by_awarding(to_needle, to_bo) == ""
+  expect broken_by_awarding(to_needle, to_ann).contains("awarded once")
+  expect broken_by_awarding(to_needle, Commission { ..to_bo, prize: 6 }).contains("awarded once")
+  expect broken_by_awarding(to_ann, each(to_bo, to_needle)).contains("awarded once")
+  expect broken_by("hal", state => state.commissions.put(("v", "needle"), to_bo))
+    .contains("awarded once")
+}

@@ -9,6 +9,7 @@ import ./access
 import ./ground { cell_size, cells_across, Point, width }
 import ./landmarks { hilltops, Landmark }
 import ./landscape
+import ./luck { Luck }
 import ./state { database, Day, Mapmaker, State, Valley, ValleyName }
 
 pub fn add_routes(edit router: http.Router<Text>) {
@@ -60,8 +61,7 @@ fn describe(state: State, id: Str, member: Str) -> ValleyReply {
 data NewValley is Json { name: ValleyName, days: Day = 30 }
 
 fn open(caller: SignedIn<Text>, request: Request, new: NewValley) -> Response {
-  // Nobody may choose the seed, since whoever knew it could work out the ground.
-  seed = Random.bytes(8).load_le64(0)
+  seed = Luck.seed()
   made = request.compute(() => landscape.generate(seed))
   invitation = codec.hex(Random.bytes(16))
 
@@ -126,7 +126,15 @@ fn end_day(caller: SignedIn<Text>, request: Request, valley: Str, night: Nightfa
       fail error.conflict("it's day {found.day}", code: "wrong_day")
     }
 
-    if found.day < found.last_day { found.day += 1 } else { found.is_over = true }
+    if found.day < found.last_day {
+      found.day += 1
+    } else {
+      found.is_over = true
+      for commission in state.commissions.all().under(valley).values() {
+        if commission.winner is none { _ = state.award(valley, commission) }
+      }
+    }
+
     state.valleys.put(valley, found)
     http.json_of(200, describe(state, valley, tx.user_id))
   })

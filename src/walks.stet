@@ -10,6 +10,7 @@ import ./landmarks { Landmark }
 import ./maps
 import ./notes { Note, Sighting }
 import ./paging { Page }
+import ./luck { Luck }
 import ./state { database, Walk }
 import ./surveyor
 import ./travel { Leg }
@@ -55,7 +56,7 @@ fn order(caller: SignedIn<Text>, request: Request, valley: Str, wanted: Order) -
   metres = wanted.legs.sum(leg => Int(leg.metres))
   error.check(metres <= longest_walk, "a walk is at most {longest_walk} m", code: "too_far")
   is_on_map = from.is_hilltop() or maps.read(caller, request, valley).find(from) is not none
-  seed = Random.bytes(8).load_le64(0)
+  seed = Luck.seed()
 
   database.write(request, caller, (state, tx) => {
     seat = access.seat(state, valley, tx.user_id)
