@@ -1,0 +1,131 @@
+#!/usr/bin/env python3
+"""Plays the largest season that the limits allow against the built server, and then kills it."""
+import http.client
+import json
+import math
+import os
+import random
+import subprocess
+import time
+from concurrent.futures import ThreadPoolExecutor
+
+PLAYERS, DAYS = 16, 100
+slowest = {}
+
+
+def start():
+    server = subprocess.Popen([os.environ["PROGRAM"]], stdout=subprocess.PIPE, stderr=subprocess.DEVNULL)
+    assert server.stdout.readline(), "the server didn't start"
+    return server
+
+
+def call(token, method, path, body=None, expect=(200, 201)):
+    connection = http.client.HTTPConnection("127.0.0.1", int(os.environ["PORT"]), timeout=60)
+    headers = {"content-type": "application/json"}
+    if token:
+        headers["authorization"] = "Bearer " + token
+    began = time.monotonic()
+    connection.request(method, path, None if body is None else json.dumps(body), headers)
+    reply = connection.getresponse()
+    text = reply.read().decode()
+    connection.close()
+    route = path.split("?")[0].split("/")[-1]
+    if route.isalpha():
+        slowest[method, route] = max(slowest.get((method, route), 0), time.monotonic() - began)
+    assert reply.status in expect, (method, path, reply.status, text)
+    return json.loads(text)
+
+
+def sign_up(name):
+    return call(None, "POST", "/join", {"name": name, "password": "a long password"})["token"]
+
+
+def numbers_held(token, valley):
+    numbers, after = [], 0
+    while after is not None:
+        page = call(token, "GET", f"{valley}/notes?limit=1000&after={after}")
+        numbers += [note["number"] for note in page["notes"]]
+        after = page.get("next")
+    return numbers
+
+
+def play():
+    """Returns the valley's path, the host's token and the mapmakers', on the last day."""
+    host = sign_up("host")
+    opened = call(host, "POST", "/valleys", {"name": "Far", "days": DAYS})
+    valley = "/valleys/" + opened["id"]
+    players = [sign_up(f"player{i}") for i in range(PLAYERS)]
+    for player in players:
+        call(player, "POST", valley + "/mapmakers", {"invitation": opened["invitation"]})
+
+    rng = random.Random(1)
+    for day in range(1, DAYS + 1):
+        for player in players:
+            starts = ["beacon_hill", "crown_hill"]
+            if 4 < day <= 20:
+                starts = [it["landmark"] for it in call(player, "GET", valley + "/map")["landmarks"]]
+            legs = [{"bearing": rng.randrange(3600) / 10, "metres": 500} for _ in range(4)]
+            call(player, "POST", valley + "/walks", {"from": rng.choice(starts), "legs": legs})
+        if day < DAYS:
+            call(host, "POST", valley + "/nightfall", {"day": day})
+    return valley, host, players
+
+
+def trade(valley, maker, taker, taker_name):
+    """Trades everything that one holds for everything that the other does."""
+    offer = {"to": taker_name, "gives": numbers_held(maker, valley), "wants": numbers_held(taker, valley)}
+    made = call(maker, "POST", valley + "/offers", offer)
+    return call(taker, "POST", f"{valley}/offers/{made['id']}/accept")
+
+
+def check(valley, host, players):
+    """Gathers every note into one map, tries it, and returns it."""
+    for i in range(1, PLAYERS):
+        trade(valley, players[0], players[i], f"player{i}")
+    assert len(numbers_held(players[0], valley)) == PLAYERS * DAYS * 5
+    drawn = call(players[0], "GET", valley + "/map")
+
+    # Every note comes back, and changes nothing.
+    assert trade(valley, players[-1], players[0], "player0")["new_notes"] == []
+    assert call(players[0], "GET", valley + "/map") == drawn
+
+    # The largest map can be drawn for everyone at once.
+    with ThreadPoolExecutor(PLAYERS) as pool:
+        assert all(pool.map(lambda _: call(players[0], "GET", valley + "/map") == drawn, range(2 * PLAYERS)))
+
+    # The ground is different in each run, so this allows four times the stated error.
+    truth = {it["landmark"]: it for it in call(host, "GET", valley + "/ground")["landmarks"]}
+    assert len(drawn["landmarks"]) > 12
+    for placed in drawn["landmarks"]:
+        real = truth[placed["landmark"]]
+        off = math.hypot(placed["x"] - real["x"], placed["y"] - real["y"])
+        assert off <= 4 * placed["error"]["major"], (placed, real)
+
+    goal = drawn["landmarks"][2]["landmark"]
+    call(host, "POST", valley + "/commissions", {"destination": goal})
+    corners = [{"x": 3999 * (i % 2), "y": 3999 * (i % 2)} for i in range(12)]
+    trail = {"from": "crown_hill", "via": corners}
+    hikers = call(players[0], "POST", f"{valley}/commissions/{goal}/trails", trail)["hikers"]
+    assert hikers["arrived"] + hikers["lost"] + len(hikers["halted"]) == 20
+    assert call(host, "POST", valley + "/nightfall", {"day": DAYS})["is_over"]
+    assert len(call(host, "GET", valley + "/standings")["standings"]) == PLAYERS
+    return drawn
+
+
+server = start()
+try:
+    valley, host, players = play()
+    drawn = check(valley, host, players)
+
+    server.kill()
+    server.wait()
+    server = start()
+    assert call(players[0], "GET", valley + "/map") == drawn, "the map is lost"
+
+    server.terminate()
+    assert server.wait(20) == 0, "the server didn't stop cleanly"
+finally:
+    server.kill()
+
+for (method, route), seconds in sorted(slowest.items()):
+    print(f"{method} {route}: at most {seconds * 1000:.0f} ms")
