@@ -132,7 +132,7 @@ test "a valley is opened once for each idempotency key, even across a crash" wit
   with_server(() => {
     hal = sign_up("hal").with_header("idempotency-key", "k")
     opened = hal.post("/valleys", `{"name":"Far"}`)
-    expect opened.status() == 201 and opened.int_at("day") == 1 and opened.int_at("last_day") == 30
+    expect opened.status() == 201 and opened.int_at("day") == 1 and opened.int_at("last_day") == 10
 
     kill()
     start([])
@@ -211,6 +211,18 @@ test "a mapmaker has one walk a day, and only they get its notes" with scenarios
 
     game.end_day()
     expect is_refusal(game.walk(game.bo), 409, "season_over")
+  })
+}
+
+test "whatever fails, a walk that's sent again gets the same bearings, once"
+    with scenarios, Luck = RealLuck {} {
+  with_server(() => {
+    game = Game()
+    ann = game.ann.with_header("idempotency-key", "k")
+    first = simulate(() => game.walk(ann))
+    again = game.walk(ann)
+    expect again.status() == 201 and game.get(game.ann, "/notes").body == again.body
+    if first.end is :status(201) { expect first.body == again.body }
   })
 }
 

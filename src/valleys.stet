@@ -58,7 +58,8 @@ fn describe(state: State, id: Str, member: Str) -> ValleyReply {
   }
 }
 
-data NewValley is Json { name: ValleyName, days: Day = 30 }
+// One mapmaker has most of a valley mapped in about a week.
+data NewValley is Json { name: ValleyName, days: Day = 10 }
 
 fn open(caller: SignedIn<Text>, request: Request, new: NewValley) -> Response {
   seed = Luck.seed()
