@@ -3,7 +3,6 @@
 // All the spots are fitted together, so a landmark's uncertainty includes that of the stops that it
 // was sighted from. There may be thousands of stops, but each is tied only to landmarks. So each
 // round eliminates the stops, solves a small system for the landmarks, and then moves the stops.
-import arrays
 import vectors { vec2 }
 import ./compass { compass_error }
 import ./fixing { Fix, known_spots, Ray }
@@ -59,12 +58,13 @@ pub fn estimate(
 
 fn heading_of(ray: Ray) -> Vector { compass.direction(compass.degrees_of(ray.bearing)) }
 
+fn other_end(ray: Ray, spot: Size) -> Size {
+  if ray.to == spot { ray.from } else { ray.to }
+}
+
 // Where the fix's two rays cross.
 fn first_guess(fix: Fix, positions: [Vector]) -> Vector {
-  [a, b] = arrays.map([fix.first, fix.second], ray => {
-    positions[if ray.to == fix.spot { ray.from } else { ray.to }]
-  })
-
+  (a, b) = (positions[other_end(fix.first, fix.spot)], positions[other_end(fix.second, fix.spot)])
   (along_a, along_b) = (heading_of(fix.first), heading_of(fix.second))
   a + along_a.scale((b - a).cross(along_b) / along_a.cross(along_b))
 }
