@@ -33,7 +33,7 @@ pub fn legs_through(points: [Vec2<F64>]) -> List<Leg> {
 }
 
 // `leg` counts from 1.
-pub data Halt is Json { leg: Int, by: Obstacle }
+data Halt { leg: Int, by: Obstacle }
 
 // Where a hiker's walk ended, and what cut it short, if anything did.
 data Ending { at: Point, halt: Halt? }
@@ -49,8 +49,11 @@ fn hike(ground: Ground, from: Landmark, legs: [Leg], drift: Drift) -> Ending {
   Ending { at: here, halt: none }
 }
 
+// How many hikers one kind of obstacle halted on one leg.
+pub data Holdup is Json { leg: Int, by: Obstacle, hikers: Int }
+
 // What became of a party. The `lost` walked the whole trail, and ended somewhere else.
-pub data Report is Json { arrived: Int, lost: Int, halted: List<Halt> }
+pub data Report is Json { arrived: Int, lost: Int, halted: List<Holdup> }
 
 // A seed picks the party. Each hiker is out by the same amounts all the way, so that chopping a
 // trail into short legs doesn't average their errors away.
@@ -78,9 +81,12 @@ fn report_on(endings: [Ending], goal: Point) -> Report {
   })
 
   strays = endings.filter(it => not goal.is_within(arrival_radius, it.at))
+  halts = strays.filter_map(it => it.halt).sorted_by(halt => (halt.leg, halt.by.name))
   Report {
     arrived: endings.count(it => goal.is_within(arrival_radius, it.at)),
     lost: strays.count(it => it.halt is none),
-    halted: strays.filter_map(it => it.halt).sorted_by(halt => (halt.leg, halt.by.name)),
+    halted: halts.chunks_by(halt => halt).map(alike => {
+      Holdup { leg: alike[0].leg, by: alike[0].by, hikers: alike.size }
+    }),
   }
 }

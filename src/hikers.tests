@@ -37,6 +37,6 @@ test "a map that's a little out brings some, and always the same ones" {
 test "a lake halts hikers, unless the trail goes round it" (seed: u64) {
   lakeland = ground_of(cell => if cell.column == 60 and cell.row < 50 { 0 } else { 10 })
   expect try_trail(lakeland, [(1_200.0, 1_000.0), (2_000.0, 1_000.0)], seed)
-    == Report { arrived: 0, lost: 0, halted: List.filled(20, Halt { leg: 2, by: :water }) }
+    == Report { arrived: 0, lost: 0, halted: [Holdup { leg: 2, by: :water, hikers: 20 }] }
   expect try_trail(lakeland, [(1_500.0, 1_400.0), (2_000.0, 1_000.0)], seed).arrived == 20
 }

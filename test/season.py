@@ -106,7 +106,7 @@ def check(valley, host, players):
     corners = [{"x": 3999 * (i % 2), "y": 3999 * (i % 2)} for i in range(12)]
     trail = {"from": "crown_hill", "via": corners}
     hikers = call(players[0], "POST", f"{valley}/commissions/{goal}/trails", trail)["hikers"]
-    assert hikers["arrived"] + hikers["lost"] + len(hikers["halted"]) == 20
+    assert hikers["arrived"] + hikers["lost"] + sum(it["hikers"] for it in hikers["halted"]) == 20
     assert call(host, "POST", valley + "/nightfall", {"day": DAYS})["is_over"]
     assert len(call(host, "GET", valley + "/standings")["standings"]) == PLAYERS
     return drawn
