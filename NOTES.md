@@ -19,3 +19,40 @@
 5. No mapmaker sees the real ground until the season is over.
 6. Nobody gets more than one walk and one trail a day.
 7. A commission is paid once, to the trail that brought the most hikers to the real destination.
+
+## Other rules
+**Walks**
+- A surveyor's compass is out by 1° (one standard deviation) and never by more than 3°, and their
+  stride by 3%. So a walk doesn't go quite where it was ordered.
+- A surveyor's eye is 2 m up, and sights a landmark's top. The ground is in flat 25 m squares, and
+  distance alone hides nothing.
+- Water, the valley's edge, or a step of over 12 m halts a leg. The surveyor takes bearings there,
+  and starts the next leg from there.
+- A surveyor who stops within 60 m of a landmark, with nothing in the way, goes and stands at it.
+- A day's unused walk or trail isn't carried over. Mapmakers may join on any day of the season.
+
+**Maps**
+- Only bearings are fitted. A note's paced distance is just for its reader.
+- Spots are fixed one at a time, outward from the hilltops. A cluster that only its bearings taken
+  all together would fix stays off the map.
+- A fixed spot also stays off the map while its ellipse reaches over 300 m from its centre. A new
+  note can now and then widen an ellipse, and so take a doubtful spot off again.
+- A fresh bearing along an old line is a new observation, whoever took it.
+
+**Trades**
+- A mapmaker may pass on any note that they hold, and has one open offer to each rival at a time.
+- An offer can't be made or accepted after the season. A settled one isn't kept.
+
+**Commissions**
+- A destination is new if it's not a hilltop and has had no commission in that valley.
+- A trail needs its destination on its maker's map.
+- The same 20 hikers try every trail of a commission, so equal trails do equally well.
+- A hiker's compass is out by 0.7° and their stride by 1.2%, the same way on every leg. They give up
+  at the first obstacle. They've arrived if they end within 75 m of the destination, even if halted.
+- A trail's legs are shown only to its maker until the commission closes, and then to the valley.
+- The season's end awards each open commission. One that no hiker reached is paid to nobody.
+- Equal scores are listed by name.
+
+**Limits**
+- A valley has at most 16 mapmakers. A member hosts at most 200 valleys, and plays in at most 200.
+- Valleys and accounts can't be deleted, and nobody leaves a valley.
