@@ -50,13 +50,6 @@ spec fn marks_only_known(is_fixed: [Bool], fixes: [Fix]) -> Bool {
   }
 }
 
-proof fn one_more_fix(fixes: [Fix], fix: Fix, rays: [Ray]) {
-  require is_well_founded(fixes, rays), follows_from(fix, fixes, rays)
-  claim is_well_founded(fixes + [fix], rays)
-
-  prove every i in 0..=fixes.size { (fixes + [fix])[..i] == fixes[..i] }
-}
-
 // Returns the spots that the rays fix, in an order in which they can be worked out.
 pub fn find_fixes(rays: [Ray], spot_count: Size) -> List<Fix> {
   claim is_well_founded(result, rays)
@@ -73,8 +66,6 @@ pub fn find_fixes(rays: [Ray], spot_count: Size) -> List<Fix> {
 
     found = fixes.size
     for spot in 0..spot_count {
-      invariant is_well_founded(fixes, rays) and marks_only_known(is_fixed, fixes)
-
       if is_fixed[spot] { continue }
       anchored = touching[spot].map(i => rays[i]).filter(ray => {
         (ray.from == spot and is_fixed[ray.to]) or (ray.to == spot and is_fixed[ray.from])
@@ -83,7 +74,6 @@ pub fn find_fixes(rays: [Ray], spot_count: Size) -> List<Fix> {
       (first, second) = crossing_pair(anchored) else continue
       fix = Fix { spot, first, second }
       prove follows_from(fix, fixes, rays)
-      proof one_more_fix(fixes, fix, rays)
       fixes.push(fix)
       is_fixed[spot] = true
     }

@@ -101,10 +101,10 @@ fn misses(line: Line, cell: Cell, height: u16) -> Bool {
     or passes_over(dx, rise, west, top)
     or passes_over(dy, rise, south, top)
 
+  // There's a step for each view: from above, from the south and from the east.
   prove every part: Int, whole: Int {
     if is_missed { not is_buried(line, part, whole, cell, height) }
   } by {
-    stays_between(line.from_altitude, line.to_altitude, height, part, whole)
     beside_is_outside(dx, dy, west, south, part, whole)
     over_is_outside(dx, rise, west, top, part, whole)
     over_is_outside(dy, rise, south, top, part, whole)
@@ -135,27 +135,11 @@ spec fn is_between(line: Line, cell: Cell) -> Bool {
     and min(first.column, last.column) <= cell.column <= max(first.column, last.column)
 }
 
-// If both ends of a line are on one side of a bound, then so is all of it.
-proof fn stays_between(start: Int, end: Int, bound: Int, part: Int, whole: Int) {
-  claim if 0 <= part <= whole and bound <= min(start, end) {
-    bound * whole <= along(start, end, part, whole)
-  }
-
-  claim if 0 <= part <= whole and 0 < whole and max(start, end) < bound {
-    along(start, end, part, whole) < bound * whole
-  }
-}
-
 proof fn misses_cells_elsewhere(line: Line, cell: Cell, height: Int) {
   claim if not is_between(line, cell) { passes_above(line, cell, height) }
 
   prove every part: Int, whole: Int {
     if not is_between(line, cell) { not is_buried(line, part, whole, cell, height) }
-  } by {
-    stays_between(line.from.x, line.to.x, cell.column * cell_size, part, whole)
-    stays_between(line.from.x, line.to.x, cell.column * cell_size + cell_size, part, whole)
-    stays_between(line.from.y, line.to.y, cell.row * cell_size, part, whole)
-    stays_between(line.from.y, line.to.y, cell.row * cell_size + cell_size, part, whole)
   }
 }
 
@@ -175,9 +159,6 @@ proof fn beside_is_outside(
   claim if is_across(dx, west, part, whole) and is_across(dy, south, part, whole) {
     not passes_beside(dx, dy, west, south)
   }
-
-  scaled_is_between(dx, west, dy, part, whole)
-  scaled_is_between(dy, south, dx, part, whole)
 }
 
 proof fn over_is_outside(
@@ -190,14 +171,5 @@ proof fn over_is_outside(
 ) {
   claim if is_across(run, edge, part, whole) and passes_over(run, rise, edge, top) {
     top * whole <= part * rise
-  }
-
-  scaled_is_between(run, edge, rise, part, whole)
-}
-
-proof fn scaled_is_between(run: Int, edge: Int, factor: Int, part: Int, whole: Int) {
-  claim if is_across(run, edge, part, whole) {
-    min(factor * edge, factor * (edge + cell_size)) * whole <= part * run * factor
-      and part * run * factor <= max(factor * edge, factor * (edge + cell_size)) * whole
   }
 }
