@@ -57,7 +57,10 @@ fn explore(real: Ground, seed: Int, days: Int, metres: travel.Metres) -> List<Ch
   for _ in 0..days {
     from = rng.choice(latest.landmarks) else panic("the hilltops are on every map")
     legs = List.filled_by(4, _ => Leg { bearing: Degrees.units(rng.below(3_600)), metres })
-    for stop in surveyor.walk(real, from.landmark, legs, edit rng) { book.push((book.size, stop)) }
+    for visit in surveyor.walk(real, from.landmark, legs, edit rng) {
+      book.push((book.size, visit.stop))
+    }
+
     latest = draw(given, book)
     charts.push(latest)
   }

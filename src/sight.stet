@@ -5,14 +5,14 @@ import ./landmarks { Landmark }
 
 const eye_height = 2
 
-pub type Altitude = Int where 0 <= it <= 100_000
+type Altitude = Int where 0 <= it <= 100_000
 type Offset = Int where -100_000 <= it <= 100_000
 
 // A straight line through the air, from above one point to above another.
-pub data Line { from: Point, from_altitude: Altitude, to: Point, to_altitude: Altitude }
+data Line { from: Point, from_altitude: Altitude, to: Point, to_altitude: Altitude }
 
 // The line from a surveyor's eye to the top of a landmark.
-pub fn line_of_sight(ground: Ground, standing_at: Point, landmark: Landmark) -> Line {
+fn line_of_sight(ground: Ground, standing_at: Point, landmark: Landmark) -> Line {
   site = ground.site(landmark)
   Line {
     from: standing_at,
@@ -28,7 +28,7 @@ spec fn along(start: Int, end: Int, part: Int, whole: Int) -> Int {
 }
 
 // Whether the point that's `part / whole` of the way along the line is inside a cell's column.
-pub spec fn is_buried(line: Line, part: Int, whole: Int, cell: Cell, height: Int) -> Bool {
+spec fn is_buried(line: Line, part: Int, whole: Int, cell: Cell, height: Int) -> Bool {
   (west, south) = (cell.column * cell_size, cell.row * cell_size)
   0 <= part <= whole
     and west * whole <= along(line.from.x, line.to.x, part, whole) < (west + cell_size) * whole
@@ -36,19 +36,35 @@ pub spec fn is_buried(line: Line, part: Int, whole: Int, cell: Cell, height: Int
     and along(line.from_altitude, line.to_altitude, part, whole) < height * whole
 }
 
-pub spec fn passes_above(line: Line, cell: Cell, height: Int) -> Bool {
+spec fn passes_above(line: Line, cell: Cell, height: Int) -> Bool {
   every part: Int, whole: Int { not is_buried(line, part, whole, cell, height) }
 }
 
 // No point of the line is under the ground.
-pub spec fn is_above_ground(terrain: Terrain, line: Line) -> Bool {
-  every cell: Cell { passes_above(line, cell, terrain.height(cell)) }
+spec fn is_above_ground(terrain: Terrain, line: Line) -> Bool {
+  every cell: Cell {
+    passes_above(line, cell, terrain.heights[cell.row * 160 + cell.column])
+  }
+}
+
+spec fn height_under(terrain: Terrain, place: Point) -> Int {
+  terrain.heights[place.y / 25 * 160 + place.x / 25]
+}
+
+// No ground is between an eye that's 2 m above `place` and the landmark's top. This calls none of
+// the code's helpers, so a slip in one of those can't move the line too.
+pub spec fn is_in_view(ground: Ground, place: Point, landmark: Landmark) -> Bool {
+  site = ground.sites[Int(landmark)]
+  is_above_ground(ground.terrain, Line {
+    from: place,
+    from_altitude: height_under(ground.terrain, place) + 2,
+    to: site,
+    to_altitude: height_under(ground.terrain, site) + landmark.height,
+  })
 }
 
 pub fn can_see(ground: Ground, standing_at: Point, landmark: Landmark) -> Bool {
-  claim if result {
-    is_above_ground(ground.terrain, line_of_sight(ground, standing_at, landmark))
-  }
+  claim if result { is_in_view(ground, standing_at, landmark) }
 
   is_clear(ground.terrain, line_of_sight(ground, standing_at, landmark))
 }

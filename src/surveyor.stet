@@ -4,7 +4,7 @@ import ./compass { compass_error, slight_error }
 import ./ground { Ground, Point }
 import ./landmarks { Landmark }
 import ./notes { Sighting, Stop }
-import ./sight { is_above_ground, line_of_sight }
+import ./sight { is_in_view }
 import ./travel { Drift, Leg }
 
 // The standard deviation of a surveyor's stride, as a share of its length.
@@ -13,34 +13,58 @@ const stride_error = 0.03
 // A surveyor who stops this close to a landmark goes and stands at it.
 const reach = 60
 
-// Returns a stop at the start, and one at the end of each leg. A surveyor who's halted stops there,
-// and begins the next leg from there.
-pub fn walk(ground: Ground, start: Landmark, legs: [Leg], edit rng: Rng) -> List<Stop> {
+// A stop, with the truth that its note leaves out: where the surveyor really stood, and how far out
+// their compass and stride were on the way there.
+pub type Visit { place: Point, drift: Drift, pub readonly stop: Stop }
+
+// Each landmark that was sighted is in view from where the surveyor stood. If the note says that
+// they stood at a landmark, they did.
+pub spec fn Visit.is_true_to(self, ground: Ground) -> Bool {
+  (if @stop.at is some(landmark) { @place == ground.sites[Int(landmark)] })
+    and every sighting in @stop.sightings { is_in_view(ground, @place, sighting.landmark) }
+}
+
+// The surveyor stood where the leg took them, or at a landmark within 60 m of there.
+spec fn Visit.follows(self, earlier: Visit, leg: Leg, ground: Ground) -> Bool {
+  end = travel.follow(ground.terrain, earlier.place, leg, @drift)
+  (dx, dy) = (@place.x - end.at.x, @place.y - end.at.y)
+  @stop.halted_by == end.halted_by
+    and if @stop.at is none { @place == end.at } else { dx * dx + dy * dy <= 60 * 60 }
+}
+
+// Returns a visit to the start, and one to the end of each leg. A surveyor who's halted stops
+// there, and begins the next leg from there.
+pub fn walk(ground: Ground, start: Landmark, legs: [Leg], edit rng: Rng) -> List<Visit> {
   claim result.size == legs.size + 1
+  claim every visit in result { visit.is_true_to(ground) }
+  claim result[0].stop.at == some(start)
+  claim every i, leg in legs { result[i + 1].follows(result[i], leg, ground) }
 
-  var here = ground.site(start)
-  var stops: List<Stop> = [
-    Stop { at: start, paced: 0, halted_by: none, sightings: look_around(ground, here, edit rng) },
-  ]
+  place = ground.site(start)
+  sightings = look_around(ground, place, edit rng)
+  stop = Stop { at: start, paced: 0, halted_by: none, sightings }
+  var visits: List<Visit> = [Visit { place, drift: Drift {}, stop }]
+  for i, leg in legs { visits.push(walk_on(ground, visits[i], leg, edit rng)) }
+  visits
+}
 
-  for leg in legs {
-    degrees = slight_error(edit rng, compass_error)
-    stride = slight_error(edit rng, stride_error)
-    progress = travel.follow(ground.terrain, here, leg, Drift { degrees, stride })
-    covered = (progress.at.vector() - here.vector()).length() / (1.0 + stride)
-    paced = if progress.halted_by is none {
-      leg.metres
-    } else {
-      covered.round().to_int() else panic("the valley is small")
-    }
+fn walk_on(ground: Ground, from: Visit, leg: Leg, edit rng: Rng) -> Visit {
+  claim result.is_true_to(ground) and result.follows(from, leg, ground)
 
-    at = landmark_in_reach(ground, progress.at)
-    here = if at is some(landmark) { ground.site(landmark) } else { progress.at }
-    sightings = look_around(ground, here, edit rng)
-    stops.push(Stop { at, paced, halted_by: progress.halted_by, sightings })
+  degrees = slight_error(edit rng, compass_error)
+  drift = Drift { degrees, stride: slight_error(edit rng, stride_error) }
+  progress = travel.follow(ground.terrain, from.place, leg, drift)
+  covered = (progress.at.vector() - from.place.vector()).length() / (1.0 + drift.stride)
+  paced = if progress.halted_by is none {
+    leg.metres
+  } else {
+    covered.round().to_int() else panic("the valley is small")
   }
 
-  stops
+  at = landmark_in_reach(ground, progress.at)
+  place = if at is some(landmark) { ground.site(landmark) } else { progress.at }
+  sightings = look_around(ground, place, edit rng)
+  Visit { place, drift, stop: Stop { at, paced, halted_by: progress.halted_by, sightings } }
 }
 
 fn landmark_in_reach(ground: Ground, here: Point) -> Landmark? {
@@ -58,9 +82,7 @@ fn landmark_in_reach(ground: Ground, here: Point) -> Landmark? {
 // Takes a bearing to each landmark that's in sight, apart from one that the surveyor is standing
 // at.
 fn look_around(ground: Ground, here: Point, edit rng: Rng) -> List<Sighting> {
-  claim every sighting in result {
-    is_above_ground(ground.terrain, line_of_sight(ground, here, sighting.landmark))
-  }
+  claim every sighting in result { is_in_view(ground, here, sighting.landmark) }
 
   var sightings = List<Sighting>()
   for landmark in Landmark.all {

@@ -9,7 +9,7 @@ fn orchard(height_of: fn(Cell) -> u16) -> Ground {
 test "on a plain every other landmark is sighted, within three degrees" (seed: u64) {
   plain = orchard(_ => 10)
   var rng = random.new(seed)
-  [stop] = walk(plain, :beacon_hill, [], edit rng) else panic("there's one stop")
+  [Visit { stop, .. }] = walk(plain, :beacon_hill, [], edit rng) else panic("there's one stop")
   expect stop.sightings.map(it => it.landmark) == Landmark.all[1..]
   for sighting in stop.sightings {
     truth = plain.site(sighting.landmark).vector() - plain.site(:beacon_hill).vector()
@@ -24,7 +24,7 @@ test "a wall halts a leg and hides what's behind it, and the next leg goes on fr
   walled = orchard(cell => if cell.column == 32 { 500 } else { 10 })  // from x = 800
   var rng = random.new(seed)
   legs = [Leg { bearing: 90.0, metres: 900 }, Leg { bearing: 333.5, metres: 670 }]
-  stops = walk(walled, :beacon_hill, legs, edit rng)
+  stops = walk(walled, :beacon_hill, legs, edit rng).map(visit => visit.stop)
   expect stops[1].halted_by == some(:cliff) and 270 < stops[1].paced < 335 and stops[1].at is none
   expect stops[2].halted_by is none and stops[2].paced == 670
   expect stops[1].sightings.size == 4
@@ -40,6 +40,6 @@ test "a surveyor goes to a landmark that's close, unless there's water in betwee
   expect landmark_in_reach(moated, Point { x: 560, y: 500 }) is none
 
   var rng = random.new(1)
-  stop = walk(plain, :beacon_hill, [Leg { bearing: 90.0, metres: 600 }], edit rng)[1]
+  stop = walk(plain, :beacon_hill, [Leg { bearing: 90.0, metres: 600 }], edit rng)[1].stop
   expect stop.at == some(:crown_hill) and stop.sightings.size == 23
 }

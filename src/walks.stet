@@ -71,8 +71,8 @@ fn order(caller: SignedIn<Text>, request: Request, valley: Str, wanted: Order) -
     }
 
     var rng = random.new(seed), written = List<NoteReply>()
-    for stop in surveyor.walk(state.ground(valley), from, wanted.legs, edit rng) {
-      note = Note { author: seat.mapmaker.name, day, stop }
+    for visit in surveyor.walk(state.ground(valley), from, wanted.legs, edit rng) {
+      note = Note { author: seat.mapmaker.name, day, stop: visit.stop }
       written.push(NoteReply(state.add_note(valley, note), note))
     }
 
