@@ -6,6 +6,7 @@ import ./hikers { Report }
 import ./judging { Entry }
 import ./landmarks { Landmark }
 import ./notes { Note, Notebook }
+import ./surveyor { Visit }
 import ./travel { Leg }
 
 pub const longest_season = 100
@@ -125,10 +126,29 @@ pub fn State.note(self, valley: Str, number: Int) -> Note {
   @notes.get((valley, number)) else panic("a notebook only has the numbers of real notes")
 }
 
-// Returns the new note's number.
-pub fn State.add_note(edit self, valley: Str, take note: Note) -> Int {
+// What claims call the rows of those two private tables.
+pub spec fn State.saved_ground(self, valley: Str) -> Ground? { @grounds.row(valley) }
+
+pub spec fn State.saved_note(self, valley: Str, number: Int) -> Note? {
+  @notes.row((valley, number))
+}
+
+pub spec fn State.has_note(self, valley: Str, member: Str, number: Int) -> Bool {
+  @mapmakers.row((valley, member)) is some(it) and it.notebook.numbers.has(number)
+}
+
+// Saves the note of a visit, and returns its number. No other code writes a note.
+pub fn State.add_note(edit self, valley: Str, author: Str, day: Int, visit: Visit) -> Int {
+  // Nobody sights a landmark through the ground of the valley that they're playing in.
+  proved require @saved_ground(valley) is some(real) and visit.is_true_to(real)
+  claim (old self).saved_note(valley, result) is none
+  claim @saved_note(valley, result) == Note { author, day, stop: visit.stop }
+  claim every other: Int {
+    other == result or @saved_note(valley, other) == (old self).saved_note(valley, other)
+  }
+
   number = @notes.count_under(valley) + 1
-  @notes.insert((valley, number), note)
+  @notes.insert((valley, number), Note { author, day, stop: visit.stop })
   number
 }
 

@@ -12,8 +12,15 @@ fn note_by(author: Str, day: Int) -> Note {
   Note { author, day, stop: Stop { at: none, paced: 0, halted_by: none, sightings: [] } }
 }
 
+// `add_note` only takes a real visit, so these tests write their notes themselves.
+fn write_note(edit state: State, note: Note) -> Int {
+  number = state.notes.count_under("v") + 1
+  state.notes.insert(("v", number), note)
+  number
+}
+
 fn take_walk(edit state: State, name: Str, day: Int) {
-  number = state.add_note("v", note_by(name, day))
+  number = write_note(edit state, note_by(name, day))
   state.walks.put(("v", name, day), Walk { notes: [number] })
   _ = state.mapmakers.update(("v", name), it => it.notebook.add([number]))
 }
@@ -110,7 +117,7 @@ test "a mapmaker has one walk a day" {
 
 test "a note is written on a walk, and never changes" {
   name = each("ann", "bo")
-  expect broken_by(name, state => { _ = state.add_note("v", state.note("v", 1)) })
+  expect broken_by(name, state => { _ = write_note(edit state, state.note("v", 1)) })
     .contains("a note is")
   expect broken_by(name, state => state.notes.put(("v", 1), note_by("cy", 1))).contains("a note is")
   expect broken_by(name, state => state.notes.remove(("v", 1))).contains("a note is")

@@ -4,14 +4,14 @@ import json { Json }
 import random
 import server/http { Created, Reply, Request, Response, SignedIn }
 import server/verbs { Verbs }
-import ./access
+import ./access { Seat }
 import ./ground { Obstacle }
 import ./landmarks { Landmark }
 import ./maps
 import ./notes { Note, Sighting }
 import ./paging { Page }
 import ./luck { Luck }
-import ./state { database, Walk }
+import ./state { database, State, Walk }
 import ./surveyor
 import ./travel { Leg }
 import ./valleys
@@ -61,8 +61,7 @@ fn order(caller: SignedIn<Text>, request: Request, valley: Str, wanted: Order) -
   database.write(request, caller, (state, tx) => {
     seat = access.seat(state, valley, tx.user_id)
     valleys.check_in_season(seat.valley)
-    day = seat.valley.day
-    if state.walks.has((valley, tx.user_id, day)) {
+    if state.walks.has((valley, tx.user_id, seat.valley.day)) {
       fail error.conflict("you have had today's walk", code: "already_walked")
     }
 
@@ -70,17 +69,62 @@ fn order(caller: SignedIn<Text>, request: Request, valley: Str, wanted: Order) -
       fail error.conflict("a walk starts at a landmark on your map", code: "not_on_map")
     }
 
-    var rng = random.new(seed), written = List<NoteReply>()
-    for visit in surveyor.walk(state.ground(valley), from, wanted.legs, edit rng) {
-      note = Note { author: seat.mapmaker.name, day, stop: visit.stop }
-      written.push(NoteReply(state.add_note(valley, note), note))
+    Created(NotesReply { notes: take_walk(edit state, seat, from, wanted.legs, seed) }).respond()
+  })
+}
+
+// Walks the valley's ground, saves a note of each stop, and returns those notes.
+fn take_walk(
+  edit state: State,
+  seat: Seat,
+  from: Landmark,
+  legs: [Leg],
+  seed: u64,
+) -> List<NoteReply> {
+  // The reply has a new note for each stop, just as it was saved, and nothing else.
+  claim result.size == legs.size + 1 and result[0].at == some(from)
+  claim every shown in result {
+    (old state).saved_note(seat.valley_id, shown.number) is none
+      and state.saved_note(seat.valley_id, shown.number) is some(saved)
+      and shown == NoteReply(shown.number, saved)
+  }
+
+  // The walker gains just those notes, and nobody else gains any.
+  claim every number: Int {
+    if (old state).mapmakers.row((seat.valley_id, seat.member)) is not none {
+      state.has_note(seat.valley_id, seat.member, number)
+        == ((old state).has_note(seat.valley_id, seat.member, number)
+          or result.any(it => it.number == number))
+    }
+  }
+
+  claim state.mapmakers.differs_only_at((old state).mapmakers, (seat.valley_id, seat.member))
+
+  (valley, member, day) = (seat.valley_id, seat.member, seat.valley.day)
+  var rng = random.new(seed), written = List<NoteReply>()
+  visits = surveyor.walk(state.ground(valley), from, legs, edit rng)
+  for done, visit in visits {
+    invariant written.size == done and (done == 0 or written[0].at == some(from))
+    invariant every number: Int {
+      if (old state).saved_note(valley, number) is not none {
+        state.saved_note(valley, number) is not none
+      }
     }
 
-    numbers = written.map(it => it.number)
-    state.walks.insert((valley, tx.user_id, day), Walk { notes: numbers })
-    _ = state.mapmakers.update((valley, tx.user_id), mapmaker => mapmaker.notebook.add(numbers))
-    Created(NotesReply { notes: written }).respond()
-  })
+    invariant every shown in written {
+      (old state).saved_note(valley, shown.number) is none
+        and state.saved_note(valley, shown.number) is some(saved)
+        and shown == NoteReply(shown.number, saved)
+    }
+
+    number = state.add_note(valley, seat.mapmaker.name, day, visit)
+    written.push(NoteReply(number, Note { author: seat.mapmaker.name, day, stop: visit.stop }))
+  }
+
+  numbers = written.map(it => it.number)
+  state.walks.insert((valley, member, day), Walk { notes: numbers })
+  _ = state.mapmakers.update((valley, member), mapmaker => mapmaker.notebook.add(numbers))
+  written
 }
 
 fn list_notes(caller: SignedIn<Text>, request: Request, valley: Str, page: Page) -> NotesReply {
