@@ -57,6 +57,14 @@ pub data Report is Json { arrived: Int, lost: Int, halted: List<Holdup> }
 
 // A seed picks the party. Each hiker is out by the same amounts all the way, so that chopping a
 // trail into short legs doesn't average their errors away.
+fn party_of(seed: u64) -> List<Drift> {
+  var rng = random.new(seed)
+  List.filled_by(party_size, _ => {
+    degrees = slight_error(edit rng, compass_error)
+    Drift { degrees, stride: slight_error(edit rng, stride_error) }
+  })
+}
+
 pub fn send(
   ground: Ground,
   from: Landmark,
@@ -66,12 +74,12 @@ pub fn send(
 ) -> Report {
   claim 0 <= result.arrived <= 20
 
-  var rng = random.new(seed)
-  endings = List.filled_by(party_size, _ => {
-    degrees = slight_error(edit rng, compass_error)
-    hike(ground, from, legs, Drift { degrees, stride: slight_error(edit rng, stride_error) })
-  })
+  // Arrivals are counted at the real destination, and not where a map puts it.
+  claim before report_on(endings, goal) {
+    endings.size == 20 and goal == ground.sites[Int(destination)]
+  }
 
+  endings = party_of(seed).map(drift => hike(ground, from, legs, drift))
   report_on(endings, ground.site(destination))
 }
 

@@ -1,4 +1,6 @@
+import vectors { vec2 }
 import ./ground { Cell, Terrain }
+import ./scatter { scatter_by }
 
 // The landmarks stand in four rows of six, 600 m apart, beginning with Beacon Hill at (500, 500).
 fn orchard(height_of: fn(Cell) -> u16) -> Ground {
@@ -42,4 +44,44 @@ test "a surveyor goes to a landmark that's close, unless there's water in betwee
   var rng = random.new(1)
   stop = walk(plain, :beacon_hill, [Leg { bearing: 90.0, metres: 600 }], edit rng)[1].stop
   expect stop.at == some(:crown_hill) and stop.sightings.size == 23
+}
+
+// Where 600 walks that are ordered 2 km east from (500, 500) really end, and their notes there.
+fn walks_east(height_of: fn(Cell) -> u16) -> List<Visit> {
+  // All the landmarks stand at the start, so that none draws the surveyor aside.
+  real = Ground { terrain: Terrain(height_of), sites: List.filled(24, Point { x: 500, y: 500 }) }
+  var rng = random.new(1)
+  List.filled_by(600, _ => {
+    walk(real, :beacon_hill, [Leg { bearing: 90.0, metres: 2_000 }], edit rng)[1]
+  })
+}
+
+test "a leg is walked with a compass that's out by 1°, and a stride that's out by 3%" {
+  offsets = walks_east(_ => 10).map(visit => visit.place.vector() - vec2(500.0, 500.0))
+  expect scatter_by(offsets.map(it => it.y.atan2(it.x).to_degrees()), 1.0)
+  expect scatter_by(offsets.map(it => it.length() / 2_000.0 - 1.0), 0.03)
+}
+
+test "a halted surveyor's paces are out by 3% too, so they don't give away the real distance" {
+  visits = walks_east(cell => if cell.column == 60 { 0 } else { 10 })  // from x = 1500
+  expect visits.all(visit => visit.place.x == 1_499)
+  expect scatter_by(visits.map(visit => F64(visit.stop.paced) / 999.0 - 1.0), 0.03)
+}
+
+test "each bearing is taken from where the surveyor really stands, with its own error of 1°" {
+  plain = orchard(_ => 10)
+  var rng = random.new(1), errors = List<F64>(), changes = List<F64>()
+  for _ in 0..40 {
+    visit = walk(plain, :beacon_hill, [Leg { bearing: 20.0, metres: 1_000 }], edit rng)[1]
+    for i, sighting in visit.stop.sightings {
+      truth = plain.site(sighting.landmark).vector() - visit.place.vector()
+      read = compass.direction(compass.degrees_of(sighting.bearing))
+      error = read.cross(truth).atan2(read.dot(truth)).to_degrees()
+      if i > 0 { changes.push(error - errors[errors.size - 1]) }
+      errors.push(error)
+    }
+  }
+
+  expect scatter_by(errors, 1.0) and errors.all(error => error.abs() <= 3.051)
+  expect scatter_by(changes, (2.0).sqrt())
 }
