@@ -32,12 +32,43 @@ pub fn Chart.find(self, landmark: Landmark) -> Placed? {
   @landmarks.first_where(placed => placed.landmark == landmark)
 }
 
+// Where the note at this position was written. A stop at a landmark is that landmark, and any other
+// is a spot of its own, numbered after the 24 landmarks.
+spec fn spot_of(notes: [(Int, Stop)], i: Int) -> Int {
+  if notes.get(i)?.1.at is some(landmark) { Int(landmark) } else { 24 + i }
+}
+
+// Each bearing in the notes, once, with the spots that it was taken from and to.
+spec fn bearings_in(notes: [(Int, Stop)]) -> [(Int, Int, Bearing)] {
+  (_, stop) = notes.last() else return []
+  from = spot_of(notes, notes.size - 1)
+  bearings_in(notes[..notes.size - 1])
+    + stop.sightings.map(sighting => (from, Int(sighting.landmark), sighting.bearing))
+}
+
+spec fn are_bearings_in(rays: [Ray], notes: [(Int, Stop)]) -> Bool {
+  rays.map(ray => (Int(ray.from), Int(ray.to), ray.bearing)) == bearings_in(notes)
+}
+
 // `notes` has each note's number and stop.
 pub fn draw(hilltops: [Point; 2], notes: [(Int, Stop)]) -> Chart {
   // A landmark is on the map only if it was given, or the notes' bearings fix it.
   claim every placed in result.landmarks {
-    placed.landmark.is_hilltop() or fixes_in(notes).any(fix => fix.spot == Int(placed.landmark))
+    placed.landmark is :beacon_hill | :crown_hill
+      or fixes_in(notes).any(fix => fix.spot == Int(placed.landmark))
   }
+
+  // So is a stop, and it has the number of the note that was written there.
+  claim every placed in result.stops {
+    fixes_in(notes).any(fix => notes.get(fix.spot - 24)?.0 == placed.note)
+  }
+
+  // No ellipse reaches over 300 m from its centre.
+  claim every placed in result.landmarks { placed.error.major <= 300 }
+  claim every placed in result.stops { placed.error.major <= 300 }
+
+  // The fit is given each of the notes' bearings once, and no others.
+  claim before fit.estimate(_, fitted, _, _) { are_bearings_in(fitted, notes) }
 
   (rays, fixes) = (rays_in(notes), fixes_in(notes))
   given = [hilltops[0].vector(), hilltops[1].vector()]
@@ -71,13 +102,14 @@ pub fn draw(hilltops: [Point; 2], notes: [(Int, Stop)]) -> Chart {
   Chart { landmarks, unplaced, stops: stops.sorted_by(stop => stop.note) }
 }
 
-// A ray for each sighting. A stop at a landmark is that landmark, and any other is a spot of its
-// own.
 fn rays_in(notes: [(Int, Stop)]) -> List<Ray> {
   claim result.size == notes.sum(note => note.1.sightings.size)
+  claim are_bearings_in(result, notes)
 
   var rays = List<Ray>()
   for i, (_, stop) in notes {
+    invariant are_bearings_in(rays, notes[..i])
+
     from = if stop.at is some(landmark) { Int(landmark) } else { first_stop + i }
     for sighting in stop.sightings {
       rays.push(Ray { from, to: Int(sighting.landmark), bearing: sighting.bearing })
@@ -95,6 +127,8 @@ fn fixes_in(notes: [(Int, Stop)]) -> List<Fix> {
 
 // Returns x, y and their error, or none if that's too wide for the map.
 fn plot(estimate: Estimate) -> (Int, Int, Ellipse)? {
+  claim if result is some((_, _, error)) { error.major <= 300 }
+
   Block { xx, xy, yy, .. } = estimate.covariance
   (mean, spread) = ((xx + yy) / 2.0, vec2((xx - yy) / 2.0, xy).length())
 

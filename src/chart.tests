@@ -45,6 +45,43 @@ test "the ellipse is longest along the rays, and one that's too long keeps a lan
   }
 }
 
+test "a landmark or a stop is on the map with an ellipse of up to 300 m, and no wider" {
+  // The ellipse reaches 30.21 m over the square of the sine of the lean: 296.9 m, or 303.2 m.
+  (lean, major) = each((186, some(297)), (184, none))
+  from_beacon = stop_at(:beacon_hill, [(:needle, Degrees.units(lean))])
+  from_crown = stop_at(:crown_hill, [(:needle, Degrees.units(3_600 - lean))])
+  looking_back = stop_at(none, [
+    (:beacon_hill, Degrees.units(1_800 + lean)),
+    (:crown_hill, Degrees.units(1_800 - lean)),
+  ])
+
+  drawn = draw(two_hills, [(1, from_beacon), (2, from_crown), (3, looking_back)])
+  expect drawn.find(:needle)?.error.major == major and drawn.stops.first()?.error.major == major
+  expect drawn.unplaced.size == if major is none { 1 } else { 0 }
+
+  for (reach, plotted) in [(299.9, some(300)), (300.1, none)] {
+    covariance = Block.diagonal(reach * reach / 5.991)
+    expect plot(Estimate { position: vec2(0.0, 0.0), covariance }).map(it => it.2.major) == plotted
+  }
+}
+
+test "each stop has its own note's number and obstacle, oldest first" {
+  // The first stop can't be fixed until the others have fixed the needle.
+  late = stop_at(none, [(:beacon_hill, 180.0), (:needle, 90.0)])
+  from_beacon = stop_at(:beacon_hill, [(:needle, 45.0)])
+  early = stop_at(none, [(:beacon_hill, 296.6), (:crown_hill, 63.4), (:needle, 0.0)])
+  loose = stop_at(none, [(:crown_hill, 10.0)])
+  drawn = draw(two_hills, [
+    (4, Stop { ..late, halted_by: :water }),
+    (7, from_beacon),
+    (8, loose),
+    (9, early),
+  ])
+
+  expect drawn.stops.map(it => (it.note, it.x, it.y, it.halted_by))
+    == [(4, 1_000, 2_000, some(:water)), (9, 2_000, 499, none)]
+}
+
 test "even bearings that make no sense give a map" (stops: [Stop]) {
   expect draw(two_hills, List.filled_by(stops.size, i => (i, stops[i]))).landmarks.size >= 2
 }

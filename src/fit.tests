@@ -68,3 +68,10 @@ test "the stated covariance is how far repeated surveys really scatter" {
     expect 0.85 < ratio.xx < 1.15 and 0.85 < ratio.yy < 1.15
   }
 }
+
+test "bearings that disagree by more than compasses explain make a fit less certain" {
+  // These miss by 3° each, so the four rays miss by 4.5 variances on average.
+  again = [Ray { from: 0, to: 2, bearing: 42.0 }, Ray { from: 0, to: 2, bearing: 48.0 }]
+  found = fit_all(again + [right_angle[1], right_angle[1]]).get(2) else panic("it's fixed")
+  expect (found.variance() / (24.68 * 24.68) - 4.5).abs() < 0.02
+}
