@@ -4,7 +4,7 @@ import error
 import json { Json }
 import ./ground { Ground }
 import ./landmarks { Landmark }
-import ./notes { Note }
+import ./notes { Note, Stop }
 import ./state { Mapmaker, Offer, State, Trail, Valley }
 import ./travel { Leg }
 
@@ -45,6 +45,12 @@ pub fn note(state: State, holder: Seat, number: Int) -> Note {
 
   if not holder.mapmaker.notebook.numbers.has(number) { fail error.not_found() }
   state.note(holder.valley_id, number)
+}
+
+// Returns the number and the stop of every note in the mapmaker's own notebook, oldest first.
+pub fn stops_held(state: State, holder: Seat) -> List<(Int, Stop)> {
+  holder.mapmaker.notebook.in_order()
+    .map(number => (number, state.note(holder.valley_id, number).stop))
 }
 
 // What any mapmaker in the valley may know of a note, so as to ask for it. It has no bearings.

@@ -12,6 +12,7 @@ import server/saved_state
 import ./accounts
 import ./commissions
 import ./maps
+import ./round_trip
 import ./state { database }
 import ./trades
 import ./valleys

@@ -41,3 +41,13 @@ pub fn Notebook.in_order(self) -> List<Int> {
 
   @numbers.keys().sorted()
 }
+
+pub proof fn same_notes_have_one_order(a: Notebook, b: Notebook) {
+  claim if every number: Int { a.numbers.has(number) == b.numbers.has(number) } {
+    a.in_order() == b.in_order()
+  }
+
+  if every number: Int { a.numbers.has(number) == b.numbers.has(number) } {
+    same_members_sorted(a.in_order(), b.in_order(), (x, y) => x < y)
+  }
+}

@@ -156,6 +156,12 @@ pub fn State.mapmaker(self, valley: Str, member: Str) -> Mapmaker {
   @mapmakers.get((valley, member)) else panic("a mapmaker never leaves a valley")
 }
 
+pub fn State.add_to_notebook(edit self, valley: Str, member: Str, numbers: [Int]) {
+  var holder = @mapmaker(valley, member)
+  holder.notebook.add(numbers)
+  @mapmakers.put((valley, member), holder)
+}
+
 pub fn State.is_open(self, valley: Str, commission: Commission) -> Bool {
   commission.winner is none and @valleys.get(valley) is some(it) and not it.is_over
 }

@@ -94,27 +94,55 @@ fn list(caller: SignedIn<Text>, request: Request, valley: Str) -> OffersReply {
   })
 }
 
-data Receipt is Json { new_notes: List<Int>, already_held: List<Int> }
+pub data Receipt is Json { new_notes: List<Int>, already_held: List<Int> }
 
 fn accept(caller: SignedIn<Text>, request: Request, valley: Str, id: Str) -> Response {
   database.write(request, caller, (state, tx) => {
-    seat = access.seat(state, valley, tx.user_id)
-    offer = access.offer_to_accept(state, seat, id)
-    valleys.check_in_season(seat.valley)
-
-    var maker = state.mapmaker(valley, offer.from), taker = copy seat.mapmaker
-    receipt = Receipt {
-      new_notes: offer.gives.filter(number => not taker.notebook.numbers.has(number)),
-      already_held: offer.gives.filter(number => taker.notebook.numbers.has(number)),
-    }
-
-    taker.notebook.add(offer.gives)
-    maker.notebook.add(offer.wants)
-    state.mapmakers.put((valley, offer.from), maker)
-    state.mapmakers.put((valley, offer.to), taker)
-    state.offers.remove((valley, id))
-    http.json_of(200, receipt)
+    http.json_of(200, make_trade(edit state, valley, tx.user_id, id))
   })
+}
+
+// Whether the offer gets this member that note.
+pub spec fn is_owed(offer: Offer, member: Str, number: Int) -> Bool {
+  (member == offer.to and offer.gives.has(number))
+    or (member == offer.from and offer.wants.has(number))
+}
+
+pub fn make_trade(edit state: State, valley: Str, member: Str, id: Str) -> Receipt {
+  // The mapmaker that an offer was made to can accept it until the season is over. Nobody else can.
+  claim succeeds
+    == ((old state).offers.row((valley, id))?.to == member
+      and (old state).mapmakers.row((valley, member)) is not none
+      and (old state).valleys.row(valley)?.is_over == false)
+
+  // Each side gains just what it was promised, and no other notebook in the valley changes.
+  claim if succeeds and (old state).offers.row((valley, id)) is some(offer) {
+    every holder: Text, number: Int {
+      state.has_note(valley, holder, number)
+        == ((old state).has_note(valley, holder, number) or is_owed(offer, holder, number))
+    }
+  }
+
+  // No note is written, copied or changed, and the offer can't be accepted again.
+  claim every number: Int {
+    state.saved_note(valley, number) == (old state).saved_note(valley, number)
+  }
+
+  claim if succeeds { state.offers.row((valley, id)) is none }
+
+  seat = access.seat(state, valley, member)
+  offer = access.offer_to_accept(state, seat, id)
+  valleys.check_in_season(seat.valley)
+
+  state.add_to_notebook(valley, offer.to, offer.gives)
+  state.add_to_notebook(valley, offer.from, offer.wants)
+  state.offers.remove((valley, id))
+
+  held = seat.mapmaker.notebook.numbers
+  Receipt {
+    new_notes: offer.gives.filter(number => not held.has(number)),
+    already_held: offer.gives.filter(number => held.has(number)),
+  }
 }
 
 // Withdraws an offer, or declines it.

@@ -91,11 +91,9 @@ fn take_walk(
 
   // The walker gains just those notes, and nobody else gains any.
   claim every number: Int {
-    if (old state).mapmakers.row((seat.valley_id, seat.member)) is not none {
-      state.has_note(seat.valley_id, seat.member, number)
-        == ((old state).has_note(seat.valley_id, seat.member, number)
-          or result.any(it => it.number == number))
-    }
+    state.has_note(seat.valley_id, seat.member, number)
+      == ((old state).has_note(seat.valley_id, seat.member, number)
+        or result.any(it => it.number == number))
   }
 
   claim state.mapmakers.differs_only_at((old state).mapmakers, (seat.valley_id, seat.member))
@@ -123,7 +121,7 @@ fn take_walk(
 
   numbers = written.map(it => it.number)
   state.walks.insert((valley, member, day), Walk { notes: numbers })
-  _ = state.mapmakers.update((valley, member), mapmaker => mapmaker.notebook.add(numbers))
+  state.add_to_notebook(valley, member, numbers)
   written
 }
 
