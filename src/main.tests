@@ -331,6 +331,11 @@ test "an offer is of held notes, to one rival at a time, and can be declined" wi
     game.end_day()
     expect is_refusal(game.accept(game.bo, late), 409, "season_over")
     expect game.note_count(game.bo) == 0
+
+    // It can still be withdrawn, but no new one can be made.
+    expect game.ann.delete("{game.path}/offers/{late.text_at("id")}").status() == 204
+    expect is_refusal(game.offer(game.ann, "bo", [2], []), 409, "season_over")
+    expect game.get(game.bo, "/offers").int_at("offers.size") == 0
   })
 }
 

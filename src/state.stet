@@ -25,6 +25,16 @@ pub data Valley {
   is_over: Bool = false,
 }
 
+fn Valley.is_at_or_just_after(self, was: Valley) -> Bool {
+  if @day == was.day and @is_over == was.is_over { return true }
+  if was.is_over { return false }
+  if @is_over {
+    @day == was.day and was.day >= was.last_day
+  } else {
+    @day == was.day + 1 and @day <= was.last_day
+  }
+}
+
 pub data ValleyIndexes { host: store.Index<Text> }
 
 pub ValleyIndexes is store.Indexes<Text, Valley> {
@@ -204,6 +214,10 @@ fn traded_to(member: Str, valley: Str, user: Str, before: State, after: State) -
   owed
 }
 
+fn State.is_in_season(self, valley: Str) -> Bool {
+  @valleys.get(valley) is some(it) and not it.is_over
+}
+
 fn State.is_today(self, valley: Str, day: Int) -> Bool {
   @valleys.get(valley) is some(it) and it.day == day and not it.is_over
 }
@@ -221,6 +235,17 @@ pub State is saved_state.Stored {
     by_host = valleys.all_old_rows(before.valleys, valley => valley.host == tx.user_id)
       and valleys.all_new_values(before.valleys, valley => valley.host, id => id == tx.user_id)
     tx.guard_rule("only its host changes a valley", by_host)
+
+    // So no day comes twice, and the ground is shown only once the last has ended, for good.
+    runs_forward = valleys.all_changes(before.valleys, (_, earlier, later) => {
+      match (earlier, later) {
+        (none, some(opened)) => opened.day == 1 and not opened.is_over
+        (some(was), some(now)) => now.last_day == was.last_day and now.is_at_or_just_after(was)
+        (_, none) => false
+      }
+    })
+
+    tx.guard_rule("a season runs forward, a day at a time", runs_forward)
 
     tx.guard_rule("the ground never changes", grounds.all_old_rows(before.grounds, _ => false))
 
@@ -274,6 +299,22 @@ pub State is saved_state.Stored {
     })
 
     tx.guard_rule("a notebook only grows, by its owner's walk or an agreed trade", fairly_gained)
+
+    // An offer may still be withdrawn then.
+    in_season = mapmakers.all_changes(
+      before.mapmakers,
+      ((valley, _), _, _) => before.is_in_season(valley),
+    )
+      and offers.all_changes(
+        before.offers,
+        ((valley, _), _, later) => later is none or before.is_in_season(valley),
+      )
+      and commissions.all_changes(
+        before.commissions,
+        ((valley, _), _, _) => before.is_in_season(valley),
+      )
+
+    tx.guard_rule("nobody joins, trades or commissions after the season", in_season)
 
     from_host = commissions.all_changes(before.commissions, ((valley, _), _, _) => {
       valleys.get(valley) is some(it) and it.host == tx.user_id

@@ -219,3 +219,50 @@ test "a commission is awarded once, to its best trail" {
   expect broken_by("hal", state => state.commissions.put(("v", "needle"), to_bo))
     .contains("awarded once")
 }
+
+fn on_day(day: Day, is_over: Bool = false) -> Valley { Valley { ..valley_of("hal"), day, is_over } }
+
+// Returns the rule that's broken if the host changes the valley like this. Its last day is the 9th.
+fn broken_by_moving(earlier: Valley, later: Valley) -> Text {
+  var before = State {}
+  before.valleys.put("v", earlier)
+  broken_from(before, "hal", state => state.valleys.put("v", later))
+}
+
+test "a season runs forward, a day at a time" {
+  expect broken_by_moving(on_day(8), on_day(9)) == ""
+  expect broken_by_moving(on_day(9), on_day(9, is_over: true)) == ""
+  for (earlier, later) in [
+    (on_day(2), on_day(1)),
+    (on_day(2), on_day(4)),
+    (on_day(9), on_day(10)),
+    (on_day(8), on_day(8, is_over: true)),
+    (on_day(8), on_day(9, is_over: true)),
+    (on_day(9, is_over: true), on_day(9)),
+    (on_day(2), Valley { ..on_day(2), last_day: 2 }),
+  ] {
+    expect broken_by_moving(earlier, later).contains("runs forward")
+  }
+
+  expect broken_by("hal", state => state.valleys.put("w", on_day(2))).contains("runs forward")
+  expect broken_by("hal", state => state.valleys.remove("v")).contains("runs forward")
+}
+
+test "nobody joins, trades or commissions after the season" {
+  var over = game()
+  over.valleys.put("v", on_day(9, is_over: true))
+  for rule in [
+    broken_from(over, "cy", state => state.mapmakers.put(("v", "cy"), Mapmaker { name: "cy" })),
+    broken_from(over, "bo", state => state.offers.put(("v", "o"), gift)),
+    broken_from(over, "hal", state => state.commissions.put(("v", "needle"), to_needle)),
+  ] {
+    expect rule.contains("after the season")
+  }
+
+  over.offers.put(("v", "o"), gift)
+  expect broken_from(over, "bo", state => state.offers.remove(("v", "o"))) == ""
+  expect broken_from(over, "ann", state => {
+    state.offers.remove(("v", "o"))
+    give(edit state, "ann", [1])
+  }).contains("after the season")
+}
