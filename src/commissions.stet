@@ -12,7 +12,7 @@ import ./judging { Contest, Score }
 import ./landmarks { Landmark }
 import ./maps
 import ./luck { Luck }
-import ./state { Commission, database, Prize, State, Trail }
+import ./state { Commission, database, entries, Prize, State, Trail, trails_to }
 import ./travel { Leg }
 import ./valleys
 
@@ -37,8 +37,7 @@ fn describe(state: State, valley: Str, commission: Commission) -> CommissionRepl
 }
 
 fn find(state: State, valley: Str, destination: Str) -> Commission {
-  state.commissions.get((valley, destination))
-    else fail error.not_found("there's no such commission")
+  state.commission(valley, destination) else fail error.not_found("there's no such commission")
 }
 
 data NewCommission is Json { destination: Text, prize: Prize = 20 }
@@ -154,7 +153,7 @@ fn list_trails(
 ) -> TrailsReply {
   database.read(request, state => {
     _ = access.valley(state, valley, caller.id)
-    trails = state.trails_to(valley, find(state, valley, destination).destination)
+    trails = trails_to(state.trails, valley, find(state, valley, destination).destination)
     TrailsReply {
       trails: trails.map(
         ((number, trail)) => describe_trail(state, valley, number, trail, caller.id)
@@ -166,9 +165,8 @@ fn list_trails(
 fn award(caller: SignedIn<Text>, request: Request, valley: Str, destination: Str) -> Response {
   database.write(request, caller, (state, tx) => {
     _ = access.hosted_valley(state, valley, tx.user_id)
-    commission = find(state, valley, destination)
-    check_open(state, valley, commission)
-    awarded = state.award(valley, commission)
+    check_open(state, valley, find(state, valley, destination))
+    awarded = state.award(valley, destination)
     if awarded.winner is none {
       fail error.conflict("no hiker has arrived yet", code: "no_arrivals")
     }
@@ -185,7 +183,11 @@ fn show_standings(caller: SignedIn<Text>, request: Request, valley: Str) -> Stan
   database.read(request, state => {
     _ = access.valley(state, valley, caller.id)
     contests = state.commissions.all().under(valley).values().map(it => {
-      Contest { prize: it.prize, winner: it.winner, entries: state.entries(valley, it.destination) }
+      Contest {
+        prize: it.prize,
+        winner: it.winner,
+        entries: entries(state.trails, valley, it.destination),
+      }
     })
 
     standings = state.mapmakers.all().under(valley).to_list().map((((_, member), mapmaker)) => {

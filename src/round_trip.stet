@@ -3,7 +3,7 @@
 import ./maps
 import ./notes
 import ./state { State }
-import ./trades { is_owed }
+import ./trades
 
 // A trade that brings a mapmaker only notes that they already hold leaves their map just as it was,
 // whichever side of it they're on.
@@ -18,7 +18,7 @@ pub fn returning_notes_change_no_map(
 
   offer = state.offers.get((valley, id)) else return proof_only(true)
   spec is_nothing_new = every number: Int {
-    if is_owed(offer, viewer, number) { state.has_note(valley, viewer, number) }
+    if offer.owes(viewer, number) { state.has_note(valley, viewer, number) }
   }
 
   before = maps.map_for(state, valley, viewer) catch _ { return proof_only(true) }

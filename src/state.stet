@@ -59,6 +59,11 @@ pub data Offer { from: Text, to: Text, gives: List<Int>, wants: List<Int> }
 
 pub fn Offer.involves(self, member: Str) -> Bool { member == @from or member == @to }
 
+// Whether the offer would get this member that note.
+pub spec fn Offer.owes(self, member: Str, number: Int) -> Bool {
+  (member == @to and @gives.has(number)) or (member == @from and @wants.has(number))
+}
+
 pub data OfferIndexes { parties: store.Index<(Text, Text, Text)> }
 
 pub OfferIndexes is store.Indexes<(Text, Text), Offer> {
@@ -153,8 +158,8 @@ pub fn State.add_note(edit self, valley: Str, author: Str, day: Int, visit: Visi
   proved require @saved_ground(valley) is some(real) and visit.is_true_to(real)
   claim (old self).saved_note(valley, result) is none
   claim @saved_note(valley, result) == Note { author, day, stop: visit.stop }
-  claim every other: Int {
-    other == result or @saved_note(valley, other) == (old self).saved_note(valley, other)
+  claim every id: Text, other: Int {
+    (id == valley and other == result) or @saved_note(id, other) == (old self).saved_note(id, other)
   }
 
   number = @notes.count_under(valley) + 1
@@ -176,21 +181,33 @@ pub fn State.is_open(self, valley: Str, commission: Commission) -> Bool {
   commission.winner is none and @valleys.get(valley) is some(it) and not it.is_over
 }
 
+// The next two take just this table, so a proof can see that an award doesn't change their answers.
+pub type Trails = store.Table<(Text, Int), Trail, store.InMemory, TrailIndexes>
+
 // Returns each trail with its number, earliest first.
-pub fn State.trails_to(self, valley: Str, destination: Landmark) -> List<(Int, Trail)> {
-  rows = @trails.all_with_key(it => it.destination, (valley, destination.name)).to_list()
+pub fn trails_to(trails: Trails, valley: Str, destination: Landmark) -> List<(Int, Trail)> {
+  rows = trails.all_with_key(it => it.destination, (valley, destination.name)).to_list()
   rows.map((((_, number), trail)) => (number, trail))
 }
 
-pub fn State.entries(self, valley: Str, destination: Landmark) -> List<Entry> {
-  @trails_to(valley, destination)
+pub fn entries(trails: Trails, valley: Str, destination: Landmark) -> List<Entry> {
+  trails_to(trails, valley, destination)
     .map(((_, trail)) => Entry { maker: trail.maker, arrived: trail.report.arrived })
 }
 
-// Gives an open commission to its best trail. If no hiker has arrived, it stays as it is.
-pub fn State.award(edit self, valley: Str, take commission: Commission) -> Commission {
-  commission.winner = judging.winner(@entries(valley, commission.destination))
-  @commissions.put((valley, commission.destination.name), commission)
+pub fn State.commission(self, valley: Str, destination: Str) -> Commission? {
+  found = try @commissions.get((valley, destination))
+  if found.destination.name != destination { panic("a commission is kept under its destination") }
+  found
+}
+
+// Gives a commission to its best trail. If it has a winner, or no hiker has arrived, it stays as it
+// is.
+pub fn State.award(edit self, valley: Str, destination: Str) -> Commission {
+  var commission = @commission(valley, destination) else panic("the commission exists")
+  if commission.winner is not none { return commission }
+  commission.winner = judging.winner(entries(@trails, valley, commission.destination))
+  @commissions.put((valley, destination), commission)
   commission
 }
 
@@ -198,17 +215,41 @@ fn State.holds(self, valley: Str, member: Str, numbers: [Int]) -> Bool {
   @mapmakers.get((valley, member)) is some(it) and it.notebook.has_all(numbers)
 }
 
-// The notes that `member` is owed by the offers that `user` accepted in a change. An offer only
-// counts if both of its parties got their side.
+// Whether the offer was made to `user`, and both of its parties have got their side.
+fn State.has_settled(self, valley: Str, offer: Offer, user: Str) -> Bool {
+  offer.to == user
+    and @holds(valley, offer.to, offer.gives)
+    and @holds(valley, offer.from, offer.wants)
+}
+
+spec fn has_side(numbers: Set<Int>, offer: Offer, member: Str) -> Bool {
+  every number: Int {
+    if offer.owes(member, number) { numbers.has(number) }
+  }
+}
+
+// The notes that `member` is owed by the offers that `user` accepted in a change.
 fn traded_to(member: Str, valley: Str, user: Str, before: State, after: State) -> Set<Int> {
-  var owed = Set<Int>()
-  for row in before.offers.all().under(valley) {
-    if after.offers.has(row.key()) { continue }
-    Offer { from, to, gives, wants } = row.value()
-    if to == user and after.holds(valley, to, gives) and after.holds(valley, from, wants) {
-      if member == to { owed.extend(gives) }
-      if member == from { owed.extend(wants) }
+  claim every id: Text {
+    if before.offers.row((valley, id)) is some(offer)
+        and not after.offers.has((valley, id))
+        and after.has_settled(valley, offer, user) {
+      has_side(result, offer, member)
     }
+  }
+
+  var owed = Set<Int>()
+  open = before.offers.all().under(valley).to_list()
+  for done, (key, offer) in open {
+    invariant every i in 0..done {
+      if not after.offers.has(open[i].0) and after.has_settled(valley, open[i].1, user) {
+        has_side(owed, open[i].1, member)
+      }
+    }
+
+    if after.offers.has(key) or not after.has_settled(valley, offer, user) { continue }
+    if member == offer.to { owed.extend(offer.gives) }
+    if member == offer.from { owed.extend(offer.wants) }
   }
 
   owed
@@ -234,7 +275,8 @@ pub State is saved_state.Stored {
 
     by_host = valleys.all_old_rows(before.valleys, valley => valley.host == tx.user_id)
       and valleys.all_new_values(before.valleys, valley => valley.host, id => id == tx.user_id)
-    tx.guard_rule("only its host changes a valley", by_host)
+    kept_by_host = tx.keeps_rule("only its host changes a valley", by_host)
+    proved require kept_by_host
 
     // So no day comes twice, and the ground is shown only once the last has ended, for good.
     runs_forward = valleys.all_changes(before.valleys, (_, earlier, later) => {
@@ -245,21 +287,27 @@ pub State is saved_state.Stored {
       }
     })
 
-    tx.guard_rule("a season runs forward, a day at a time", runs_forward)
+    kept_runs_forward = tx.keeps_rule("a season runs forward, a day at a time", runs_forward)
+    proved require kept_runs_forward
 
-    tx.guard_rule("the ground never changes", grounds.all_old_rows(before.grounds, _ => false))
+    same_ground = grounds.all_old_rows(before.grounds, _ => false)
+    kept_same_ground = tx.keeps_rule("the ground never changes", same_ground)
+    proved require kept_same_ground
 
-    host_is_out = mapmakers.all_changes(before.mapmakers, ((valley, member), _, _) => {
-      valleys.get(valley) is some(it) and it.host != member
+    // A valley never changes its host, so it's enough to test this as a mapmaker joins.
+    host_is_out = mapmakers.all_changes(before.mapmakers, ((valley, member), earlier, _) => {
+      earlier is not none or (valleys.get(valley) is some(it) and it.host != member)
     })
 
-    tx.guard_rule("the host doesn't play", host_is_out)
+    kept_host_is_out = tx.keeps_rule("the host doesn't play", host_is_out)
+    proved require kept_host_is_out
 
     one_walk = walks.all_changes(before.walks, ((valley, member, day), earlier, _) => {
       earlier is none and member == tx.user_id and before.is_today(valley, day)
     })
 
-    tx.guard_rule("a mapmaker has one walk a day", one_walk)
+    kept_one_walk = tx.keeps_rule("a mapmaker has one walk a day", one_walk)
+    proved require kept_one_walk
 
     // So a copy of a note can't be saved under a second number, as by a trade.
     from_a_walk = notes.all_changes(before.notes, ((valley, number), earlier, later) => {
@@ -270,7 +318,8 @@ pub State is saved_state.Stored {
         and walk.notes.has(number)
     })
 
-    tx.guard_rule("a note is written on a walk, and never changes", from_a_walk)
+    kept_from_a_walk = tx.keeps_rule("a note is written on a walk, and never changes", from_a_walk)
+    proved require kept_from_a_walk
 
     honest_offers = offers.all_changes(before.offers, ((valley, _), earlier, later) => {
       match (earlier, later) {
@@ -282,10 +331,11 @@ pub State is saved_state.Stored {
       }
     })
 
-    tx.guard_rule(
+    kept_honest_offers = tx.keeps_rule(
       "an offer is its maker's own, of notes that are held, and never changes",
       honest_offers,
     )
+    proved require kept_honest_offers
 
     fairly_gained = mapmakers.all_changes(before.mapmakers, ((valley, member), earlier, later) => {
       had = earlier.map(it => copy it.notebook.numbers) else Set<Int>()
@@ -298,7 +348,9 @@ pub State is saved_state.Stored {
         })
     })
 
-    tx.guard_rule("a notebook only grows, by its owner's walk or an agreed trade", fairly_gained)
+    kept_fairly_gained =
+      tx.keeps_rule("a notebook only grows, by its owner's walk or an agreed trade", fairly_gained)
+    proved require kept_fairly_gained
 
     // An offer may still be withdrawn then.
     in_season = mapmakers.all_changes(
@@ -314,13 +366,16 @@ pub State is saved_state.Stored {
         ((valley, _), _, _) => before.is_in_season(valley),
       )
 
-    tx.guard_rule("nobody joins, trades or commissions after the season", in_season)
+    kept_in_season =
+      tx.keeps_rule("nobody joins, trades or commissions after the season", in_season)
+    proved require kept_in_season
 
     from_host = commissions.all_changes(before.commissions, ((valley, _), _, _) => {
       valleys.get(valley) is some(it) and it.host == tx.user_id
     })
 
-    tx.guard_rule("only the host opens or awards a commission", from_host)
+    kept_from_host = tx.keeps_rule("only the host opens or awards a commission", from_host)
+    proved require kept_from_host
 
     paid_once = commissions.all_changes(before.commissions, ((valley, _), earlier, later) => {
       match (earlier, later) {
@@ -328,13 +383,14 @@ pub State is saved_state.Stored {
         (some(open), some(awarded)) => before.is_open(valley, open)
           and awarded == Commission {
             ..open,
-            winner: judging.winner(after.entries(valley, open.destination)),
+            winner: judging.winner(entries(trails, valley, open.destination)),
           }
         (_, none) => false
       }
     })
 
-    tx.guard_rule("a commission is awarded once, to its best trail", paid_once)
+    kept_paid_once = tx.keeps_rule("a commission is awarded once, to its best trail", paid_once)
+    proved require kept_paid_once
 
     in_time = trails.all_changes(before.trails, ((valley, _), earlier, later) => {
       earlier is none
@@ -345,7 +401,11 @@ pub State is saved_state.Stored {
         and before.is_open(valley, commission)
     })
 
-    tx.guard_rule("a trail is published today, for an open commission, and never changes", in_time)
+    kept_in_time = tx.keeps_rule(
+      "a trail is published today, for an open commission, and never changes",
+      in_time,
+    )
+    proved require kept_in_time
 
     has_room = mapmakers.all_changes(before.mapmakers, ((valley, _), _, _) => {
       mapmakers.count_under(valley) <= 16

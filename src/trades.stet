@@ -102,12 +102,6 @@ fn accept(caller: SignedIn<Text>, request: Request, valley: Str, id: Str) -> Res
   })
 }
 
-// Whether the offer gets this member that note.
-pub spec fn is_owed(offer: Offer, member: Str, number: Int) -> Bool {
-  (member == offer.to and offer.gives.has(number))
-    or (member == offer.from and offer.wants.has(number))
-}
-
 pub fn make_trade(edit state: State, valley: Str, member: Str, id: Str) -> Receipt {
   // The mapmaker that an offer was made to can accept it until the season is over. Nobody else can.
   claim succeeds
@@ -119,7 +113,7 @@ pub fn make_trade(edit state: State, valley: Str, member: Str, id: Str) -> Recei
   claim if succeeds and (old state).offers.row((valley, id)) is some(offer) {
     every holder: Text, number: Int {
       state.has_note(valley, holder, number)
-        == ((old state).has_note(valley, holder, number) or is_owed(offer, holder, number))
+        == ((old state).has_note(valley, holder, number) or offer.owes(holder, number))
     }
   }
 

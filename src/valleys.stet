@@ -131,8 +131,8 @@ fn end_day(caller: SignedIn<Text>, request: Request, valley: Str, night: Nightfa
       found.day += 1
     } else {
       found.is_over = true
-      for commission in state.commissions.all().under(valley).values() {
-        if commission.winner is none { _ = state.award(valley, commission) }
+      for (_, destination) in state.commissions.keys_in(:under(valley)) {
+        _ = state.award(valley, destination)
       }
     }
 

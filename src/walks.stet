@@ -115,6 +115,14 @@ fn take_walk(
         and shown == NoteReply(shown.number, saved)
     }
 
+    invariant every id: Text, number: Int {
+      state.saved_note(id, number) == (old state).saved_note(id, number)
+        or (id == valley
+          and (old state).saved_note(id, number) is none
+          and state.saved_note(id, number)?.day == day
+          and written.any(it => it.number == number))
+    }
+
     number = state.add_note(valley, seat.mapmaker.name, day, visit)
     written.push(NoteReply(number, Note { author: seat.mapmaker.name, day, stop: visit.stop }))
   }
