@@ -10,3 +10,6 @@ limits src/main.stet
   // These are the only ways to the real ground, and to what's in a note.
   only src/access, src/commissions, src/walks may use src/state.State.ground
   only src/access may use src/state.State.note
+
+  // This would let a change get past the proofs of State.rules.
+  nobody may use saved_state.Tx.skip_proof

@@ -4,7 +4,7 @@ import json { Json }
 import vectors { vec2 }
 import server/http { Created, Reply, Request, Response, SignedIn }
 import server/verbs { Verbs }
-import ./access
+import ./access { Seat }
 import ./chart { Chart }
 import ./ground { Point }
 import ./hikers { Report }
@@ -121,20 +121,44 @@ fn publish(
 
     legs = lay_out(drawn, from, new.via, commission.destination)
       else fail error.conflict("the destination isn't on your map", code: "not_on_map")
-    report = hikers.send(state.ground(valley), from, legs, commission.destination, commission.party)
-    number = state.trails.count_under(valley) + 1
-    trail = Trail {
-      maker: tx.user_id,
-      day: seat.valley.day,
-      from,
-      destination: commission.destination,
-      legs,
-      report,
-    }
-
-    state.trails.insert((valley, number), trail)
+    (number, trail) = enter_trail(edit state, seat, destination, from, legs)
     Created(describe_trail(state, valley, number, trail, tx.user_id)).respond()
   })
+}
+
+// Sends hikers along a trail, saves it with their report, and returns it with its number.
+fn enter_trail(
+  edit state: State,
+  seat: Seat,
+  destination: Str,
+  from: Landmark,
+  legs: List<Leg>,
+) -> (Int, Trail) {
+  // Its result is what its commission's own party did on the valley's real ground. So equal trails
+  // do equally well.
+  claim if succeeds {
+    (number, trail) = result
+    state.trails.row((seat.valley_id, number)) == trail
+      and state.saved_ground(seat.valley_id) is some(real)
+      and state.commissions.row((seat.valley_id, trail.destination.name)) is some(commission)
+      and trail.report
+        == hikers.send(real, trail.from, trail.legs, trail.destination, commission.party)
+  }
+
+  valley = seat.valley_id
+  commission = find(state, valley, destination)
+  trail = Trail {
+    maker: seat.member,
+    day: seat.valley.day,
+    from,
+    destination: commission.destination,
+    legs,
+    report: hikers.send(state.ground(valley), from, legs, commission.destination, commission.party),
+  }
+
+  number = state.trails.count_under(valley) + 1
+  state.trails.insert((valley, number), trail)
+  (number, trail)
 }
 
 fn check_open(state: State, valley: Str, commission: Commission) {

@@ -16,6 +16,16 @@ FixedLuck is Luck {
 
 with Luck = FixedLuck {}
 
+// The first valley gets that ground too, but no seed comes twice.
+shared type FreshLuck { latest: u64 = 1 }
+
+FreshLuck is Luck {
+  fn seed(edit self) -> u64 {
+    @latest += 1
+    @latest
+  }
+}
+
 fn with_server(scene: fn()) { scenarios.run(main, scene) }
 
 fn sign_in_at(path: Str, name: Str) -> TestClient {
@@ -51,6 +61,10 @@ fn Game.join(self, client: TestClient) -> Reply {
 fn Game.end_day(self) {
   day = @get(@host, "").int_at("day")
   expect @post(@host, "/nightfall", json.object().put("day", day).finish()).status() == 200
+}
+
+fn Game.end_season(self) {
+  while @get(@host, "").json_at("is_over") == "false" { @end_day() }
 }
 
 // Walks a square from a hilltop, which makes five notes.
@@ -109,6 +123,11 @@ fn Game.best_known(self, client: TestClient) -> List<Text> {
 
 fn Game.award(self, destination: Str) -> Reply {
   @post(@host, "/commissions/{destination}/award", "")
+}
+
+fn Game.ranking(self) -> List<Text> {
+  shown = @get(@host, "/standings")
+  List.filled_by(Size(shown.int_at("standings.size")), i => shown.text_at("standings.{i}.mapmaker"))
 }
 
 // Opens a commission for each landmark that Ann knows well, and has her try a straight trail to it,
@@ -430,6 +449,65 @@ test "a commission goes to the earlier of two equal trails, and is then closed a
   })
 }
 
+test "equal trails do equally well on any day, and the season's end pays each commission once"
+    with scenarios, Luck = FreshLuck {} {
+  with_server(() => {
+    game = Game()
+    game.survey([game.ann])
+    _ = game.accept(game.bo, game.offer(game.ann, "bo", game.numbers(game.ann), []))
+    goals = game.best_known(game.ann)
+    for goal in goals { _ = game.commission(goal) }
+
+    // Each of them tries every goal, in opposite orders.
+    var results = List<Reply>()
+    for i, goal in goals {
+      results.push(game.publish(game.ann, goal, "crown_hill"))
+      expect game.publish(game.bo, goals[goals.size - 1 - i], "crown_hill").status() == 201
+      game.end_day()
+    }
+
+    // Another party would show most on a trail that brings some of its hikers, and not all.
+    arrivals = results.map(result => result.int_at("hikers.arrived"))
+    close = arrivals.find_where(arrived => 0 < arrived < 20) else panic("one trail is borderline")
+    for _ in 0..6 {
+      again = game.publish(game.ann, goals[close], "crown_hill")
+      expect again.json_at("hikers") == results[close].json_at("hikers")
+      game.end_day()
+    }
+
+    game.end_season()
+    var prizes = Map<Text, Int>()
+    for i, goal in goals {
+      tried = game.get(game.bo, "/commissions/{goal}/trails")
+      expect tried.json_at("trails.0.hikers") == tried.json_at("trails.1.hikers")
+      expect tried.json_at("trails.0.legs") == tried.json_at("trails.1.legs")
+      if arrivals[i] > 0 {
+        prizes.get_or_insert(tried.text_at("trails.0.mapmaker"), 0) += 50
+      }
+    }
+
+    standings = game.get(game.host, "/standings")
+    for i in 0..2 {
+      expect standings.int_at("standings.{i}.score.hikers") == arrivals.sum()
+      expect standings.int_at("standings.{i}.score.prizes")
+        == prizes[standings.text_at("standings.{i}.mapmaker")]
+    }
+  })
+}
+
+test "the highest score is listed first, and equal scores by name" with scenarios {
+  with_server(() => {
+    game = Game()
+    for name in ["cy", "al"] { _ = game.join(sign_up(name)) }
+    expect game.ranking() == ["al", "ann", "bo", "cy"]
+
+    game.survey([game.ann])
+    _ = game.reach_somewhere()
+    expect game.ranking() == ["ann", "al", "bo", "cy"]
+    expect game.get(game.bo, "").json_at("mapmakers") == `["al","ann","bo","cy"]`
+  })
+}
+
 test "the season's end awards what's still open, unless nobody arrived" with scenarios {
   with_server(() => {
     game = Game()
@@ -439,7 +517,7 @@ test "the season's end awards what's still open, unless nobody arrived" with sce
     _ = game.commission(untried)
     expect is_refusal(game.award(untried), 409, "no_arrivals")
 
-    while game.get(game.host, "").json_at("is_over") == "false" { game.end_day() }
+    game.end_season()
     listed = game.get(game.bo, "/commissions").body
     expect listed.contains(
       `"GOAL","prize":50,"is_open":false,"winner":"ann"}`.replace("GOAL", goal)

@@ -186,6 +186,20 @@ pub type Trails = store.Table<(Text, Int), Trail, store.InMemory, TrailIndexes>
 
 // Returns each trail with its number, earliest first.
 pub fn trails_to(trails: Trails, valley: Str, destination: Landmark) -> List<(Int, Trail)> {
+  claim every (number, trail) in result {
+    trails.row((valley, number)) == trail and trail.destination == destination
+  }
+
+  claim every number: Int {
+    if trails.row((valley, number)) is some(trail) and trail.destination == destination {
+      result.any(it => it.0 == number)
+    }
+  }
+
+  claim every j in 0..result.size {
+    every i in 0..j { result[i].0 < result[j].0 }
+  }
+
   rows = trails.all_with_key(it => it.destination, (valley, destination.name)).to_list()
   rows.map((((_, number), trail)) => (number, trail))
 }
@@ -201,9 +215,38 @@ pub fn State.commission(self, valley: Str, destination: Str) -> Commission? {
   found
 }
 
+// How many hikers the trail with this number brought to the destination.
+spec fn State.arrivals(self, valley: Str, number: Int, destination: Landmark) -> Int {
+  trail = @trails.row((valley, number)) else return 0
+  if trail.destination == destination { trail.report.arrived } else { 0 }
+}
+
+spec fn State.is_best_trail(self, valley: Str, number: Int, goal: Landmark, maker: Str) -> Bool {
+  most = @arrivals(valley, number, goal)
+  most > 0 and @trails.row((valley, number))?.maker == maker and every other: Int {
+    if other < number {
+      @arrivals(valley, other, goal) < most
+    } else {
+      @arrivals(valley, other, goal) <= most
+    }
+  }
+}
+
 // Gives a commission to its best trail. If it has a winner, or no hiker has arrived, it stays as it
 // is.
 pub fn State.award(edit self, valley: Str, destination: Str) -> Commission {
+  // It goes to the maker of a trail to it that brought somebody, and that no other trail beat, nor
+  // equalled earlier. It's left unpaid only if no trail brought anybody.
+  claim if (old self).commissions.row((valley, destination))?.winner is none {
+    if result.winner is some(maker) {
+      any number: Int { @is_best_trail(valley, number, result.destination, maker) }
+    } else {
+      every number: Int { @arrivals(valley, number, result.destination) <= 0 }
+    }
+  }
+
+  claim @commissions.row((valley, destination)) == result
+
   var commission = @commission(valley, destination) else panic("the commission exists")
   if commission.winner is not none { return commission }
   commission.winner = judging.winner(entries(@trails, valley, commission.destination))
