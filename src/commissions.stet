@@ -25,7 +25,7 @@ pub fn add_routes(edit router: http.Router<Text>) {
   router.read("GET /valleys/:valley/standings", show_standings)
 }
 
-data CommissionReply is Json { destination: Landmark, prize: Int, is_open: Bool, winner: Text? }
+pub data CommissionReply is Json { destination: Landmark, prize: Int, is_open: Bool, winner: Text? }
 
 fn describe(state: State, valley: Str, commission: Commission) -> CommissionReply {
   CommissionReply {
@@ -58,17 +58,19 @@ fn open(caller: SignedIn<Text>, request: Request, valley: Str, new: NewCommissio
   })
 }
 
-data CommissionsReply is Json { commissions: List<CommissionReply> }
+pub data CommissionsReply is Json { commissions: List<CommissionReply> }
 
-fn list(caller: SignedIn<Text>, request: Request, valley: Str) -> CommissionsReply {
-  database.read(request, state => {
-    _ = access.valley(state, valley, caller.id)
-    all = state.commissions.all().under(valley).values()
-    CommissionsReply { commissions: all.map(it => describe(state, valley, it)) }
-  })
+pub fn commissions_for(state: State, valley: Str, member: Str) -> CommissionsReply {
+  _ = access.valley(state, valley, member)
+  all = state.commissions.all().under(valley).values()
+  CommissionsReply { commissions: all.map(it => describe(state, valley, it)) }
 }
 
-data TrailReply is Json {
+fn list(caller: SignedIn<Text>, request: Request, valley: Str) -> CommissionsReply {
+  database.read(request, state => commissions_for(state, valley, caller.id))
+}
+
+pub data TrailReply is Json {
   number: Int,
   mapmaker: Text,
   day: Int,
@@ -167,7 +169,15 @@ fn check_open(state: State, valley: Str, commission: Commission) {
   }
 }
 
-data TrailsReply is Json { trails: List<TrailReply> }
+pub data TrailsReply is Json { trails: List<TrailReply> }
+
+pub fn trails_for(state: State, valley: Str, member: Str, destination: Str) -> TrailsReply {
+  _ = access.valley(state, valley, member)
+  trails = trails_to(state.trails, valley, find(state, valley, destination).destination)
+  TrailsReply {
+    trails: trails.map(((number, trail)) => describe_trail(state, valley, number, trail, member)),
+  }
+}
 
 fn list_trails(
   caller: SignedIn<Text>,
@@ -175,15 +185,7 @@ fn list_trails(
   valley: Str,
   destination: Str,
 ) -> TrailsReply {
-  database.read(request, state => {
-    _ = access.valley(state, valley, caller.id)
-    trails = trails_to(state.trails, valley, find(state, valley, destination).destination)
-    TrailsReply {
-      trails: trails.map(
-        ((number, trail)) => describe_trail(state, valley, number, trail, caller.id)
-      ),
-    }
-  })
+  database.read(request, state => trails_for(state, valley, caller.id, destination))
 }
 
 fn award(caller: SignedIn<Text>, request: Request, valley: Str, destination: Str) -> Response {
@@ -199,25 +201,27 @@ fn award(caller: SignedIn<Text>, request: Request, valley: Str, destination: Str
   })
 }
 
-data Standing is Json { mapmaker: Text, score: Score }
-data StandingsReply is Json { standings: List<Standing> }
+pub data Standing is Json { mapmaker: Text, score: Score }
+pub data StandingsReply is Json { standings: List<Standing> }
 
 // Scores aren't stored, so they can't disagree with the trails and commissions.
-fn show_standings(caller: SignedIn<Text>, request: Request, valley: Str) -> StandingsReply {
-  database.read(request, state => {
-    _ = access.valley(state, valley, caller.id)
-    contests = state.commissions.all().under(valley).values().map(it => {
-      Contest {
-        prize: it.prize,
-        winner: it.winner,
-        entries: entries(state.trails, valley, it.destination),
-      }
-    })
-
-    standings = state.mapmakers.all().under(valley).to_list().map((((_, member), mapmaker)) => {
-      Standing { mapmaker: mapmaker.name, score: judging.score(contests, member) }
-    })
-
-    StandingsReply { standings: standings.sorted_by(it => (-it.score.total, it.mapmaker[..])) }
+pub fn standings_for(state: State, valley: Str, member: Str) -> StandingsReply {
+  _ = access.valley(state, valley, member)
+  contests = state.commissions.all().under(valley).values().map(it => {
+    Contest {
+      prize: it.prize,
+      winner: it.winner,
+      entries: entries(state.trails, valley, it.destination),
+    }
   })
+
+  standings = state.mapmakers.all().under(valley).to_list().map((((_, player), mapmaker)) => {
+    Standing { mapmaker: mapmaker.name, score: judging.score(contests, player) }
+  })
+
+  StandingsReply { standings: standings.sorted_by(it => (-it.score.total, it.mapmaker[..])) }
+}
+
+fn show_standings(caller: SignedIn<Text>, request: Request, valley: Str) -> StandingsReply {
+  database.read(request, state => standings_for(state, valley, caller.id))
 }

@@ -30,7 +30,13 @@ fn named(state: State, valley: Str, name: Str) -> (Text, Mapmaker) {
   fail error.not_found("the valley has no such mapmaker")
 }
 
-data Catalogue is Json { notes: List<Listing>, next: Int? }
+pub data Catalogue is Json { notes: List<Listing>, next: Int? }
+
+pub fn catalogue_for(state: State, valley: Str, member: Str, name: Str, page: Page) -> Catalogue {
+  seat = access.seat(state, valley, member)
+  (numbers, next) = page.of(named(state, valley, name).1.notebook)
+  Catalogue { notes: numbers.map(number => access.listing(state, seat, number)), next }
+}
 
 fn browse(
   caller: SignedIn<Text>,
@@ -39,14 +45,10 @@ fn browse(
   name: Str,
   page: Page,
 ) -> Catalogue {
-  database.read(request, state => {
-    seat = access.seat(state, valley, caller.id)
-    (numbers, next) = page.of(named(state, valley, name).1.notebook)
-    Catalogue { notes: numbers.map(number => access.listing(state, seat, number)), next }
-  })
+  database.read(request, state => catalogue_for(state, valley, caller.id, name, page))
 }
 
-data OfferReply is Json { id: Text, from: Text, to: Text, gives: List<Int>, wants: List<Int> }
+pub data OfferReply is Json { id: Text, from: Text, to: Text, gives: List<Int>, wants: List<Int> }
 
 fn describe(state: State, valley: Str, id: Str, offer: Offer) -> OfferReply {
   OfferReply {
@@ -85,13 +87,15 @@ fn propose(caller: SignedIn<Text>, request: Request, valley: Str, proposal: Prop
   })
 }
 
-data OffersReply is Json { offers: List<OfferReply> }
+pub data OffersReply is Json { offers: List<OfferReply> }
+
+pub fn offers_for(state: State, valley: Str, member: Str) -> OffersReply {
+  own = access.offers(state, access.seat(state, valley, member))
+  OffersReply { offers: own.map(((id, offer)) => describe(state, valley, id, offer)) }
+}
 
 fn list(caller: SignedIn<Text>, request: Request, valley: Str) -> OffersReply {
-  database.read(request, state => {
-    own = access.offers(state, access.seat(state, valley, caller.id))
-    OffersReply { offers: own.map(((id, offer)) => describe(state, valley, id, offer)) }
-  })
+  database.read(request, state => offers_for(state, valley, caller.id))
 }
 
 pub data Receipt is Json { new_notes: List<Int>, already_held: List<Int> }

@@ -27,11 +27,11 @@ pub fn check_in_season(valley: Valley) {
   }
 }
 
-data Site is Json { landmark: Landmark, x: Int, y: Int }
+pub data Site is Json { landmark: Landmark, x: Int, y: Int }
 
 fn Site.new(landmark: Landmark, point: Point) -> Site { Site { landmark, x: point.x, y: point.y } }
 
-data ValleyReply is Json {
+pub data ValleyReply is Json {
   id: Text,
   name: Text,
   day: Int,
@@ -43,7 +43,7 @@ data ValleyReply is Json {
   mapmakers: List<Text>,
 }
 
-fn describe(state: State, id: Str, member: Str) -> ValleyReply {
+pub fn describe(state: State, id: Str, member: Str) -> ValleyReply {
   valley = access.valley(state, id, member)
   ValleyReply {
     id,
@@ -81,14 +81,16 @@ fn open(caller: SignedIn<Text>, request: Request, new: NewValley) -> Response {
   })
 }
 
-data ValleysReply is Json { valleys: List<ValleyReply> }
+pub data ValleysReply is Json { valleys: List<ValleyReply> }
+
+pub fn valleys_for(state: State, member: Str) -> ValleysReply {
+  hosted = state.valleys.all_with_key(it => it.host, member).keys()
+  joined = state.mapmakers.all_with_key(it => it.member, member).keys().map(key => key.0)
+  ValleysReply { valleys: (hosted + joined).sorted().map(id => describe(state, id, member)) }
+}
 
 fn list(caller: SignedIn<Text>, request: Request) -> ValleysReply {
-  database.read(request, state => {
-    hosted = state.valleys.all_with_key(it => it.host, caller.id).keys()
-    joined = state.mapmakers.all_with_key(it => it.member, caller.id).keys().map(key => key.0)
-    ValleysReply { valleys: (hosted + joined).sorted().map(id => describe(state, id, caller.id)) }
-  })
+  database.read(request, state => valleys_for(state, caller.id))
 }
 
 fn show(caller: SignedIn<Text>, request: Request, valley: Str) -> ValleyReply {
@@ -142,15 +144,17 @@ fn end_day(caller: SignedIn<Text>, request: Request, valley: Str, night: Nightfa
 }
 
 // `heights` has the rows from south to north, and each runs from west to east.
-data GroundReply is Json { cell_size: Int, landmarks: List<Site>, heights: List<List<u16>> }
+pub data GroundReply is Json { cell_size: Int, landmarks: List<Site>, heights: List<List<u16>> }
+
+pub fn ground_for(state: State, valley: Str, member: Str) -> GroundReply {
+  real = access.ground_to_show(state, valley, member)
+  GroundReply {
+    cell_size,
+    landmarks: Landmark.all.map(landmark => Site(landmark, real.site(landmark))),
+    heights: real.terrain.heights.chunks(cells_across).map(row => copy row),
+  }
+}
 
 fn show_ground(caller: SignedIn<Text>, request: Request, valley: Str) -> GroundReply {
-  database.read(request, state => {
-    real = access.ground_to_show(state, valley, caller.id)
-    GroundReply {
-      cell_size,
-      landmarks: Landmark.all.map(landmark => Site(landmark, real.site(landmark))),
-      heights: real.terrain.heights.chunks(cells_across).map(row => copy row),
-    }
-  })
+  database.read(request, state => ground_for(state, valley, caller.id))
 }

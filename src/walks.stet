@@ -23,7 +23,7 @@ pub fn add_routes(edit router: http.Router<Text>) {
 
 const longest_walk = 2_000
 
-data NoteReply is Json {
+pub data NoteReply is Json {
   number: Int,
   author: Text,
   day: Int,
@@ -46,7 +46,7 @@ fn NoteReply.new(number: Int, note: Note) -> NoteReply {
   }
 }
 
-data NotesReply is Json { notes: List<NoteReply>, next: Int? = none }
+pub data NotesReply is Json { notes: List<NoteReply>, next: Int? = none }
 
 type Legs = List<Leg> where it.size <= 4, "a walk has at most 4 legs"
 data Order is Json { from: Text, legs: Legs }
@@ -133,13 +133,15 @@ fn take_walk(
   written
 }
 
+pub fn notes_for(state: State, valley: Str, member: Str, page: Page) -> NotesReply {
+  seat = access.seat(state, valley, member)
+  (numbers, next) = page.of(seat.mapmaker.notebook)
+  NotesReply {
+    notes: numbers.map(number => NoteReply(number, access.note(state, seat, number))),
+    next,
+  }
+}
+
 fn list_notes(caller: SignedIn<Text>, request: Request, valley: Str, page: Page) -> NotesReply {
-  database.read(request, state => {
-    seat = access.seat(state, valley, caller.id)
-    (numbers, next) = page.of(seat.mapmaker.notebook)
-    NotesReply {
-      notes: numbers.map(number => NoteReply(number, access.note(state, seat, number))),
-      next,
-    }
-  })
+  database.read(request, state => notes_for(state, valley, caller.id, page))
 }
