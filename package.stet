@@ -10,6 +10,7 @@ limits src/main.stet
   // These are the only ways to the real ground, and to what's in a note.
   only src/access, src/commissions, src/walks may use src/state.State.ground
   only src/access may use src/state.State.note
+  only src/privacy may use src/state.State.replace_ground, src/state.State.replace_stop
 
   // This would let a change get past the proofs of State.rules.
   nobody may use saved_state.Tx.skip_proof

@@ -39,12 +39,12 @@ pub fn seat(state: State, id: Str, member: Str) -> Seat {
   Seat { valley_id: id, valley: found, member, mapmaker }
 }
 
-// Returns a note from the mapmaker's own notebook, bearings and all.
-pub fn note(state: State, holder: Seat, number: Int) -> Note {
-  claim if succeeds { holder.mapmaker.notebook.numbers.has(number) }
+// Returns these notes from the mapmaker's own notebook, bearings and all, each with its number.
+pub fn notes_held(state: State, holder: Seat, numbers: [Int]) -> List<(Int, Note)> {
+  claim succeeds == every number in numbers { holder.mapmaker.notebook.numbers.has(number) }
 
-  if not holder.mapmaker.notebook.numbers.has(number) { fail error.not_found() }
-  state.note(holder.valley_id, number)
+  if not holder.mapmaker.notebook.has_all(numbers) { fail error.not_found() }
+  numbers.map(number => (number, state.note(holder.valley_id, number)))
 }
 
 // Returns the number and the stop of every note in the mapmaker's own notebook, oldest first.
@@ -103,6 +103,11 @@ pub fn offer_to_accept(state: State, party: Seat, id: Str) -> Offer {
 // Until a commission closes, a trail's legs are only shown to its maker, so that no rival can copy
 // it.
 pub fn legs_to_show(state: State, valley_id: Str, trail: Trail, member: Str) -> List<Leg>? {
+  claim (result is not none)
+    == (member == trail.maker
+      or state.commissions.row((valley_id, trail.destination.name))?.winner is not none
+      or state.valleys.row(valley_id)?.is_over != false)
+
   commission = state.commissions.get((valley_id, trail.destination.name))
     else panic("every trail has its commission")
   if member == trail.maker or not state.is_open(valley_id, commission) { trail.legs } else { none }

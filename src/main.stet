@@ -9,14 +9,27 @@ import server/config
 import server/http
 import server/members
 import server/saved_state
+import ./access
 import ./accounts
 import ./commissions
 import ./maps
+import ./privacy
 import ./round_trip
-import ./state { database }
+import ./state { database, State }
 import ./trades
 import ./valleys
 import ./walks
+
+// The real ground is read only to show it to those who may see it, and for surveyors and hikers to
+// walk on. A note is read only for its holder, or for a listing without its bearings. So a new
+// route can't give either away unless it's added here.
+claim never uses State.ground except [
+  access.ground_to_show,
+  walks.take_walk,
+  commissions.enter_trail,
+]
+
+claim never uses State.note except [access.notes_held, access.stops_held, access.listing]
 
 fn add_routes(edit router: http.Router<Text>) {
   accounts.add_routes(edit router)

@@ -5,7 +5,7 @@ import ./ground { Ground, Point }
 import ./hikers { Report }
 import ./judging { Entry }
 import ./landmarks { Landmark }
-import ./notes { Note, Notebook }
+import ./notes { Note, Notebook, Stop }
 import ./surveyor { Visit }
 import ./travel { Leg }
 
@@ -139,6 +139,15 @@ pub fn State.ground(self, valley: Str) -> Ground {
 // Notes are private, so package.stet lists the modules that may call this too.
 pub fn State.note(self, valley: Str, number: Int) -> Note {
   @notes.get((valley, number)) else panic("a notebook only has the numbers of real notes")
+}
+
+// These are for the proofs in privacy.stet. `State.rules` would refuse to save either change.
+pub fn State.replace_ground(edit self, valley: Str, take other: Ground) {
+  @grounds.put(valley, other)
+}
+
+pub fn State.replace_stop(edit self, valley: Str, number: Int, take other: Stop) {
+  _ = @notes.update((valley, number), note => { note.stop = other })
 }
 
 // What claims call the rows of those two private tables.

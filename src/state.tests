@@ -1,7 +1,6 @@
 // These tests break each rule in `State.rules` on purpose. The routes never do, so nothing else
 // would notice if a rule were weakened or removed.
 import ./landscape
-import ./notes { Stop }
 
 fn valley_of(host: Str) -> Valley {
   hilltops = [Point { x: 1, y: 1 }, Point { x: 2, y: 2 }]

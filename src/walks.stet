@@ -136,10 +136,8 @@ fn take_walk(
 pub fn notes_for(state: State, valley: Str, member: Str, page: Page) -> NotesReply {
   seat = access.seat(state, valley, member)
   (numbers, next) = page.of(seat.mapmaker.notebook)
-  NotesReply {
-    notes: numbers.map(number => NoteReply(number, access.note(state, seat, number))),
-    next,
-  }
+  held = access.notes_held(state, seat, numbers)
+  NotesReply { notes: held.map(((number, note)) => NoteReply(number, note)), next }
 }
 
 fn list_notes(caller: SignedIn<Text>, request: Request, valley: Str, page: Page) -> NotesReply {
