@@ -1,4 +1,5 @@
 // These tests run the real server on a simulated network, disk and clock.
+import codec
 import json
 import tasks
 import server/access_test { Customer }
@@ -556,6 +557,145 @@ test "another valley's people can't see a map or the ground, even after the seas
         and game.get(other.ann, path).status() == 404
       expect game.get(anonymous(), path).status() == 401
     }
+  })
+}
+
+// The next three tests play the same game in twin valleys that differ in one secret. Whoever isn't
+// in on it then tries every route of each, and has to get the same replies. server/two_worlds would
+// find the routes by itself, but it tries every pair of numbers in a reply, and never finishes
+// here.
+
+// Opens a valley on the ground of each seed, with the same host, and Ann, Bo and Cy as mapmakers.
+fn twins(seeds: [u64; 2]) -> (List<Game>, TestClient) {
+  (host, ann, bo, cy) = (sign_up("hal"), sign_up("ann"), sign_up("bo"), sign_up("cy"))
+  games = seeds.map(seed => {
+    Luck.seed.answer_next(seed)
+    opened = host.post("/valleys", `{"name":"Far"}`)
+    path = "/valleys/{opened.text_at("id")}"
+    game = Game { path, invitation: opened.text_at("invitation"), host, ann, bo }
+    for player in [ann, bo, cy] { expect game.join(player).status() == 201 }
+    game
+  })
+
+  (games, cy)
+}
+
+// Ids and invitations are 32 random digits, so they differ between twins anyway.
+fn without_ids(body: Str) -> Text {
+  body.split('"')
+    .map(part => if part.size == 32 and codec.from_hex(part) is not none { "ID" } else { part })
+    .join("\"")
+}
+
+// What a client is told by every route that reads.
+fn Game.reads(self, client: TestClient, goal: Str) -> List<Text> {
+  paths: List<Text> = [
+    "",
+    "/ground",
+    "/notes",
+    "/map",
+    "/map.txt",
+    "/mapmakers/ann/notes",
+    "/mapmakers/cy/notes",
+    "/offers",
+    "/commissions",
+    "/commissions/{goal}/trails",
+    "/standings",
+  ]
+
+  paths.map(path => told_by(@get(client, path)))
+}
+
+fn told_by(reply: Reply) -> Text { "{reply.status()} {without_ids(reply.body)}" }
+
+// What a client is told by every route that writes, apart from a walk, and by the reads after each.
+fn Game.writes(self, client: TestClient, goal: Str) -> List<Text> {
+  offers = @get(@bo, "/offers")
+  offer = if offers.int_at("offers.size") > 0 { offers.text_at("offers.0.id") } else { "none" }
+  day = @get(@host, "").int_at("day")
+  requests: List<(Text, Text, Text)> = [
+    ("POST", "/mapmakers", json.object().put("invitation", @invitation).finish()),
+    ("POST", "/offers/{offer}/accept", ""),
+    ("DELETE", "/offers/{offer}", ""),
+    ("POST", "/offers", `{"to":"ann","wants":[1]}`),
+    ("POST", "/commissions", `{"destination":"gibbet"}`),
+    ("POST", "/commissions/{goal}/award", ""),
+    ("POST", "/commissions/{goal}/trails", `{"from":"crown_hill"}`),
+    ("POST", "/nightfall", json.object().put("day", day).finish()),
+  ]
+
+  var told = List<Text>()
+  for (method, path, body) in requests {
+    told.push(told_by(client.call(method, "{@path}{path}", body)))
+    told += @reads(client, goal)
+  }
+
+  told
+}
+
+fn expect_kept(games: [Game], owner: TestClient, outsiders: [TestClient], goal: Str) {
+  expect games[0].reads(owner, goal) != games[1].reads(owner, goal)
+  for client in outsiders {
+    expect games[0].reads(client, goal) == games[1].reads(client, goal)
+    expect games[0].writes(client, goal) == games[1].writes(client, goal)
+
+    listed = client.get("/valleys")
+    if listed.status() == 200 and listed.int_at("valleys.size") > 0 {
+      expect without_ids(listed.json_at("valleys.0")) == without_ids(listed.json_at("valleys.1"))
+    }
+  }
+}
+
+test "a mapmaker who hasn't walked can't tell anything of the ground but its hilltops"
+    with scenarios {
+  with_server(() => {
+    // These two seeds make different ground, with its hilltops in the same places.
+    (games, _) = twins([7, 150])
+    for game in games { _ = game.commission("needle") }
+    expect_kept(games, games[0].host, [games[0].bo, anonymous(), sign_up("di")], "needle")
+  })
+}
+
+test "nobody can tell a rival's bearings, even once they're traded to someone else" with scenarios {
+  with_server(() => {
+    (games, cy) = twins([2, 2])
+    var goal = ""
+    for i, game in games {
+      // Ann only looks around, so her errors differ, but not what she sights.
+      Luck.seed.answer_next(u64(i))
+      expect game.post(game.ann, "/walks", `{"from":"beacon_hill","legs":[]}`).status() == 201
+      expect game.accept(cy, game.offer(game.ann, "cy", [1], [])).status() == 200
+
+      // Bo has a map of his own, and has asked for that note in vain.
+      game.survey([game.bo])
+      expect game.offer(game.ann, "bo", [], [3]).status() == 201
+      expect game.offer(game.bo, "cy", [2], [1]).status() == 201
+      goal = game.best_known(game.bo)[0]
+      _ = game.commission(goal)
+    }
+
+    expect_kept(games, games[0].ann, [games[0].host, games[0].bo, sign_up("di")], goal)
+    expect told_by(games[0].walk(games[0].bo)) == told_by(games[1].walk(games[1].bo))
+  })
+}
+
+test "nobody can tell where a rival's trail goes while its commission is open" with scenarios {
+  with_server(() => {
+    (games, _) = twins([2, 2])
+    var goal = ""
+    for i, game in games {
+      game.survey([game.ann, game.bo])
+      goal = game.best_known(game.ann)[0]
+      _ = game.commission(goal)
+
+      // Every hiker is halted on the first leg, so both parties report the same.
+      via = [`{"x":2700,"y":0}`, `{"x":2701,"y":5},{"x":9,"y":9}`][i]
+      trail = `{"from":"beacon_hill","via":[VIA]}`.replace("VIA", via)
+      expect game.post(game.ann, "/commissions/{goal}/trails", trail).status() == 201
+    }
+
+    expect_kept(games, games[0].ann, [games[0].host, games[0].bo, sign_up("di")], goal)
+    expect told_by(games[0].walk(games[0].bo)) == told_by(games[1].walk(games[1].bo))
   })
 }
 

@@ -58,7 +58,8 @@ fn outcome_of(state: State, valley: Str, member: Str, get: Get) -> Outcome {
   reply_to(state, valley, member, get) catch refusal { :refused(refusal) }
 }
 
-// Until a valley's season is over, its ground makes no difference to anyone but its host.
+// A valley's ground makes no difference to anyone but its host, and its own mapmakers once the
+// season is over.
 pub fn hidden_ground_changes_no_reply(
   edit state: State,
   asked_about: Str,
@@ -69,7 +70,8 @@ pub fn hidden_ground_changes_no_reply(
 ) -> ProofOnly<Bool> fails nothing {
   claim result
 
-  if state.valleys.get(valley) is some(it) and (it.host == member or it.is_over) {
+  if state.valleys.get(valley) is some(it)
+      and (it.host == member or (it.is_over and state.mapmakers.has((valley, member)))) {
     return proof_only(true)
   }
 
