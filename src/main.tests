@@ -289,6 +289,42 @@ test "walks fill in the walker's own map, and the next may start from anywhere o
   })
 }
 
+test "a landmark that's sighted but not fixed can't start a walk or end a trail" with scenarios {
+  with_server(() => {
+    game = Game()
+    _ = game.post(game.ann, "/walks", `{"from":"beacon_hill","legs":[]}`)
+    game.end_day()
+    sighted = game.map(game.ann).unplaced[0].landmark.name
+    _ = game.commission(sighted)
+    expect is_refusal(game.walk(game.ann, sighted), 409, "not_on_map")
+    expect is_refusal(game.publish(game.ann, sighted), 409, "not_on_map")
+  })
+}
+
+test "a note says who walked which legs and when, and so does a rival's list of it" with scenarios {
+  with_server(() => {
+    game = Game()
+    game.end_day()
+    cy = sign_up("cy")
+    expect game.join(cy).int_at("day") == 2
+
+    legs = `[{"bearing":0,"metres":80},{"bearing":90,"metres":30}]`
+    walked = game.post(cy, "/walks", `{"from":"crown_hill","legs":LEGS}`.replace("LEGS", legs))
+    expect [0, 1, 2].map(i => walked.int_at("notes.{i}.paced")) == [0, 80, 30]
+
+    // Yesterday's unused walk isn't carried over.
+    expect game.walk(game.bo).status() == 201 and game.walk(game.bo).status() == 409
+
+    _ = game.accept(game.bo, game.offer(cy, "bo", [2], []))
+    listed = game.get(game.bo, "/mapmakers/cy/notes")
+    expect [0, 1, 2].map(i => listed.json_at("notes.{i}.is_held")) == ["false", "true", "false"]
+    for reply in [walked, listed] {
+      expect reply.text_at("notes.0.author") == "cy" and reply.int_at("notes.0.day") == 2
+      expect reply.text_at("notes.0.at") == "crown_hill"
+    }
+  })
+}
+
 test "bearings that come back through trading don't change a map" with scenarios {
   with_server(() => {
     (game, cy) = (Game(), sign_up("cy"))
@@ -380,6 +416,30 @@ test "whatever fails, and though it's withdrawn at that moment, a trade is all o
   })
 }
 
+test "when trades, a walk and the season's end come at once, a notebook gets just what succeeded"
+    with scenarios {
+  with_server(() => {
+    (game, cy) = (Game(days: 1), sign_up("cy"))
+    _ = [game.join(cy), game.walk(game.bo), game.walk(cy)]
+    offers = [game.offer(game.bo, "ann", [1, 2], []), game.offer(cy, "ann", [6], [])]
+    statuses = simulate(only: [], () => tasks.map_index(4, i => {
+      match i {
+        0 | 1 => game.accept(game.ann, offers[i]).status()
+        2 => game.walk(game.ann).status()
+        else => game.post(game.host, "/nightfall", `{"day":1}`).status()
+      }
+    }))
+
+    var expected = List<Int>()
+    gains: List<(Int, List<Int>)> = [(200, [1, 2]), (200, [6]), (201, [11, 12, 13, 14, 15])]
+    for i, (success, numbers) in gains {
+      if statuses[i] == success { expected += numbers } else { expect statuses[i] == 409 }
+    }
+
+    expect statuses[3] == 200 and game.numbers(game.ann) == expected
+  })
+}
+
 test "only the host opens a commission, and only for a new destination" with scenarios {
   with_server(() => {
     game = Game()
@@ -394,6 +454,13 @@ test "only the host opens a commission, and only for a new destination" with sce
     for known in ["needle", "crown_hill"] {
       expect is_refusal(game.commission(known), 409, "not_new")
     }
+
+    for prize in [0, 1_001] {
+      body = json.object().put("destination", "gibbet").put("prize", prize).finish()
+      expect game.post(game.host, "/commissions", body).status() == 400
+    }
+
+    expect game.post(game.host, "/commissions", `{"destination":"gibbet"}`).int_at("prize") == 20
   })
 }
 
@@ -427,6 +494,29 @@ test "a mapmaker has one trail a day, to where their map puts the destination" w
   })
 }
 
+test "a trail runs from its hilltop through up to 12 points in order, and is the day's only one"
+    with scenarios {
+  with_server(() => {
+    game = Game()
+    game.survey([game.ann])
+    goals = game.best_known(game.ann)
+    _ = [game.commission(goals[0]), game.commission(goals[1])]
+
+    // The nth point is n × 10 m north of the one before.
+    hill = game.map(game.ann).landmarks[1]
+    points = List.filled_by(13, i => "\{\"x\":{hill.x},\"y\":{hill.y + (i + 1) * (i + 2) * 5}}")
+    (path, body) = ("/commissions/{goals[0]}/trails", `{"from":"crown_hill","via":[VIA]}`)
+    expect game.post(game.ann, path, body.replace("VIA", points.join(","))).status() == 400
+    published = game.post(game.ann, path, body.replace("VIA", points[..12].join(",")))
+    for i in 0..12 {
+      expect published.int_at("legs.{i}.metres") == (i + 1) * 10
+      expect published.json_at("legs.{i}.bearing") == "0.0"
+    }
+
+    expect is_refusal(game.publish(game.ann, goals[1]), 409, "already_published")
+  })
+}
+
 test "a commission goes to the earlier of two equal trails, and is then closed and public"
     with scenarios {
   with_server(() => {
@@ -447,6 +537,10 @@ test "a commission goes to the earlier of two equal trails, and is then closed a
     expect table_now.text_at("standings.0.mapmaker") == "ann"
     expect table_now.int_at("standings.0.score.total") == arrived + 50
     expect table_now.int_at("standings.1.score.total") == arrived
+
+    // The season's end doesn't pay it again.
+    game.end_season()
+    expect game.get(game.bo, "/standings").body == table_now.body
   })
 }
 

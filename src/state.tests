@@ -129,6 +129,14 @@ test "an offer is its maker's own, of notes that are held" {
   expect broken_by("bo", state => state.offers.put(("v", "o"), gift)) == ""
   expect broken_by("ann", state => state.offers.put(("v", "o"), gift)).contains("an offer is")
 
+  // Its terms can't be changed under the rival who's about to accept them.
+  var offered = game()
+  offered.offers.put(("v", "o"), gift)
+  expect broken_from(offered, "bo", state => state.offers.put(("v", "o"), Offer {
+    ..gift,
+    gives: [],
+  })).contains("an offer is")
+
   unheld = each(Offer { ..gift, gives: [2] }, Offer { ..gift, wants: [1] })
   expect broken_by("bo", state => state.offers.put(("v", "o"), unheld)).contains("an offer is")
 }
@@ -216,6 +224,12 @@ test "a commission is awarded once, to its best trail" {
   expect broken_by_awarding(to_needle, Commission { ..to_bo, prize: 6 }).contains("awarded once")
   expect broken_by_awarding(to_ann, each(to_bo, to_needle)).contains("awarded once")
   expect broken_by("hal", state => state.commissions.put(("v", "needle"), to_bo))
+    .contains("awarded once")
+
+  // Nor can it be removed, to be opened and paid again.
+  var paid = game()
+  paid.commissions.put(("v", "needle"), to_bo)
+  expect broken_from(paid, "hal", state => state.commissions.remove(("v", "needle")))
     .contains("awarded once")
 }
 
