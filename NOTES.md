@@ -9,6 +9,8 @@
 - **What is traded, maps or notes?** The spec says both. Here it's notes, so trading a map means
   trading the notes behind it. A fitted position is never traded, since it would hide which bearings
   it came from.
+- **How much may a mapmaker learn without trading?** Here every rival sees which landmarks a note was
+  written at and sighted, and how each trail's hikers did. Both tell a little about the ground.
 
 ## Rules that must always hold
 1. Nobody sights a landmark through the ground.
@@ -41,7 +43,8 @@
 
 **Trades**
 - A mapmaker may pass on any note that they hold, and has one open offer to each rival at a time.
-- An offer can't be made or accepted after the season. A settled one isn't kept.
+- An offer can't be made or accepted after the season, but it can be withdrawn. A settled one isn't
+  kept.
 
 **Commissions**
 - A destination is new if it's not a hilltop and has had no commission in that valley.

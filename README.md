@@ -84,31 +84,61 @@ The landmarks' names are in src/landmarks.stet, and NOTES.md has the game's fine
 
 ## How sure it is
 
-**Proved**
-- A bearing is taken to a landmark only if no point of the line of sight is under the ground. That
-  the line runs from the surveyor's eye to the landmark's top, and that whatever is in plain view is
-  sighted, are only tested.
-- Apart from the hilltops, a landmark is on a map only if two bearings that cross at 10° or more tie
-  it to spots that were fixed before it, and so on back to the hilltops. Reading those bearings out
-  of the notes, and that a landmark does appear once it's fixed, are only tested.
-- Adding a note that's already in a notebook leaves it with the same notes. A map is drawn from each
-  note in the notebook exactly once, with as many bearings as those notes have.
-- The one function that hands out the real ground gives it only to the host, until the season is over.
-- Among a commission's trails, the winner is the earliest of those with the most arrivals, and
-  there's none if nobody arrived. A hiker counts just when their walk ends within 75 m of the goal.
-  Gathering the trails, and walking the hikers, are only tested.
+`stet prove --list-claims` lists the claims. They're about calls that don't panic, and they trust the
+store to keep its rows.
 
-**Checked on every change to the data,** which isn't saved if it breaks one
-- A note is written only on a walk and never changes, so no trade can make a second copy of it.
-- A notebook only grows, by its owner's walk or by an accepted offer in which both got their side.
-- A mapmaker has one walk and one trail a day, and the host doesn't play.
-- A commission is awarded once, to its winner.
+**Proved**
+- **Sightings.** Each landmark in a saved note was in view: no point of the line from an eye 2 m above
+  where the surveyor stood to the landmark's top is under that valley's ground. They stood at the
+  walk's start, where a leg took them, or at a landmark within 60 m of there. A walk's reply is its
+  new notes just as they were saved, and only the walker gains them. Where a leg takes someone, each
+  bearing's value, and that whatever is in plain view is sighted, are only tested.
+- **Maps.** A map is fitted to each bearing in its owner's saved notes once, and to no others. Apart
+  from the hilltops, a landmark or a stop is on it only if two of those bearings cross at 10° or more
+  and tie it to spots that were fixed before it, and so on back to the hilltops. No ellipse reaches
+  over 300 m. The positions and ellipses themselves, and that a spot does appear once it's fixed, are
+  only tested.
+- **Trades.** An offer can be accepted by the mapmaker that it was made to until the season is over,
+  and by nobody else. Each side then gains just the notes that it was promised, and no note is
+  copied. A trade that brings someone only notes that they hold leaves their map exactly as it was.
+- **Secrets.** No GET's reply or refusal depends on a valley's ground, except for its host, and its
+  mapmakers after the season. Nor does one depend on the bearings, paces or obstacle in a note that
+  the caller doesn't hold. That covers the routes listed in src/privacy.stet, and trusts each handler
+  to pass the real caller. It says nothing of timing. The hilltops, notes and hikers' reports come
+  from the ground, and the game means to tell what they do.
+- **Writes and new routes** can only read the stored ground to show it as above, or to walk surveyors
+  and hikers on it. They can only read a note through the three functions that serve its holder or
+  list it without bearings. The compiler checks that. What a write then replies is only tested.
+- **Commissions.** A trail's saved report is what its commission's own 20 hikers did on the real
+  ground, so equal trails do equally well. A hiker counts just when their walk ends within 75 m of
+  the real destination. An award goes to the earliest of the commission's trails with the most
+  arrivals, and to nobody if none arrived. Laying out a trail, walking the hikers, and that the
+  season's end awards each open commission, are only tested.
+
+**Proved for every route,** and also checked on each change, which isn't saved if it breaks one
+- Only its host changes a valley. Its season runs forward a day at a time, and its ground never
+  changes.
+- The host doesn't play, and nobody joins, trades or commissions after the season.
+- A mapmaker has one walk a day. A note is written only on a walk, and never changes.
+- An offer is its maker's own, of notes that are held, and never changes. A notebook only grows, by
+  its owner's walk or by an accepted offer in which both got their side.
+- Only the host opens or awards a commission. It's awarded once, to its winner.
+- A trail is published today by its maker, for an open commission, and never changes.
+
+**Only checked on each change**
+- A mapmaker has one trail a day, and one open offer to each rival.
+- A valley has at most 16 mapmakers. A member hosts at most 200 valleys, and plays in at most 200.
 
 **Only tested**
 - The fit and its ellipses. On generated valleys, about 19 landmarks in 20 are inside theirs. In a
   trial of 180,000 very sparse maps, nine settled on a wrong shape, with landmarks several ellipses
   out.
-- That a map is unchanged when its notes go round a ring of trades and come back.
-- That no route shows a rival's bearings, an open commission's legs or another valley's data.
-- The scores, requests that race, and what's kept through crashes and disk faults.
+- How far out surveyors' and hikers' compasses and strides are.
+- That no route gives away an open commission's legs, and that no write gives away the ground or a
+  rival's bearings. Outsiders try each route of twin valleys that differ only in that secret. Those
+  routes are listed by hand, and the twins with different ground have had no walks.
+- That no route shows another valley's data. The access test can't judge /map, /map.txt or /ground,
+  which have no names in them, so scenes try those three.
+- That fair requests are accepted, the scores and their order, requests that race, and what's kept
+  through crashes and disk faults.
 - The largest season, with 16 mapmakers and 8,000 notes. Its map takes about 0.1 to 0.3 s to draw.

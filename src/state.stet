@@ -161,7 +161,7 @@ pub spec fn State.has_note(self, valley: Str, member: Str, number: Int) -> Bool 
   @mapmakers.row((valley, member)) is some(it) and it.notebook.numbers.has(number)
 }
 
-// Saves the note of a visit, and returns its number. No other code writes a note.
+// Saves the note of a visit, and returns its number. No route writes a note in any other way.
 pub fn State.add_note(edit self, valley: Str, author: Str, day: Int, visit: Visit) -> Int {
   // Nobody sights a landmark through the ground of the valley that they're playing in.
   proved require @saved_ground(valley) is some(real) and visit.is_true_to(real)
