@@ -116,7 +116,8 @@ pub fn legs_to_show(state: State, valley_id: Str, trail: Trail, member: Str) -> 
 // Returns the real ground, if this member may be shown it.
 pub fn ground_to_show(state: State, id: Str, member: Str) -> Ground {
   claim if succeeds {
-    state.valleys.row(id) is some(it) and (it.host == member or it.is_over)
+    state.valleys.row(id) is some(it)
+      and (it.host == member or (it.is_over and state.mapmakers.has((id, member))))
   }
 
   found = valley(state, id, member)

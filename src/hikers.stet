@@ -79,6 +79,8 @@ pub fn send(
     endings.size == 20 and goal == ground.sites[Int(destination)]
   }
 
+  claim any report_on(_, _) returned report { report == result }
+
   endings = party_of(seed).map(drift => hike(ground, from, legs, drift))
   report_on(endings, ground.site(destination))
 }

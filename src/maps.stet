@@ -25,6 +25,10 @@ pub fn map_for(state: State, valley: Str, member: Str) -> Chart {
     every note in given { state.saved_note(valley, note.0)?.stop == note.1 }
   }
 
+  claim if succeeds {
+    any chart.draw(_, _) returned drawn { drawn == result }
+  }
+
   seat = access.seat(state, valley, member)
   chart.draw(seat.valley.hilltops, access.stops_held(state, seat))
 }

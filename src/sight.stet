@@ -123,6 +123,8 @@ fn misses(line: Line, cell: Cell, height: u16) -> Bool {
   } by {
     beside_is_outside(dx, dy, west, south, part, whole)
     over_is_outside(dx, rise, west, top, part, whole)
+
+    // The prover finds this last view by itself, but a reader would miss it.
     over_is_outside(dy, rise, south, top, part, whole)
   }
 
