@@ -139,3 +139,14 @@ test "a survey with short baselines isn't sure of a wrong answer" {
   real = landscape.generate(u64(seed))
   for drawn in explore(real, seed, 8, metres) { expect misses(real, drawn).all(miss => miss < 2.2) }
 }
+
+// In each of these, a landmark and the stops that sighted it can be drawn into a huddle, hundreds
+// of metres from where it really is.
+test "a landmark isn't placed with confidence at the feet of a surveyor who saw it from afar" {
+  (seed, walks, metres) =
+    each((282, 282_003, 500), (73, 73_002, 100), (316, 316_011, 100), (253, 253_003, 65))
+  real = landscape.generate(u64(seed))
+  for drawn in explore(real, walks, 6, metres) {
+    expect misses(real, drawn).all(miss => miss < 2.2)
+  }
+}
