@@ -2,6 +2,7 @@ import random
 import ./compass { Degrees }
 import ./ground { Ground }
 import ./landscape
+import ./matrix { Vector }
 import ./notes { Sighting }
 import ./surveyor
 import ./travel { Leg }
@@ -105,14 +106,15 @@ fn explore(real: Ground, seed: Int, days: Int, metres: travel.Metres) -> List<Ch
   charts
 }
 
-// For each fitted landmark, how far out it really is, where 1 is the edge of its ellipse.
+// How far out a spot really is, where 1 is the edge of its ellipse.
+fn miss_of(truth: Vector, x: Int, y: Int, error: Ellipse) -> F64 {
+  off = truth - vec2(F64(x), F64(y))
+  axis = compass.direction(compass.degrees_of(error.bearing))
+  vec2(off.dot(axis) / F64(error.major), off.cross(axis) / F64(error.minor)).length()
+}
+
 fn misses(real: Ground, drawn: Chart) -> List<F64> {
-  drawn.landmarks[2..].map(placed => {
-    off = real.site(placed.landmark).vector() - vec2(F64(placed.x), F64(placed.y))
-    axis = compass.direction(compass.degrees_of(placed.error.bearing))
-    vec2(off.dot(axis) / F64(placed.error.major), off.cross(axis) / F64(placed.error.minor))
-      .length()
-  })
+  drawn.landmarks[2..].map(it => miss_of(real.site(it.landmark).vector(), it.x, it.y, it.error))
 }
 
 test "on real ground, 19 landmarks in 20 are inside their ellipses, and a week places most" {
@@ -149,4 +151,43 @@ test "a landmark isn't placed with confidence at the feet of a surveyor who saw 
   for drawn in explore(real, walks, 6, metres) {
     expect misses(real, drawn).all(miss => miss < 2.2)
   }
+}
+
+// The hardest kind of survey to fit has a few stops close together, with half of the landmarks
+// hidden from each. This maps one, and returns how far out each landmark and stop is.
+fn misses_in_cramped_survey(seed: Int) -> List<F64> {
+  var rng = random.new(seed)
+  sites = two_hills.map(hill => hill.vector())
+    + List.filled_by(22, _ => vec2(rng.float(), rng.float()).scale(4_000.0))
+
+  var places = List<Vector>(), book = List<(Int, Stop)>(), here = sites[0]
+  while book.size < 10 {
+    here += compass.direction(360.0 * rng.float()).scale(100.0)
+    if sites.any(site => (site - here).length() <= 60.0) { continue }
+
+    var seen = List<(Landmark, Bearing)>()
+    for i, site in sites {
+      if rng.below(100) >= 50 { continue }
+      error = compass.slight_error(edit rng, 1.0)
+      seen.push((Landmark.all[i], compass.bearing_along(site - here, error)))
+    }
+
+    book.push((book.size, stop_at(none, seen)))
+    places.push(here)
+  }
+
+  drawn = draw(two_hills, book)
+  drawn.landmarks[2..].map(it => miss_of(sites[Int(it.landmark)], it.x, it.y, it.error))
+    + drawn.stops.map(it => miss_of(places[it.note], it.x, it.y, it.error))
+}
+
+test "in cramped surveys, 19 spots in 20 are inside their ellipses, and none is far outside" {
+  set_time_limit(120s)
+  var found = List<F64>()
+  for seed in 0..10_000 { found += misses_in_cramped_survey(seed) }
+
+  expect found.size > 45_000  // So it can't pass by leaving everything off the map.
+  expect 94 <= found.count(miss => miss <= 1.0) * 100 / found.size <= 96
+  expect found.count(miss => miss > 3.0) == 0
+  expect found.count(miss => miss > 2.0) < found.size / 2_000
 }
