@@ -39,6 +39,9 @@
   all together would fix stays off the map.
 - A fixed spot also stays off the map while its ellipse reaches over 300 m from its centre. A new
   note can now and then widen an ellipse, and so take a doubtful spot off again.
+- A bearing is set aside if the fit puts its landmark less than 45 m ahead of the surveyor, who
+  would nearly always have gone and stood at it. A spot that needed that bearing stays off the map.
+  A landmark's count of `bearings` still includes it.
 - A fresh bearing along an old line is a new observation, whoever took it.
 
 **Trades**

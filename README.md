@@ -93,11 +93,11 @@ store to keep its rows.
   walk's start, where a leg took them, or at a landmark within 60 m of there. A walk's reply is its
   new notes just as they were saved, and only the walker gains them. Where a leg takes someone, each
   bearing's value, and that whatever is in plain view is sighted, are only tested.
-- **Maps.** A map is fitted to each bearing in its owner's saved notes once, and to no others. Apart
-  from the hilltops, a landmark or a stop is on it only if two of those bearings cross at 10° or more
-  and tie it to spots that were fixed before it, and so on back to the hilltops. No ellipse reaches
-  over 300 m. The positions and ellipses themselves, and that a spot does appear once it's fixed, are
-  only tested.
+- **Maps.** A map is fitted only to the bearings in its owner's saved notes, and to none of them
+  twice. Apart from the hilltops, a landmark or a stop is on it only if two of those bearings cross
+  at 10° or more and tie it to spots that were fixed before it, and so on back to the hilltops. No
+  ellipse reaches over 300 m. The positions and ellipses themselves, which bearings the fit sets
+  aside, and that a spot does appear once it's fixed, are only tested.
 - **Trades.** An offer can be accepted by the mapmaker that it was made to until the season is over,
   and by nobody else. Each side then gains just the notes that it was promised, and no note is
   copied. A trade that brings someone only notes that they hold leaves their map exactly as it was.
@@ -130,9 +130,9 @@ store to keep its rows.
 - A valley has at most 16 mapmakers. A member hosts at most 200 valleys, and plays in at most 200.
 
 **Only tested**
-- The fit and its ellipses. On generated valleys, about 19 landmarks in 20 are inside theirs. In a
-  trial of 180,000 very sparse maps, nine settled on a wrong shape, with landmarks several ellipses
-  out.
+- The fit and its ellipses. On generated surveys, about 19 landmarks and stops in 20 are inside
+  theirs. In a trial of a million sparse maps, four had a spot over three ellipses out, and the worst
+  was 3.5.
 - How far out surveyors' and hikers' compasses and strides are.
 - That no route gives away an open commission's legs, and that no write gives away the ground or a
   rival's bearings. Outsiders try each route of twin valleys that differ only in that secret. Those

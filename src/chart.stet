@@ -3,8 +3,8 @@
 import json { Json }
 import vectors { vec2 }
 import ./compass { Bearing }
-import ./fit { Estimate, first_stop }
-import ./fixing { Fix, is_well_founded, Ray }
+import ./fit { Estimate, first_stop, Fit }
+import ./fixing { is_well_founded, Ray }
 import ./ground { Obstacle, Point }
 import ./landmarks { Landmark }
 import ./matrix { Block }
@@ -55,12 +55,12 @@ pub fn draw(hilltops: [Point; 2], notes: [(Int, Stop)]) -> Chart {
   // A landmark is on the map only if it was given, or the notes' bearings fix it.
   claim every placed in result.landmarks {
     placed.landmark is :beacon_hill | :crown_hill
-      or fixes_in(notes).any(fix => fix.spot == Int(placed.landmark))
+      or fit_to(hilltops, notes).fixes.any(fix => fix.spot == Int(placed.landmark))
   }
 
   // So is a stop, and it has the number of the note that was written there.
   claim every placed in result.stops {
-    fixes_in(notes).any(fix => notes.get(fix.spot - 24)?.0 == placed.note)
+    fit_to(hilltops, notes).fixes.any(fix => notes.get(fix.spot - 24)?.0 == placed.note)
   }
 
   // No ellipse reaches over 300 m from its centre.
@@ -68,18 +68,17 @@ pub fn draw(hilltops: [Point; 2], notes: [(Int, Stop)]) -> Chart {
   claim every placed in result.stops { placed.error.major <= 300 }
 
   // The fit is given each of the notes' bearings once, and no others.
-  claim before fit.estimate(_, fitted, _, _) { are_bearings_in(fitted, notes) }
+  claim before fit.estimate(_, fitted, _) { are_bearings_in(fitted, notes) }
 
-  (rays, fixes) = (rays_in(notes), fixes_in(notes))
-  given = [hilltops[0].vector(), hilltops[1].vector()]
-  estimates = fit.estimate(given, rays, fixes, first_stop + notes.size)
+  rays = rays_in(notes)
+  Fit { fixes, estimates } = fit_to(hilltops, notes)
 
   var landmarks = List<Placed>(), unplaced = List<Unplaced>()
   for landmark in Landmark.all {
     spot = Int(landmark)
     bearings = rays.count(ray => ray.from == spot or ray.to == spot)
     estimate = if landmark.is_hilltop() {
-      some(Estimate { position: given[spot], covariance: Block {} })
+      some(Estimate { position: hilltops[spot].vector(), covariance: Block {} })
     } else {
       fixes.find_where(fix => fix.spot == spot).map(i => estimates[i])
     }
@@ -119,10 +118,11 @@ fn rays_in(notes: [(Int, Stop)]) -> List<Ray> {
   rays
 }
 
-fn fixes_in(notes: [(Int, Stop)]) -> List<Fix> {
-  claim is_well_founded(result, rays_in(notes))
+fn fit_to(hilltops: [Point; 2], notes: [(Int, Stop)]) -> Fit {
+  claim is_well_founded(result.fixes, rays_in(notes))
 
-  fixing.find_fixes(rays_in(notes), first_stop + notes.size)
+  given = [hilltops[0].vector(), hilltops[1].vector()]
+  fit.estimate(given, rays_in(notes), first_stop + notes.size)
 }
 
 // Returns x, y and their error, or none if that's too wide for the map.

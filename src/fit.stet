@@ -5,7 +5,7 @@
 // round eliminates the stops, solves a small system for the landmarks, and then moves the stops.
 import vectors { vec2 }
 import ./compass { compass_error }
-import ./fixing { Fix, known_spots, Ray }
+import ./fixing { Fix, is_well_founded, known_spots, Ray }
 import ./landmarks { Landmark }
 import ./matrix { Block, Matrix, Vector }
 
@@ -22,41 +22,91 @@ const damping = 1e-8
 // A surveyor who's this close to a landmark nearly always goes and stands at it.
 const least_range = 30.0
 
+// A ray that's fitted shorter than this has been squeezed up against that limit.
+const least_credible_range = 1.5 * least_range
+
 // The covariance is in square metres.
 pub data Estimate { position: Vector, covariance: Block }
 
-// Returns an estimate for each of `fixes`, in the same order.
-pub fn estimate(
-  hilltops: [Vector; 2],
-  rays: [Ray],
-  fixes: [Fix],
-  spot_count: Size,
-) -> List<Estimate> {
-  var positions = List.filled(spot_count, vec2(0.0, 0.0))
-  var is_fixed = List.filled_by(spot_count, spot => spot < known_spots)
-  for spot, hilltop in hilltops { positions[spot] = hilltop }
-  for fix in fixes {
-    positions[fix.spot] = first_guess(fix, positions)
-    is_fixed[fix.spot] = true
-  }
+// It has an estimate for each fix, in the same order.
+pub data Fit { fixes: List<Fix>, estimates: List<Estimate> }
 
-  usable = rays.filter(ray => is_fixed[ray.from] and is_fixed[ray.to])
+// Any bearing can be met by drawing its two ends together, so a fit that's done that can't be
+// trusted. It's made again without such bearings, and without the spots that depended on them.
+pub fn estimate(hilltops: [Vector; 2], rays: [Ray], spot_count: Size) -> Fit {
+  claim is_well_founded(result.fixes, rays)
+
+  // No bearing is made up, or counted more often than it was taken.
+  claim before settle(_, fitted, _, _) { is_drawn_from(fitted, rays) }
+  claim before covariances_of(counted, _) { is_drawn_from(counted, rays) }
+
+  var credible = copy rays
+  loop {
+    invariant is_drawn_from(credible, rays)
+    decreases credible.size
+
+    fixes = fixing.find_fixes(credible, spot_count)
+    usable = between_fixed_spots(credible, fixes, spot_count)
+    positions = settle(hilltops, usable, fixes, spot_count)
+    credible = usable.filter(ray => range_of(ray, positions) >= least_credible_range)
+    if credible.size < usable.size { continue }
+
+    covariances = covariances_of(usable, positions)
+    estimates = fixes.map(fix => {
+      Estimate { position: positions[fix.spot], covariance: covariances[fix.spot] }
+    })
+
+    return Fit { fixes, estimates }
+  }
+}
+
+spec fn is_drawn_from(part: [Ray], whole: [Ray]) -> Bool {
+  every ray: Ray { part.count(it => it == ray) <= whole.count(it => it == ray) }
+}
+
+fn between_fixed_spots(rays: [Ray], fixes: [Fix], spot_count: Size) -> List<Ray> {
+  var is_fixed = List.filled_by(spot_count, spot => spot < known_spots)
+  for fix in fixes { is_fixed[fix.spot] = true }
+  rays.filter(ray => is_fixed[ray.from] and is_fixed[ray.to])
+}
+
+// Returns each spot's position.
+fn settle(hilltops: [Vector; 2], rays: [Ray], fixes: [Fix], spot_count: Size) -> List<Vector> {
+  var positions = List.filled(spot_count, vec2(0.0, 0.0))
+  for spot, hilltop in hilltops { positions[spot] = hilltop }
+  for fix in fixes { positions[fix.spot] = first_guess(fix, positions) }
+
   for _ in 0..most_rounds {
-    solution = solve(usable, ray => pulls_of(ray, positions))
+    solution = solve(rays, ray => pulls_of(ray, positions))
     if solution.move(edit positions) < 0.05 { break }
   }
 
-  // If the fit misses the bearings by more than compasses explain, it's that much less certain.
-  misfit = usable.sum(ray => pulls_of(ray, positions).sum(pull => pull.miss * pull.miss))
-  doubt = Block.diagonal(if misfit > F64(usable.size) { misfit / F64(usable.size) } else { 1.0 })
+  positions
+}
 
-  covariances = solve(usable, ray => [Pull.across(ray, positions)]).covariances(spot_count)
-  fixes.map(fix => {
-    Estimate { position: positions[fix.spot], covariance: covariances[fix.spot].times(doubt) }
+// Returns each spot's covariance.
+fn covariances_of(rays: [Ray], positions: [Vector]) -> List<Block> {
+  // A short ray holds its ends tightly, but only if it really is short. So none is taken to be
+  // shorter than three deviations of its own length.
+  rough = solve(rays, ray => [Pull.across(ray, positions)]).covariances(positions.size)
+  solution = solve(rays, ray => {
+    heading = heading_of(ray)
+    variance = heading.dot(rough[ray.from].plus(rough[ray.to]).apply(heading))
+    [Pull.across(ray, positions, may_reach: 3.0 * variance.sqrt())]
   })
+
+  // If the fit misses the bearings by more than compasses explain, it's that much less certain.
+  misfit = rays.sum(ray => pulls_of(ray, positions).sum(pull => pull.miss * pull.miss))
+  doubt = Block.diagonal(if misfit > F64(rays.size) { misfit / F64(rays.size) } else { 1.0 })
+  solution.covariances(positions.size).map(covariance => covariance.times(doubt))
 }
 
 fn heading_of(ray: Ray) -> Vector { compass.direction(compass.degrees_of(ray.bearing)) }
+
+// How far the ray's end is ahead of its start. It's negative if that's behind.
+fn range_of(ray: Ray, positions: [Vector]) -> F64 {
+  heading_of(ray).dot(positions[ray.to] - positions[ray.from])
+}
 
 fn other_end(ray: Ray, spot: Size) -> Size {
   if ray.to == spot { ray.from } else { ray.to }
@@ -72,10 +122,11 @@ fn first_guess(fix: Fix, positions: [Vector]) -> Vector {
 // What a ray asks for, in compass errors: that `slope · (to's move - from's move)` be `miss`.
 data Pull { to: Size, slope: Vector, miss: F64 }
 
-fn Pull.across(ray: Ray, positions: [Vector]) -> Pull {
+// A ray pulls less the longer it is, or may be.
+fn Pull.across(ray: Ray, positions: [Vector], may_reach: F64 = 0.0) -> Pull {
   (offset, heading) = (positions[ray.to] - positions[ray.from], heading_of(ray))
   range = max(offset.length(), least_range)
-  weight = 1.0 / (range * compass_error.to_radians())
+  weight = 1.0 / (max(range, may_reach) * compass_error.to_radians())
 
   // The true slope is across the fitted line. But while that's far from the bearing, it may lead
   // anywhere, so until then the ray just pulls its ends onto the bearing's line.
@@ -92,9 +143,12 @@ fn Pull.across(ray: Ray, positions: [Vector]) -> Pull {
 // feet. Left at that, a survey with a short baseline can shrink to a point, and look very sure of
 // it. So this pushes the ends apart if they're too close, or the wrong way round.
 fn Pull.forward(ray: Ray, positions: [Vector]) -> List<Pull> {
-  heading = heading_of(ray)
-  shortfall = least_range - heading.dot(positions[ray.to] - positions[ray.from])
-  if shortfall > 0.0 { [Pull { to: ray.to, slope: heading, miss: shortfall }] } else { [] }
+  shortfall = least_range - range_of(ray, positions)
+  if shortfall > 0.0 {
+    [Pull { to: ray.to, slope: heading_of(ray), miss: shortfall }]
+  } else {
+    []
+  }
 }
 
 fn pulls_of(ray: Ray, positions: [Vector]) -> List<Pull> {

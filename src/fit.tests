@@ -3,8 +3,7 @@ import random
 const two_hills = [vec2(0.0, 0.0), vec2(2_000.0, 0.0)]
 
 fn fit_all(rays: [Ray]) -> Map<Size, Estimate> {
-  fixes = fixing.find_fixes(rays, 30)
-  estimates = estimate(two_hills, rays, fixes, 30)
+  Fit { fixes, estimates } = estimate(two_hills, rays, 30)
   Map.of_pairs(List.filled_by(fixes.size, i => (fixes[i].spot, estimates[i])))
 }
 
@@ -74,4 +73,18 @@ test "bearings that disagree by more than compasses explain make a fit less cert
   again = [Ray { from: 0, to: 2, bearing: 42.0 }, Ray { from: 0, to: 2, bearing: 48.0 }]
   found = fit_all(again + [right_angle[1], right_angle[1]]).get(2) else panic("it's fixed")
   expect (found.variance() / (24.68 * 24.68) - 4.5).abs() < 0.02
+}
+
+test "a bearing that's fitted under 45 m long fixes nothing, but the stop's others still can" {
+  (metres, is_credible) = each((20.0, false), (43.0, false), (47.0, true))
+  here = vec2(0.0, metres)
+  rays = right_angle[..] + [
+    Ray { from: 24, to: 0, bearing: 180.0 },
+    Ray { from: 24, to: 2, bearing: compass.bearing_along(vec2(1_000.0, 1_000.0) - here) },
+  ]
+
+  expect fit_all(rays).has(24) == is_credible
+
+  third = Ray { from: 24, to: 1, bearing: compass.bearing_along(two_hills[1] - here) }
+  expect (fit_all(rays + [third])[24].position - here).length() < 4.0
 }
