@@ -106,6 +106,7 @@ store to keep its rows.
   the caller doesn't hold. That covers the routes listed in src/privacy.stet, and trusts each handler
   to pass the real caller. It says nothing of timing. The hilltops, notes and hikers' reports come
   from the ground, and the game means to tell what they do.
+- **Trails.** A commission's list of trails shows nobody a rival's legs while it's open.
 - **Writes and new routes** can only read the stored ground to show it as above, or to walk surveyors
   and hikers on it. They can only read a note through the three functions that serve its holder or
   list it without bearings. The compiler checks that. What a write then replies is only tested.
@@ -134,9 +135,9 @@ store to keep its rows.
   theirs. In a trial of a million sparse maps, four had a spot over three ellipses out, and the worst
   was 3.5.
 - How far out surveyors' and hikers' compasses and strides are.
-- That no route gives away an open commission's legs, and that no write gives away the ground or a
-  rival's bearings. Outsiders try each route of twin valleys that differ only in that secret. Those
-  routes are listed by hand, and the twins with different ground have had no walks.
+- That no other route gives away an open commission's legs, and that no write gives away the ground
+  or a rival's bearings. Outsiders try each route of twin valleys that differ only in that secret.
+  Those routes are listed by hand, and the twins with different ground have had no walks.
 - That no route shows another valley's data. The access test can't judge /map, /map.txt or /ground,
   which have no names in them, so scenes try those three.
 - That fair requests are accepted, the scores and their order, requests that race, and what's kept

@@ -172,6 +172,18 @@ fn check_open(state: State, valley: Str, commission: Commission) {
 pub data TrailsReply is Json { trails: List<TrailReply> }
 
 pub fn trails_for(state: State, valley: Str, member: Str, destination: Str) -> TrailsReply {
+  // Nobody is shown a rival's legs while they could still copy them.
+  claim if succeeds {
+    every shown in result.trails {
+      shown.legs is none
+        or (state.trails.row((valley, shown.number)) is some(trail)
+          and shown.legs == trail.legs
+          and (trail.maker == member
+            or state.commissions.row((valley, trail.destination.name))?.winner is not none
+            or state.valleys.row(valley)?.is_over == true))
+    }
+  }
+
   _ = access.valley(state, valley, member)
   trails = trails_to(state.trails, valley, find(state, valley, destination).destination)
   TrailsReply {
