@@ -93,6 +93,7 @@ store to keep its rows.
   walk's start, where a leg took them, or at a landmark within 60 m of there. A walk's reply is its
   new notes just as they were saved, and only the walker gains them. Where a leg takes someone, each
   bearing's value, and that whatever is in plain view is sighted, are only tested.
+- **Hilltops.** A valley is opened with its two hilltops just where they really are.
 - **Maps.** A map is fitted only to the bearings in its owner's saved notes, and to none of them
   twice. Apart from the hilltops, a landmark or a stop is on it only if two of those bearings cross
   at 10° or more and tie it to spots that were fixed before it, and so on back to the hilltops. No
@@ -117,8 +118,8 @@ store to keep its rows.
   that the season's end awards each open commission, are only tested.
 
 **Proved for every route,** and also checked on each change, which isn't saved if it breaks one
-- Only its host changes a valley. Its season runs forward a day at a time, and its ground never
-  changes.
+- Only its host changes a valley. Its season runs forward a day at a time, and its ground and
+  hilltops never change.
 - The host doesn't play, and nobody joins, trades or commissions after the season.
 - A mapmaker has one walk a day. A note is written only on a walk, and never changes.
 - An offer is its maker's own, of notes that are held, and never changes. A notebook only grows, by

@@ -127,6 +127,10 @@ pub type State {
 pub State is store.Tables
 
 pub fn State.add_valley(edit self, id: Str, take valley: Valley, take ground: Ground) {
+  // Every map is built on the hilltops that mapmakers are given, so those have to be the real ones.
+  proved require valley.hilltops[0] == ground.sites[Int(Landmark.beacon_hill)]
+  proved require valley.hilltops[1] == ground.sites[Int(Landmark.crown_hill)]
+
   @valleys.insert(id, valley)
   @grounds.insert(id, ground)
 }
@@ -345,6 +349,13 @@ pub State is saved_state.Stored {
     same_ground = grounds.all_old_rows(before.grounds, _ => false)
     kept_same_ground = tx.keeps_rule("the ground never changes", same_ground)
     proved require kept_same_ground
+
+    same_hilltops = valleys.all_changes(before.valleys, (_, earlier, later) => {
+      earlier is none or earlier?.hilltops == later?.hilltops
+    })
+
+    kept_same_hilltops = tx.keeps_rule("the hilltops never move", same_hilltops)
+    proved require kept_same_hilltops
 
     // A valley never changes its host, so it's enough to test this as a mapmaker joins.
     host_is_out = mapmakers.all_changes(before.mapmakers, ((valley, member), earlier, _) => {

@@ -28,7 +28,8 @@ fn take_walk(edit state: State, name: Str, day: Int) {
 // note 1.
 fn game() -> State {
   var state = State {}
-  state.add_valley("v", valley_of("hal"), landscape.generate(1))
+  state.valleys.put("v", valley_of("hal"))
+  state.grounds.put("v", landscape.generate(1))
   for name in ["ann", "bo"] { state.mapmakers.put(("v", name), Mapmaker { name }) }
   take_walk(edit state, "bo", 1)
   state
@@ -70,6 +71,12 @@ test "a member hosts at most 200 valleys" {
 
 test "the ground never changes" {
   expect broken_by("hal", state => state.grounds.put("v", landscape.generate(2))).contains("ground")
+}
+
+test "the hilltops never move" {
+  expect broken_by("hal", state => {
+    _ = state.valleys.update("v", it => { it.hilltops[1] = Point { x: 3, y: 3 } })
+  }).contains("hilltops")
 }
 
 test "the host doesn't play" {
