@@ -111,11 +111,12 @@ store to keep its rows.
 - **Writes and new routes** can only read the stored ground to show it as above, or to walk surveyors
   and hikers on it. They can only read a note through the three functions that serve its holder or
   list it without bearings. The compiler checks that. What a write then replies is only tested.
-- **Commissions.** The function that saves a trail gives it the report of its commission's own 20
-  hikers on the real ground, so equal trails do equally well. A hiker counts just when their walk
-  ends within 75 m of the real destination. An award goes to the earliest of the commission's trails
-  with the most arrivals, and to nobody if none arrived. Laying out a trail, walking the hikers, and
-  that the season's end awards each open commission, are only tested.
+- **Commissions.** The function that saves a trail keeps its legs as they were laid out, and gives
+  it the report of its commission's own 20 hikers on the real ground, so equal trails do equally
+  well. A hiker counts just when their walk ends within 75 m of the real destination. An award goes
+  to the earliest of the commission's trails with the most arrivals, and to nobody if none arrived.
+  Laying out a trail, walking the hikers, and that the season's end awards each open commission, are
+  only tested.
 
 **Proved for every route,** and also checked on each change, which isn't saved if it breaks one
 - Only its host changes a valley. Its season runs forward a day at a time, and its ground and

@@ -147,6 +147,15 @@ fn enter_trail(
         == hikers.send(real, trail.from, trail.legs, trail.destination, commission.party)
   }
 
+  // It's the trail that was entered, in its maker's name, for that commission.
+  claim if succeeds {
+    (_, trail) = result
+    trail.maker == seat.member
+      and trail.from == from
+      and trail.legs == legs
+      and trail.destination.name == destination
+  }
+
   valley = seat.valley_id
   commission = find(state, valley, destination)
   trail = Trail {

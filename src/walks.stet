@@ -81,6 +81,9 @@ fn take_walk(
   legs: [Leg],
   seed: u64,
 ) -> List<NoteReply> {
+  // The surveyor is sent just where they were ordered.
+  claim before surveyor.walk(_, start, route, _) { start == from and route == legs }
+
   // The reply has a new note for each stop, just as it was saved, and nothing else.
   claim result.size == legs.size + 1 and result[0].at == some(from)
   claim every shown in result {
