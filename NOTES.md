@@ -1,6 +1,16 @@
 # Notes
 
 ## Open questions about the spec
+- **Who may sign up, and when may an old valley go?** Here anyone may, and nothing is deleted, so a
+  stranger can fill the server for good. With 512 MB, 33 accounts that open 6,400 valleys do it in
+  about 10 s, and then everyone's walks get 507. Opening fewer wouldn't help much, since one valley's
+  notes and offers can take 45 MB. Before it's public, sign-up needs a gate, or valleys an expiry.
+- **Is one account one player?** Here it's taken on trust. A host can play under a second name,
+  having seen the ground. A mapmaker can reuse the invitation to get more walks, or to fill the
+  valley. The alternative is for the host to admit each mapmaker, and not to see the ground either.
+- **Must a landmark appear as soon as it could be fixed?** The spec says "only once". Here spots are
+  fixed one at a time, so in the first four days about one map in 20 lacks a landmark that its
+  bearings would fix if they were all taken together.
 - **Who ends a day?** The spec says only that walks are daily. Here the host ends each day, so a
   season can take an evening or a month. No clock does it for them.
 - **What does it mean that a host "awards" a commission?** Here the host names a new destination and
@@ -17,7 +27,7 @@
 2. A landmark is on my map only once my bearings fix it, and the map is honest about how far out it
    may be.
 3. A bearing that comes back to me through trading never counts as a second observation.
-4. Rivals get my bearings only by a trade that we both agreed to, and then I get my side of it too.
+4. A rival gets bearings from me only by a trade that we both agreed to, and then I get my side too.
 5. No mapmaker sees the real ground until the season is over.
 6. Nobody gets more than one walk and one trail a day.
 7. A commission is paid once, to the trail that brought the most hikers to the real destination.

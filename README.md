@@ -98,7 +98,8 @@ store to keep its rows.
   twice. Apart from the hilltops, a landmark or a stop is on it only if two of those bearings cross
   at 10° or more and tie it to spots that were fixed before it, and so on back to the hilltops. No
   ellipse reaches over 300 m. The positions and ellipses themselves, which bearings the fit sets
-  aside, and that a spot does appear once it's fixed, are only tested.
+  aside, and that a spot does appear once it's fixed, are only tested. So is that the two bearings
+  tie it to different places, which rests on a compass never being over 3° out.
 - **Trades.** An offer can be accepted by the mapmaker that it was made to until the season is over,
   and by nobody else. Each side then gains just the notes that it was promised, and no note is
   copied. A trade that brings someone only notes that they hold leaves their map exactly as it was.
@@ -108,9 +109,11 @@ store to keep its rows.
   to pass the real caller. It says nothing of timing. The hilltops, notes and hikers' reports come
   from the ground, and the game means to tell what they do.
 - **Trails.** A commission's list of trails shows nobody a rival's legs while it's open.
-- **Writes and new routes** can only read the stored ground to show it as above, or to walk surveyors
-  and hikers on it. They can only read a note through the three functions that serve its holder or
-  list it without bearings. The compiler checks that. What a write then replies is only tested.
+- **Writes and new routes** can only call `State.ground` to show it as above, or to walk surveyors
+  and hikers on it. They can only call `State.note` through the three functions that serve its holder
+  or list it without bearings. The compiler checks that. It wouldn't stop a route that passed those
+  functions someone else's id, or a new function in src/state.stet that read the tables itself. What
+  a write replies is only tested.
 - **Commissions.** The function that saves a trail keeps its legs as they were laid out, and gives
   it the report of its commission's own 20 hikers on the real ground, so equal trails do equally
   well. A hiker counts just when their walk ends within 75 m of the real destination. An award goes
@@ -142,6 +145,7 @@ store to keep its rows.
   Those routes are listed by hand, and the twins with different ground have had no walks.
 - That no route shows another valley's data. The access test can't judge /map, /map.txt or /ground,
   which have no names in them, so scenes try those three.
+- That joining a valley takes its invitation, and that only its host is shown that.
 - That fair requests are accepted, the scores and their order, requests that race, and what's kept
   through crashes and disk faults.
 - The largest season, with 16 mapmakers and 8,000 notes. Its map takes about 0.1 to 0.3 s to draw.
