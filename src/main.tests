@@ -4,7 +4,9 @@ import json
 import tasks
 import server/access_test { Customer }
 import server/request_search
-import server/scenarios { Reply, TestClient, anonymous, as_user, kill, start }
+import server/scenarios {
+  Reply, TestClient, anonymous, as_user, count_files_containing, kill, start, stored_rows,
+}
 import ./chart { Chart }
 import ./luck { Luck, RealLuck }
 
@@ -176,6 +178,66 @@ test "a valley needs a name, and a season of 1 to 100 days" with scenarios {
     hal = sign_up("hal")
     for body in [`{"name":""}`, `{"name":"Far","days":0}`, `{"name":"Far","days":101}`] {
       expect hal.post("/valleys", body).status() == 400
+    }
+  })
+}
+
+fn open_with_key(client: TestClient, key: Str) -> Reply {
+  client.post("/valleys", json.object().put("name", "Far").put("key", key).finish())
+}
+
+test "once there's a hosting key, strangers can't fill the server, and older valleys play on"
+    with scenarios {
+  with_server(() => {
+    game = Game()
+    start(["HOSTING_KEY=open sesame"])
+    for client in [sign_up("cy"), sign_up("di"), game.host] {
+      expect is_refusal(client.post("/valleys", `{"name":"Far"}`), 403, "hosting_key")
+    }
+
+    expect stored_rows("valleys").size == 1 and stored_rows("grounds").size == 1
+    expect game.walk(game.ann).status() == 201 and game.commission("needle").status() == 201
+    game.end_day()
+  })
+}
+
+test "only the exact hosting key opens a valley, and nothing else needs it or shows it"
+    with scenarios {
+  scenarios.run(main, settings: ["HOSTING_KEY=open sesame"], () => {
+    (hal, ann) = (sign_up("hal"), sign_up("ann"))
+    var refused: List<Reply> = [hal.post("/valleys", `{"name":"Far"}`)]
+    for key in ["Open Sesame", "", "open", "open sesame ", " open sesame", "open sesame\0"] {
+      refused.push(open_with_key(hal, key))
+    }
+
+    for key in ["null", "true", `["open sesame"]`] {
+      refused.push(hal.post("/valleys", `{"name":"Far","key":KEY}`.replace("KEY", key)))
+    }
+
+    expect refused.all(it => is_refusal(it, 403, "hosting_key") and not it.contains("sesame"))
+    expect hal.get("/valleys").int_at("valleys.size") == 0
+    expect Luck.seed never called
+
+    opened = open_with_key(hal, "open sesame")
+    expect opened.status() == 201
+    path = "/valleys/{opened.text_at("id")}"
+    game = Game { path, invitation: opened.text_at("invitation"), host: hal, ann, bo: anonymous() }
+    for reply in [opened, game.join(ann), game.walk(ann)] {
+      expect reply.status() == 201 and not reply.contains("sesame")
+    }
+
+    expect scenarios.Checkpoint {}.places_reached("sesame") == []
+    expect count_files_containing("sesame") == 0
+  })
+}
+
+test "with no hosting key, or an empty one, anyone may host and `key` is ignored" with scenarios {
+  with_server(() => {
+    if each(false, true) { start(["HOSTING_KEY="]) }
+    hal = sign_up("hal")
+    expect hal.post("/valleys", `{"name":"Far"}`).status() == 201
+    for key in [`"anything"`, `""`, "null", "7"] {
+      expect hal.post("/valleys", `{"name":"Far","key":KEY}`.replace("KEY", key)).status() == 201
     }
   })
 }
