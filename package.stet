@@ -12,5 +12,8 @@ limits src/main.stet
   only src/access may use src/state.State.note
   only src/privacy may use src/state.State.replace_ground, src/state.State.replace_stop
 
+  // So no other module can put the hosting key in a reply or a log.
+  only src/access may use settings.Secret.expose
+
   // This would let a change get past the proofs of State.rules.
   nobody may use saved_state.Tx.skip_proof

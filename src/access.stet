@@ -2,11 +2,30 @@
 // doesn't exist.
 import error
 import json { Json }
+import settings
+import sha256
 import ./ground { Ground }
 import ./landmarks { Landmark }
 import ./notes { Note, Stop }
 import ./state { Mapmaker, Offer, State, Trail, Valley }
 import ./travel { Leg }
+
+// Who may open a valley: whoever has the key, or anyone if there's none.
+pub type Hosting { key: settings.Secret? }
+
+pub fn Hosting.from_settings() -> Hosting { Hosting { key: settings.secret("HOSTING_KEY") } }
+
+// `sent` is what a request gave as its key, which may be any JSON.
+pub fn Hosting.admits(self, sent: json.Tree?) -> Bool {
+  claim if @key is some(key) {
+    result == (sent is some(:text(text)) and text == key.expose())
+  } else {
+    result
+  }
+
+  key = @key else return true
+  sent is some(:text(text)) and sha256.constant_time_eq(key.expose(), text)
+}
 
 // Returns the valley for its host or any of its mapmakers.
 pub fn valley(state: State, id: Str, member: Str) -> Valley {

@@ -9,9 +9,10 @@ import server/config
 import server/http
 import server/members
 import server/saved_state
-import ./access
+import ./access { Hosting }
 import ./accounts
 import ./commissions
+import ./landscape
 import ./maps
 import ./privacy
 import ./round_trip
@@ -30,6 +31,10 @@ claim never uses State.ground except [
 ]
 
 claim never uses State.note except [access.notes_held, access.stops_held, access.listing]
+
+// No ground is made, and no valley is opened on it, unless that request's key was admitted.
+claim before landscape.generate(_) inside http.run_route { Hosting.admits returned true }
+claim before State.add_valley(_, _, _, _) inside http.run_route { Hosting.admits returned true }
 
 fn add_routes(edit router: http.Router<Text>) {
   accounts.add_routes(edit router)

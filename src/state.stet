@@ -346,6 +346,14 @@ pub State is saved_state.Stored {
     kept_runs_forward = tx.keeps_rule("a season runs forward, a day at a time", runs_forward)
     proved require kept_runs_forward
 
+    // So only `add_valley` can open one, and main.stet says who may call that.
+    has_ground = valleys.all_changes(before.valleys, (id, earlier, _) => {
+      earlier is not none or grounds.has(id)
+    })
+
+    kept_has_ground = tx.keeps_rule("a valley is opened with its ground", has_ground)
+    proved require kept_has_ground
+
     same_ground = grounds.all_old_rows(before.grounds, _ => false)
     kept_same_ground = tx.keeps_rule("the ground never changes", same_ground)
     proved require kept_same_ground

@@ -61,12 +61,20 @@ test "only its host changes a valley" {
 }
 
 fn add_valleys(edit state: State, count: Int) {
-  for i in 0..count { state.valleys.put("{i}", valley_of("hal")) }
+  made = state.ground("v")
+  for i in 0..count {
+    state.valleys.put("{i}", valley_of("hal"))
+    state.grounds.put("{i}", made)
+  }
 }
 
 test "a member hosts at most 200 valleys" {
   expect broken_by("hal", state => add_valleys(edit state, 199)) == ""
   expect broken_by("hal", state => add_valleys(edit state, 200)).contains("200 valleys")
+}
+
+test "a valley is opened with its ground" {
+  expect broken_by("hal", state => state.valleys.put("w", valley_of("hal"))).contains("its ground")
 }
 
 test "the ground never changes" {
