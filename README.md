@@ -16,6 +16,12 @@ destination, and 20 hikers follow it over the real ground. The trail that brings
     tmp/main
 
 It listens on `HOST` and `PORT` (127.0.0.1:8080), and keeps its data in the folder `DATA` (data).
+
+**On a public server, set `HOSTING_KEY`,** or any stranger can fill it with valleys. Opening a valley
+then takes exactly that text as `key`, and nothing else needs it. Make it long and random, since
+wrong guesses aren't limited. If it's unset or empty, anyone may host, and `key` is ignored. Even
+with a key, sign-up is open, key holders are trusted, and nothing is deleted.
+
 With curl and jq, here are the first two days of a game:
 
 ```sh
@@ -53,7 +59,7 @@ code and a `message`. A write may carry an `idempotency-key` header, so that it'
 | Route | Who | What it does |
 |-|-|-|
 | `POST /join`, `/login` | anyone | Takes `name` and `password`, and returns a bearer `token`. `POST /logout` ends it |
-| `POST /valleys` | any member | Opens a valley with a `name` and 1 to 100 `days` (10), and returns its `id` and `invitation` |
+| `POST /valleys` | any member | Opens a valley with a `name` and 1 to 100 `days` (10), and returns its `id` and `invitation`. If the server has a hosting key, a missing or wrong `key` gets 403 `hosting_key` |
 | `GET /valleys` | any member | The valleys that you host or play in |
 
 The rest are under `/valleys/:id`. "Both" is the host and the mapmakers, and anyone else gets 404.
@@ -88,6 +94,9 @@ The landmarks' names are in src/landmarks.stet, and NOTES.md has the game's fine
 store to keep its rows.
 
 **Proved**
+- **Hosting.** No route makes a ground or opens a valley unless a key was admitted in that request.
+  If there's a hosting key, just that text is admitted, and otherwise anything is. Reading the
+  setting, and that no reply, log or file has the key, are only tested.
 - **Sightings.** Each landmark in a saved note was in view: no point of the line from an eye 2 m above
   where the surveyor stood to the landmark's top is under that valley's ground. They stood at the
   walk's start, where a leg took them, or at a landmark within 60 m of there. A walk's reply is its

@@ -2,10 +2,11 @@
 import codec
 import error
 import json { Json }
+import settings
 import sha256
 import server/http { Created, Reply, Request, Response, SignedIn }
 import server/verbs { Verbs }
-import ./access
+import ./access { Hosting }
 import ./ground { cell_size, cells_across, Point, width }
 import ./landmarks { hilltops, Landmark }
 import ./landscape
@@ -59,9 +60,13 @@ pub fn describe(state: State, id: Str, member: Str) -> ValleyReply {
 }
 
 // One mapmaker has most of a valley mapped in about a week.
-data NewValley is Json { name: ValleyName, days: Day = 10 }
+data NewValley is Json { name: ValleyName, days: Day = 10, key: json.Tree? }
 
 fn open(caller: SignedIn<Text>, request: Request, new: NewValley) -> Response {
+  if not settings.Given<Hosting>.get().admits(new.key) {
+    fail error.forbidden("opening a valley takes the hosting key", code: "hosting_key")
+  }
+
   seed = Luck.seed()
   made = request.compute(() => landscape.generate(seed))
   invitation = codec.hex(Random.bytes(16))
