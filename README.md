@@ -66,8 +66,9 @@ The rest are under `/valleys/:id`. "Both" is the host and the mapmakers, and any
 
 | Route | Who | What it does |
 |-|-|-|
-| `GET` | both | The day, the two hilltops and the mapmakers' names |
+| `GET` | both | The day, the two hilltops, the mapmakers' names, and whether it `takes_newcomers` |
 | `POST /mapmakers` | any member | Joins, with the `invitation` |
+| `POST /entry` | host | Sets `takes_newcomers`, until the season is over. While it's false, a newcomer gets 409 `entry_closed` |
 | `POST /nightfall` | host | Ends the `day` that it names. Ending the last one ends the season |
 | `GET /ground` | host, and all after the season | The real heights and landmarks |
 | `POST /walks` | mapmaker | Walks `from` a landmark on your map, along up to 4 `legs` of `bearing` and `metres`, 2 km in all. Returns a note for the start and for each leg's end |
@@ -134,6 +135,7 @@ store to keep its rows.
 - Only its host changes a valley. Its season runs forward a day at a time, and its ground and
   hilltops never change.
 - The host doesn't play, and nobody joins, trades or commissions after the season.
+- Nobody joins a valley that's closed to newcomers, and only its host closes or opens it.
 - A mapmaker has one walk a day. A note is written only on a walk, and never changes.
 - An offer is its maker's own, of notes that are held, and never changes. A notebook only grows, by
   its owner's walk or by an accepted offer in which both got their side.
@@ -157,4 +159,5 @@ store to keep its rows.
 - That joining a valley takes its invitation, and that only its host is shown that.
 - That fair requests are accepted, the scores and their order, requests that race, and what's kept
   through crashes and disk faults.
+- That a valley saved before `takes_newcomers` existed opens as it was, and takes them.
 - The largest season, with 16 mapmakers and 8,000 notes. Its map takes about 0.1 to 0.3 s to draw.

@@ -23,6 +23,7 @@ pub data Valley {
   last_day: Day,
   day: Day = 1,
   is_over: Bool = false,
+  takes_newcomers: Bool = true,
 }
 
 fn Valley.is_at_or_just_after(self, was: Valley) -> Bool {
@@ -372,6 +373,13 @@ pub State is saved_state.Stored {
 
     kept_host_is_out = tx.keeps_rule("the host doesn't play", host_is_out)
     proved require kept_host_is_out
+
+    was_let_in = mapmakers.all_changes(before.mapmakers, ((valley, _), earlier, _) => {
+      earlier is not none or (before.valleys.get(valley) is some(it) and it.takes_newcomers)
+    })
+
+    kept_was_let_in = tx.keeps_rule("nobody joins a closed valley", was_let_in)
+    proved require kept_was_let_in
 
     one_walk = walks.all_changes(before.walks, ((valley, member, day), earlier, _) => {
       earlier is none and member == tx.user_id and before.is_today(valley, day)

@@ -93,6 +93,18 @@ test "the host doesn't play" {
     .contains("doesn't play")
 }
 
+test "nobody joins a closed valley" {
+  var closed = game()
+  closed.valleys.put("v", Valley { ..valley_of("hal"), takes_newcomers: false })
+  expect broken_from(closed, each("cy", "hal"), state => {
+    state.mapmakers.put(("v", "cy"), Mapmaker { name: "cy" })
+  }).contains("closed valley")
+
+  expect broken_from(closed, "ann", state => state.valleys.put("v", valley_of("hal")))
+    .contains("only its host")
+  expect broken_from(closed, "ann", state => take_walk(edit state, "ann", 1)) == ""
+}
+
 fn add_mapmakers(edit state: State, count: Int) {
   for i in 0..count { state.mapmakers.put(("v", "{i}"), Mapmaker { name: "{i}" }) }
 }

@@ -18,6 +18,7 @@ pub fn add_routes(edit router: http.Router<Text>) {
   router.read("GET /valleys", list)
   router.read("GET /valleys/:valley", show)
   router.write("POST /valleys/:valley/mapmakers", join)
+  router.write("POST /valleys/:valley/entry", set_entry)
   router.write("POST /valleys/:valley/nightfall", end_day)
   router.read("GET /valleys/:valley/ground", show_ground)
 }
@@ -38,6 +39,7 @@ pub data ValleyReply is Json {
   day: Int,
   last_day: Int,
   is_over: Bool,
+  takes_newcomers: Bool,
   invitation: Text?,  // Only the host is shown this.
   width: Int,
   hilltops: List<Site>,
@@ -52,6 +54,7 @@ pub fn describe(state: State, id: Str, member: Str) -> ValleyReply {
     day: valley.day,
     last_day: valley.last_day,
     is_over: valley.is_over,
+    takes_newcomers: valley.takes_newcomers,
     invitation: if member == valley.host { valley.invitation } else { none },
     width,
     hilltops: hilltops.map(hilltop => Site(hilltop, valley.hilltops[Int(hilltop)])),
@@ -117,9 +120,24 @@ fn join(caller: SignedIn<Text>, request: Request, valley: Str, joining: Joining)
       fail error.conflict("you have already joined", code: "already_joined")
     }
 
+    if not found.takes_newcomers {
+      fail error.conflict("the host has closed the valley to newcomers", code: "entry_closed")
+    }
+
     member = tx.members.get(tx.user_id) else panic("a member who's signed in has an account")
     state.mapmakers.insert((valley, tx.user_id), Mapmaker { name: member.name })
     Created(describe(state, valley, tx.user_id)).respond()
+  })
+}
+
+data EntryRule is Json { takes_newcomers: Bool }
+
+fn set_entry(caller: SignedIn<Text>, request: Request, valley: Str, rule: EntryRule) -> Response {
+  database.write(request, caller, (state, tx) => {
+    found = access.hosted_valley(state, valley, tx.user_id)
+    check_in_season(found)
+    state.valleys.put(valley, Valley { ..found, takes_newcomers: rule.takes_newcomers })
+    http.json_of(200, describe(state, valley, tx.user_id))
   })
 }
 
