@@ -32,6 +32,12 @@ claim never uses State.ground except [
 
 claim never uses State.note except [access.notes_held, access.stops_held, access.listing]
 
+// Each of those ways to the ground belongs to one route, so no other can use it in the host's name,
+// or try out a walk or a trail for nothing.
+claim never uses access.ground_to_show except [valleys.show_ground]
+claim never uses walks.take_walk except [walks.order]
+claim never uses commissions.enter_trail except [commissions.publish]
+
 // No ground is made, and no valley is opened on it, unless that request's key was admitted.
 claim before landscape.generate(_) inside http.run_route { Hosting.admits returned true }
 claim before State.add_valley(_, _, _, _) inside http.run_route { Hosting.admits returned true }

@@ -179,5 +179,8 @@ pub fn ground_for(state: State, valley: Str, member: Str) -> GroundReply {
 }
 
 fn show_ground(caller: SignedIn<Text>, request: Request, valley: Str) -> GroundReply {
+  // It's the caller who has to be allowed to see it.
+  claim before access.ground_to_show(_, _, member) { member == caller.id }
+
   database.read(request, state => ground_for(state, valley, caller.id))
 }
