@@ -5,7 +5,8 @@ import tasks
 import server/access_test { Customer }
 import server/request_search
 import server/scenarios {
-  Reply, TestClient, anonymous, as_user, count_files_containing, kill, start, stored_rows,
+  Reply, TestClient, anonymous, as_user, count_files_containing, fill_in_path, kill, served_routes,
+  start, stored_rows,
 }
 import ./chart { Chart }
 import ./luck { Luck, RealLuck }
@@ -814,47 +815,76 @@ fn without_ids(body: Str) -> Text {
     .join("\"")
 }
 
-// What a client is told by every route that reads.
-fn Game.reads(self, client: TestClient, goal: Str) -> List<Text> {
-  paths: List<Text> = [
-    "",
-    "/ground",
-    "/notes",
-    "/map",
-    "/map.txt",
-    "/mapmakers/ann/notes",
-    "/mapmakers/cy/notes",
-    "/offers",
-    "/commissions",
-    "/commissions/{goal}/trails",
-    "/standings",
-  ]
+// The routes under a valley that read. Each has its case in `privacy.Get`.
+const read_paths: List<Text> = [
+  "",
+  "/ground",
+  "/notes",
+  "/map",
+  "/map.txt",
+  "/mapmakers/:name/notes",
+  "/offers",
+  "/commissions",
+  "/commissions/:destination/trails",
+  "/standings",
+]
 
-  paths.map(path => told_by(@get(client, path)))
-}
-
-fn told_by(reply: Reply) -> Text { "{reply.status()} {without_ids(reply.body)}" }
-
-// What a client is told by every route that writes, apart from a walk, and by the reads after each.
-fn Game.writes(self, client: TestClient, goal: Str) -> List<Text> {
-  offers = @get(@bo, "/offers")
-  offer = if offers.int_at("offers.size") > 0 { offers.text_at("offers.0.id") } else { "none" }
-  day = @get(@host, "").int_at("day")
-  requests: List<(Text, Text, Text)> = [
+// The method, the path and a body of each that writes, apart from a walk.
+fn Game.write_requests(self) -> List<(Text, Text, Text)> {
+  [
     ("POST", "/mapmakers", json.object().put("invitation", @invitation).finish()),
-    ("POST", "/offers/{offer}/accept", ""),
-    ("DELETE", "/offers/{offer}", ""),
+    ("POST", "/offers/:id/accept", ""),
+    ("DELETE", "/offers/:id", ""),
     ("POST", "/offers", `{"to":"ann","wants":[1]}`),
     ("POST", "/commissions", `{"destination":"gibbet"}`),
-    ("POST", "/commissions/{goal}/award", ""),
-    ("POST", "/commissions/{goal}/trails", `{"from":"crown_hill"}`),
+    ("POST", "/commissions/:destination/award", ""),
+    ("POST", "/commissions/:destination/trails", `{"from":"crown_hill"}`),
     ("POST", "/entry", `{"takes_newcomers":true}`),
-    ("POST", "/nightfall", json.object().put("day", day).finish()),
+    ("POST", "/nightfall", json.object().put("day", @get(@host, "").int_at("day")).finish()),
   ]
+}
 
+// If this fails, add the new route to one of the two lists above, and a GET to `privacy.Get` too.
+test "no route is left out of the checks of secrets" with scenarios {
+  with_server(() => {
+    game = Game()
+    listed = read_paths.map(path => "GET /valleys/:valley{path}")
+      + game.write_requests().map(((method, path, _)) => "{method} /valleys/:valley{path}")
+    tried_apart: List<Text> = ["GET /valleys", "POST /valleys/:valley/walks"]
+    outside_any_valley: List<Text> = [
+      "POST /join", "POST /login", "POST /logout", "POST /valleys", "GET /healthz",
+    ]
+
+    served = served_routes().map(((method, path)) => "{method} {path}")
+    expect served.sorted() == (listed + tried_apart + outside_any_valley).sorted()
+    expect game.get(game.ann, "/relief").status() == 404
+    expect is_refusal(game.get(game.ann, "/ground"), 403, "ground_hidden")
+  })
+}
+
+// What a client is told by every route that reads.
+fn Game.reads(self, client: TestClient, goal: Str) -> List<Text> {
+  read_paths
+    .flat_map(path => fill_in_path(path.replace(":destination", goal), ["ann", "cy"]))
+    .map(path => told_by(@get(client, path)))
+}
+
+fn told_by(reply: Reply) -> Text {
+  headers = reply.header_text.lines().filter(line => not line.starts_with("date:"))
+  "{reply.status()} {without_ids(reply.body)} {headers}"
+}
+
+// What a client is told by each of those writes, by sending it again, and by the reads after that.
+fn Game.writes(self, client: TestClient, goal: Str) -> List<Text> {
   var told = List<Text>()
-  for (method, path, body) in requests {
-    told.push(told_by(client.call(method, "{@path}{path}", body)))
+  for (method, pattern, body) in @write_requests() {
+    offers = @get(@bo, "/offers")
+    offer = if offers.int_at("offers.size") > 0 { offers.text_at("offers.0.id") } else { "none" }
+    path = pattern.replace(":id", offer).replace(":destination", goal)
+    for _ in 0..2 {
+      told.push(told_by(client.call(method, "{@path}{path}", body)))
+    }
+
     told += @reads(client, goal)
   }
 
