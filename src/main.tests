@@ -1,15 +1,20 @@
 // These tests run the real server on a simulated network, disk and clock.
 import codec
-import json
+import json { Json }
+import random
 import tasks
 import server/access_test { Customer }
 import server/request_search
+import server/rules
 import server/scenarios {
   Reply, TestClient, anonymous, as_user, count_files_containing, fill_in_path, kill, served_routes,
   start, stored_rows,
 }
 import ./chart { Chart }
 import ./luck { Luck, RealLuck }
+import ./landmarks { Landmark }
+import ./state { Walk }
+import ./surveyor
 
 // Every valley gets the same ground, which the tests that compare two valleys rely on.
 data FixedLuck {}
@@ -788,7 +793,7 @@ test "another valley's people can't see a map or the ground, even after the seas
   })
 }
 
-// The next three tests play the same game in twin valleys that differ in one secret. Whoever isn't
+// The next tests play the same game in twin valleys that differ in one secret. Whoever isn't
 // in on it then tries every route of each, and has to get the same replies. server/two_worlds would
 // find the routes by itself, but it tries every pair of numbers in a reply, and never finishes
 // here.
@@ -829,8 +834,10 @@ const read_paths: List<Text> = [
   "/standings",
 ]
 
+const straight_trail = `{"from":"crown_hill"}`
+
 // The method, the path and a body of each that writes, apart from a walk.
-fn Game.write_requests(self) -> List<(Text, Text, Text)> {
+fn Game.write_requests(self, trail: Str = straight_trail) -> List<(Text, Text, Text)> {
   [
     ("POST", "/mapmakers", json.object().put("invitation", @invitation).finish()),
     ("POST", "/offers/:id/accept", ""),
@@ -838,18 +845,22 @@ fn Game.write_requests(self) -> List<(Text, Text, Text)> {
     ("POST", "/offers", `{"to":"ann","wants":[1]}`),
     ("POST", "/commissions", `{"destination":"gibbet"}`),
     ("POST", "/commissions/:destination/award", ""),
-    ("POST", "/commissions/:destination/trails", `{"from":"crown_hill"}`),
+    ("POST", "/commissions/:destination/trails", trail),
     ("POST", "/entry", `{"takes_newcomers":true}`),
     ("POST", "/nightfall", json.object().put("day", @get(@host, "").int_at("day")).finish()),
   ]
 }
 
-// If this fails, add the new route to one of the two lists above, and a GET to `privacy.Get` too.
+fn Game.listed_routes(self) -> List<(Text, Text)> {
+  reads: List<(Text, Text)> = read_paths.map(path => ("GET", path))
+  reads + @write_requests().map(((method, path, _)) => (method, path))
+}
+
+// If this fails, add the new route to `read_paths` and `privacy.Get`, or to `write_requests`.
 test "no route is left out of the checks of secrets" with scenarios {
   with_server(() => {
     game = Game()
-    listed = read_paths.map(path => "GET /valleys/:valley{path}")
-      + game.write_requests().map(((method, path, _)) => "{method} /valleys/:valley{path}")
+    listed = game.listed_routes().map(((method, path)) => "{method} /valleys/:valley{path}")
     tried_apart: List<Text> = ["GET /valleys", "POST /valleys/:valley/walks"]
     outside_any_valley: List<Text> = [
       "POST /join", "POST /login", "POST /logout", "POST /valleys", "GET /healthz",
@@ -864,25 +875,30 @@ test "no route is left out of the checks of secrets" with scenarios {
 
 // What a client is told by every route that reads.
 fn Game.reads(self, client: TestClient, goal: Str) -> List<Text> {
-  read_paths
-    .flat_map(path => fill_in_path(path.replace(":destination", goal), ["ann", "cy"]))
-    .map(path => told_by(@get(client, path)))
+  read_paths.flat_map(pattern => {
+    paths = fill_in_path(pattern.replace(":destination", goal), ["ann", "cy"])
+    paths.map(path => "GET {pattern} {told_by(@get(client, path))}")
+  })
+}
+
+fn headers_of(reply: Reply) -> Text {
+  reply.header_text.lines()[1..].filter(line => not line.starts_with("date:")).join("; ")
 }
 
 fn told_by(reply: Reply) -> Text {
-  headers = reply.header_text.lines().filter(line => not line.starts_with("date:"))
-  "{reply.status()} {without_ids(reply.body)} {headers}"
+  "{reply.status()} {without_ids(reply.body)} {headers_of(reply)}"
 }
 
 // What a client is told by each of those writes, by sending it again, and by the reads after that.
-fn Game.writes(self, client: TestClient, goal: Str) -> List<Text> {
+fn Game.writes(self, client: TestClient, goal: Str, trail: Str = straight_trail) -> List<Text> {
   var told = List<Text>()
-  for (method, pattern, body) in @write_requests() {
+  for (method, pattern, body) in @write_requests(trail) {
     offers = @get(@bo, "/offers")
     offer = if offers.int_at("offers.size") > 0 { offers.text_at("offers.0.id") } else { "none" }
     path = pattern.replace(":id", offer).replace(":destination", goal)
     for _ in 0..2 {
-      told.push(told_by(client.call(method, "{@path}{path}", body)))
+      reply = client.call(method, "{@path}{path}", body)
+      told.push("{method} {pattern} {told_by(reply)}")
     }
 
     told += @reads(client, goal)
@@ -911,6 +927,127 @@ test "a mapmaker who hasn't walked can't tell anything of the ground but its hil
     (games, _) = twins([7, 150])
     for game in games { _ = game.commission("needle") }
     expect_kept(games, games[0].host, [games[0].bo, anonymous(), sign_up("di")], "needle")
+  })
+}
+
+// Gives each mapmaker in every valley the notes of a walk on this seed's ground, and not on their
+// own. No route could, so it's done while the server is stopped.
+fn plant_walks(seed: u64, from: Landmark) {
+  var rng = random.new(seed)
+  visit = surveyor.walk(landscape.generate(seed), from, [], edit rng)[0]
+  kill()
+  scenarios.main_host().run_function(() => {
+    opened = database.open()
+    operator = opened.operator()
+    with saved_state.Store = take opened {
+      for ((valley, member), mapmaker) in database.state().mapmakers.all().to_list() {
+        database.change(rules.no_caller(), (state, tx) => {
+          tx.act_for(operator, member)
+          day = access.valley(state, valley, member).day
+          number = state.add_note(valley, mapmaker.name, day, visit)
+          state.walks.insert((valley, member, day), Walk { notes: [number] })
+          state.add_to_notebook(valley, member, [number])
+        })
+      }
+
+      database.close()
+    }
+  })
+
+  start([])
+}
+
+test "a mapmaker with a map can't tell more of the ground than their notes and hikers do"
+    with scenarios {
+  with_server(() => {
+    (games, cy) = twins([7, 150])
+    for hilltop in landmarks.hilltops {
+      plant_walks(7, hilltop)
+      for game in games { game.end_day() }
+    }
+
+    goal = games[0].best_known(games[0].bo)[0]
+    for game in games {
+      _ = game.commission(goal)
+      for rival in [game.ann, cy] { _ = game.offer(rival, "bo", game.numbers(rival), []) }
+    }
+
+    // On both grounds, every hiker meets a lake on the first leg.
+    trail = `{"from":"crown_hill","via":[{"x":200,"y":0}]}`
+    var told = List<Text>()
+    for client in [games[0].bo, sign_up("di")] {
+      in_first = games[0].writes(client, goal, trail)
+      expect in_first == games[1].writes(client, goal, trail)
+      told += in_first
+    }
+
+    // A walk's notes are meant to differ, but not its refusals.
+    refusals = games.map(game => {
+      unplaced = game.map(cy).unplaced[0].landmark.name
+      off_map = game.walk(cy, unplaced)
+      expect game.walk(cy).status() == 201
+      [told_by(off_map), told_by(game.walk(cy))]
+    })
+
+    expect refusals[0] == refusals[1]
+
+    // A request that's turned away early would hide a leak, so each route has to have served one of
+    // them, unless it's forbidden to mapmakers.
+    for (method, path) in games[0].listed_routes() {
+      expect told.any(it => {
+        it.starts_with("{method} {path} 20") or it.starts_with("{method} {path} 403")
+      })
+    }
+  })
+}
+
+// All that a walk and a trail may tell. They're written out here, so that a field that's added to
+// the program's own types isn't let through.
+data ToldSighting { landmark: Text, bearing: F64 }
+
+data ToldNote {
+  number: Int,
+  author: Text,
+  day: Int,
+  at: Text?,
+  paced: Int,
+  halted_by: Text?,
+  sightings: List<ToldSighting>,
+}
+
+data ToldWalk is Json { notes: List<ToldNote> }
+data ToldLeg { bearing: F64, metres: Int }
+data ToldHoldup { leg: Int, by: Text, hikers: Int }
+data ToldHikers { arrived: Int, lost: Int, halted: List<ToldHoldup> }
+
+data ToldTrail is Json {
+  number: Int,
+  mapmaker: Text,
+  day: Int,
+  from: Text,
+  legs: List<ToldLeg>,
+  hikers: ToldHikers,
+}
+
+// These two replies are meant to depend on the ground, so twins can't judge all of them.
+test "a walk or a trail tells just what its list then shows, and that has no more than it should"
+    with scenarios {
+  with_server(() => {
+    game = Game()
+    walked = game.walk(game.bo)
+    listed = game.get(game.bo, "/notes")
+    expect walked.body == listed.body and headers_of(walked) == headers_of(listed)
+
+    game.survey([game.ann])
+    for goal in game.best_known(game.ann) {
+      expect json.decode_strict<ToldWalk>(game.walk(game.ann, goal).body).notes.size == 5
+
+      _ = game.commission(goal)
+      published = game.publish(game.ann, goal)
+      expect published.body == game.get(game.ann, "/commissions/{goal}/trails").json_at("trails.0")
+      expect json.decode_strict<ToldTrail>(published.body).mapmaker == "ann"
+      game.end_day()
+    }
   })
 }
 
