@@ -115,15 +115,17 @@ store to keep its rows.
   copied. A trade that brings someone only notes that they hold leaves their map exactly as it was.
 - **Secrets.** No GET's reply or refusal depends on a valley's ground, except for its host, and its
   mapmakers after the season. Nor does one depend on the bearings, paces or obstacle in a note that
-  the caller doesn't hold. That covers the routes listed in src/privacy.stet, and trusts each handler
-  to pass the real caller. It says nothing of timing. The hilltops, notes and hikers' reports come
-  from the ground, and the game means to tell what they do.
+  the caller doesn't hold. That covers the routes listed in src/privacy.stet. `GET /ground` is proved
+  to ask in its caller's own name, and that the others do is only tested. It says nothing of timing.
+  The hilltops, notes and hikers' reports come from the ground, and the game means to tell what they
+  do.
 - **Trails.** A commission's list of trails shows nobody a rival's legs while it's open.
-- **Writes and new routes** can only call `State.ground` to show it as above, or to walk surveyors
-  and hikers on it. They can only call `State.note` through the three functions that serve its holder
-  or list it without bearings. The compiler checks that. It wouldn't stop a route that passed those
-  functions someone else's id, or a new function in src/state.stet that read the tables itself. What
-  a write replies is only tested.
+- **Writes and new routes.** Only three routes can reach `State.ground`, each through one function:
+  `GET /ground` to show it, a walk to send its surveyor, and a trail to send its hikers. Routes can
+  only call `State.note` through the three functions that serve its holder or list it without
+  bearings. The compiler checks that. It wouldn't stop a route that read notes from someone else's
+  seat, or a new function in src/state.stet that read the tables itself. Those, and what a write
+  replies, are only tested.
 - **Commissions.** The function that saves a trail keeps its legs as they were laid out, and gives
   it the report of its commission's own 20 hikers on the real ground, so equal trails do equally
   well. A hiker counts just when their walk ends within 75 m of the real destination. An award goes
@@ -153,7 +155,10 @@ store to keep its rows.
 - How far out surveyors' and hikers' compasses and strides are.
 - That no other route gives away an open commission's legs, and that no write gives away the ground
   or a rival's bearings. Outsiders try each route of twin valleys that differ only in that secret.
-  Those routes are listed by hand, and the twins with different ground have had no walks.
+  A test fails if the server has a route that isn't listed for that, or excused, as signing in and
+  opening a valley are. On twin grounds, each listed route has to serve a mapmaker or forbid them. A
+  leak in a state that the twins never reach, such as after an award, could still pass.
+- That a walk's or a trail's reply is just what its list then shows, with no field beyond today's.
 - That no route shows another valley's data. The access test can't judge /map, /map.txt or /ground,
   which have no names in them, so scenes try those three.
 - That joining a valley takes its invitation, and that only its host is shown that.
