@@ -19,6 +19,7 @@ None.
 **Hosting and joining**
 - Anyone may sign up. `HOSTING_KEY` only decides who opens valleys, and its holders are trusted.
 - A request that's refused for its key makes no ground. No reply or log shows the key.
+- A malformed body gets its 400 before the key is looked at. A `key` that isn't text is a wrong key.
 - The host is trusted, sees the ground, and judges by the list of names who's playing.
 - The host ends each day. No clock does it for them.
 - A valley takes newcomers until its host closes it, even one that was saved before hosts could. The
