@@ -8,12 +8,17 @@ None.
 2. A landmark is on my map only once my bearings fix it, and the map is honest about how far out it
    may be.
 3. A bearing that comes back to me through trading never counts as a second observation.
-4. A rival gets bearings from me only by a trade that we both agreed to, and then I get my side too.
+4. A rival gets bearings or scouts' reports from me only by a trade that we both agreed to, and then
+   I get my side too.
 5. No mapmaker sees the real ground until the season is over.
 6. Nobody gets more than one walk and one trail a day.
 7. A commission is paid once, to the trail that brought the most hikers to the real destination.
 8. When there's a hosting key, nobody opens a valley without it.
 9. Nobody joins a valley while its host has closed it, even if the two requests race.
+10. A checked or planned trail never passes within 75 m of a hazard on my map without warning me of it.
+11. My hazards, checks and plans come only from the notes that I hold and the two hilltops, never from
+    the real ground.
+12. A scout's report that comes back to me through trading never counts twice.
 
 ## Other rules
 **Hosting and joining**
@@ -35,11 +40,14 @@ None.
 - Water, the valley's edge, or a step of over 12 m halts a leg. The surveyor takes bearings there,
   and starts the next leg from there.
 - A surveyor who stops within 60 m of a landmark, with nothing in the way, goes and stands at it.
+- From where the surveyor stands at each stop, 24 scouts go 800 m, one every 15°, each with a
+  surveyor's errors of their own. Only those that water or a cliff halts report.
 - A day's unused walk or trail isn't carried over. Mapmakers may join on any day of the season,
   while the valley takes newcomers.
 
 **Maps**
-- Only bearings are fitted. A note's paced distance is just for its reader.
+- Only bearings are fitted. A surveyor's paced distance is just for the note's reader, and a scout's
+  only places a hazard.
 - Spots are fixed one at a time, outward from the hilltops. A landmark needn't appear as soon as all
   the bearings together could fix it.
 - A fixed spot also stays off the map while its ellipse reaches over 300 m from its centre. A new
@@ -48,6 +56,18 @@ None.
   would nearly always have gone and stood at it. A spot that needed that bearing stays off the map.
   A landmark's count of `bearings` still includes it.
 - A fresh bearing along an old line is a new observation, whoever took it.
+- A scout's report counts while its note's stop or landmark is on the map with a `major` of at most
+  100 m. So a hazard moves with that spot as the fit changes, and can leave the map with it.
+- A report's point is rounded to whole metres, with an exact half going away from zero.
+
+**Checks and plans**
+- A waypoint that repeats the point before it makes no leg, and so gets no warning. A trail from a
+  hilltop to itself, with no `via`, has no legs and no warnings.
+- A hazard that's near two legs is two warnings, and so is a square with both water and a cliff. A
+  plan counts warnings, and not the reports behind them.
+- The numbers in `via` are plain digits. An empty `via` is the same as none.
+- As in publishing, a bad `from`, `to` or `via` gets its 400 before the caller's place in the valley is
+  looked at, and `not_on_map` comes last.
 
 **Trades**
 - Notes are traded, and never fitted positions.
