@@ -72,7 +72,8 @@ pub fn stops_held(state: State, holder: Seat) -> List<(Int, Stop)> {
     .map(number => (number, state.note(holder.valley_id, number).stop))
 }
 
-// What any mapmaker in the valley may know of a note, so as to ask for it. It has no bearings.
+// What any mapmaker in the valley may know of a note, so as to ask for it. It has no bearings, and
+// nothing of the scouts.
 pub data Listing is Json {
   number: Int,
   author: Text,

@@ -508,6 +508,22 @@ test "rivals see no bearings until both have agreed, and then each gets their si
   })
 }
 
+test "each stop is scouted, and a rival sees the reports only with the note" with scenarios {
+  with_server(() => {
+    // Every stop of this walk has water or a cliff within 800 m.
+    game = Game()
+    walked = game.walk(game.ann, "crown_hill")
+    for i in 0..5 { expect walked.int_at("notes.{i}.scouts.size") > 0 }
+
+    listed = game.get(game.bo, "/mapmakers/ann/notes")
+    expect listed.int_at("notes.size") == 5
+    for word in ["scouts", "paced", "water", "cliff"] { expect not listed.contains(word) }
+
+    _ = game.accept(game.bo, game.offer(game.ann, "bo", [1], []))
+    expect game.get(game.bo, "/notes").json_at("notes.0.scouts") == walked.json_at("notes.0.scouts")
+  })
+}
+
 test "an offer is of held notes, to one rival at a time, and can be declined" with scenarios {
   with_server(() => {
     game = Game(days: 1)
@@ -1004,6 +1020,7 @@ test "a mapmaker with a map can't tell more of the ground than their notes and h
 // All that a walk and a trail may tell. They're written out here, so that a field that's added to
 // the program's own types isn't let through.
 data ToldSighting { landmark: Text, bearing: F64 }
+data ToldScout { bearing: F64, paced: Int, by: Text }
 
 data ToldNote {
   number: Int,
@@ -1013,6 +1030,7 @@ data ToldNote {
   paced: Int,
   halted_by: Text?,
   sightings: List<ToldSighting>,
+  scouts: List<ToldScout>,
 }
 
 data ToldWalk is Json { notes: List<ToldNote> }

@@ -8,9 +8,22 @@ import ./landmarks { Landmark }
 
 pub data Sighting is Json { landmark: Landmark, bearing: Bearing }
 
+// The obstacles that a scout reports. Everyone knows where the valley's edge is.
+pub type Barrier = cliff | water
+pub Barrier is Json
+
+// A scout who was sent along `bearing` counted `paced` metres before they were halted.
+pub data ScoutReport is Json { bearing: Bearing, paced: Int, by: Barrier }
+
 // One stop on a walk. `at` is the landmark that the surveyor stood at, if any, and `paced` is how
 // many metres they counted since their last stop.
-pub data Stop { at: Landmark?, paced: Int, halted_by: Obstacle?, sightings: List<Sighting> }
+pub data Stop {
+  at: Landmark?,
+  paced: Int,
+  halted_by: Obstacle?,
+  sightings: List<Sighting>,
+  scouts: List<ScoutReport> = [],
+}
 
 // A note is stored once, under a number that's unique in its valley, and never changes.
 pub data Note { author: Text, day: Int, stop: Stop }

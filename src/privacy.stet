@@ -82,7 +82,7 @@ pub fn hidden_ground_changes_no_reply(
 }
 
 // Of a note that a member doesn't hold, they can learn where it was written and what it sighted.
-// Its bearings, paces and obstacle make no difference to them.
+// Its bearings, paces, obstacle and scouts make no difference to them.
 pub fn unheld_bearings_change_no_reply(
   edit state: State,
   asked_about: Str,

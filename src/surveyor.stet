@@ -1,9 +1,9 @@
-// A day's walk over the real ground, and the bearings that are taken on it.
+// A day's walk over the real ground, the bearings that are taken on it, and its scouts.
 import random { Rng }
-import ./compass { compass_error, slight_error }
-import ./ground { Ground, Point }
+import ./compass { Bearing, compass_error, Degrees, slight_error }
+import ./ground { Ground, Point, Terrain }
 import ./landmarks { Landmark }
-import ./notes { Sighting, Stop }
+import ./notes { Barrier, ScoutReport, Sighting, Stop }
 import ./sight { is_in_view }
 import ./travel { Drift, Leg }
 
@@ -12,6 +12,10 @@ const stride_error = 0.03
 
 // A surveyor who stops this close to a landmark goes and stands at it.
 const reach = 60
+
+// Scouts leave this many degrees apart, and go this many metres.
+const scout_spacing = 15
+const scout_range = 800
 
 // A stop, with the truth that its note leaves out: where the surveyor really stood, and how far out
 // their compass and stride were on the way there.
@@ -51,20 +55,29 @@ pub fn walk(ground: Ground, start: Landmark, legs: [Leg], edit rng: Rng) -> List
 fn walk_on(ground: Ground, from: Visit, leg: Leg, edit rng: Rng) -> Visit {
   claim result.is_true_to(ground) and result.follows(from, leg, ground)
 
-  degrees = slight_error(edit rng, compass_error)
-  drift = Drift { degrees, stride: slight_error(edit rng, stride_error) }
+  drift = fresh_drift(edit rng)
   progress = travel.follow(ground.terrain, from.place, leg, drift)
-  covered = (progress.at.vector() - from.place.vector()).length() / (1.0 + drift.stride)
   paced = if progress.halted_by is none {
     leg.metres
   } else {
-    covered.round().to_int() else panic("the valley is small")
+    paced_between(from.place, progress.at, drift)
   }
 
   at = landmark_in_reach(ground, progress.at)
   place = if at is some(landmark) { ground.site(landmark) } else { progress.at }
   sightings = look_around(ground, place, edit rng)
   Visit { place, drift, stop: Stop { at, paced, halted_by: progress.halted_by, sightings } }
+}
+
+fn fresh_drift(edit rng: Rng) -> Drift {
+  degrees = slight_error(edit rng, compass_error)
+  Drift { degrees, stride: slight_error(edit rng, stride_error) }
+}
+
+// How many metres someone with this stride counts from one point to another.
+fn paced_between(from: Point, to: Point, drift: Drift) -> Int {
+  covered = (to.vector() - from.vector()).length() / (1.0 + drift.stride)
+  covered.round().to_int() else panic("the valley is small")
 }
 
 fn landmark_in_reach(ground: Ground, here: Point) -> Landmark? {
@@ -94,4 +107,28 @@ fn look_around(ground: Ground, here: Point, edit rng: Rng) -> List<Sighting> {
   }
 
   sightings
+}
+
+// Sends scouts out from where the surveyor stands, and adds their reports to the stop.
+pub fn Visit.scouted(self, terrain: Terrain, edit rng: Rng) -> Visit {
+  var scouts = List<ScoutReport>()
+  for degrees in 0..360 by scout_spacing {
+    drift = fresh_drift(edit rng)
+    if scout(terrain, @place, Degrees.units(degrees * 10), drift) is some(report) {
+      scouts.push(report)
+    }
+  }
+
+  Visit { ..self, stop: Stop { ..@stop, scouts } }
+}
+
+fn scout(terrain: Terrain, from: Point, bearing: Bearing, drift: Drift) -> ScoutReport? {
+  progress = travel.follow(terrain, from, Leg { bearing, metres: scout_range }, drift)
+  by: Barrier = match try progress.halted_by {
+    :water => :water
+    :cliff => :cliff
+    :valley_edge => return none
+  }
+
+  ScoutReport { bearing, paced: paced_between(from, progress.at, drift), by }
 }

@@ -85,3 +85,64 @@ test "each bearing is taken from where the surveyor really stands, with its own 
   expect scatter_by(errors, 1.0) and errors.all(error => error.abs() <= 3.051)
   expect scatter_by(changes, (2.0).sqrt())
 }
+
+// What the scouts report on a walk with no legs from a hilltop at `place`.
+fn scouts_from(place: Point, terrain: Terrain, edit rng: Rng) -> List<ScoutReport> {
+  real = Ground { terrain, sites: List.filled(24, place) }
+  walk(real, :beacon_hill, [], edit rng)[0].scouted(terrain, edit rng).stop.scouts
+}
+
+test "scouts report a lake, and not open ground or the valley's edge" (seed: u64) {
+  lake = Terrain(cell => if cell.column >= 60 { 0 } else { 10 })  // from x = 1500
+  var rng = random.new(seed)
+  scouts = scouts_from(Point { x: 1_000, y: 300 }, lake, edit rng)
+  expect scouts.any(it => it.bearing == 90.0 and 450 <= it.paced <= 560)
+  expect scouts.all(it => it.by == :water and 45.0 <= it.bearing <= 120.0)
+}
+
+test "24 scouts report in order of bearing, even one that's halted before a step" (seed: u64) {
+  pillar = Terrain(cell => if cell.column == 40 and cell.row == 40 { 23 } else { 10 })
+  var rng = random.new(seed)
+  scouts = scouts_from(Point { x: 1_012, y: 1_024 }, pillar, edit rng)
+  expect scouts.map(it => compass.degrees_of(it.bearing)) == List.filled_by(24, i => F64(i * 15))
+  expect scouts.all(it => it.by == :cliff) and scouts[0].paced == 0
+}
+
+test "each scout has a surveyor's errors, of their own" {
+  // The shores are 700 m north, east, south and west.
+  island = Terrain(cell => if 52 <= cell.column <= 107 and 52 <= cell.row <= 107 { 10 } else { 0 })
+  var rng = random.new(1), strides = List<F64>(), differences = List<F64>()
+  for _ in 0..600 {
+    scouts = scouts_from(Point { x: 2_000, y: 2_000 }, island, edit rng)
+    [south, west] = scouts.filter(it => it.bearing == 180.0 or it.bearing == 270.0)
+      else panic("both reach the shore")
+    strides.push(F64(south.paced) / 700.0 - 1.0)
+    differences.push(F64(south.paced - west.paced) / 700.0)
+  }
+
+  expect scatter_by(strides, 0.03) and scatter_by(differences, 0.03 * (2.0).sqrt())
+
+  // A degree is 14 m in 800, and about one compass in six is out by that much to the right.
+  lake = Terrain(cell => if cell.column >= 60 { 0 } else { 10 })
+  var strays = 0
+  for _ in 0..600 {
+    if scouts_from(Point { x: 1_486, y: 0 }, lake, edit rng)[0].bearing == 0.0 { strays += 1 }
+  }
+
+  expect 75 <= strays <= 125
+}
+
+test "scouts go 800 m from where the surveyor stands, and change nothing else in the note" {
+  // Crown Hill is at x = 1100, and the leg ends some 40 m short of it.
+  real = orchard(cell => if cell.column == 76 { 0 } else { 10 })  // from x = 1900
+  var rng = random.new(1), halted = 0
+  visit = walk(real, :beacon_hill, [Leg { bearing: 90.0, metres: 560 }], edit rng)[1]
+  expect visit.stop.at == some(:crown_hill)
+  for _ in 0..400 {
+    stop = visit.scouted(real.terrain, edit rng).stop
+    expect Stop { ..stop, scouts: [] } == visit.stop
+    halted += stop.scouts.count(it => it.bearing == 90.0)
+  }
+
+  expect 170 <= halted <= 230
+}

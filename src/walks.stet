@@ -8,7 +8,7 @@ import ./access { Seat }
 import ./ground { Obstacle }
 import ./landmarks { Landmark }
 import ./maps
-import ./notes { Note, Sighting }
+import ./notes { Note, ScoutReport, Sighting }
 import ./paging { Page }
 import ./luck { Luck }
 import ./state { database, State, Walk }
@@ -31,6 +31,7 @@ pub data NoteReply is Json {
   paced: Int,
   halted_by: Obstacle?,
   sightings: List<Sighting>,
+  scouts: List<ScoutReport>,
 }
 
 fn NoteReply.new(number: Int, note: Note) -> NoteReply {
@@ -43,6 +44,7 @@ fn NoteReply.new(number: Int, note: Note) -> NoteReply {
     paced: stop.paced,
     halted_by: stop.halted_by,
     sightings: stop.sightings,
+    scouts: stop.scouts,
   }
 }
 
@@ -73,7 +75,7 @@ fn order(caller: SignedIn<Text>, request: Request, valley: Str, wanted: Order) -
   })
 }
 
-// Walks the valley's ground, saves a note of each stop, and returns those notes.
+// Walks the valley's ground, scouts from each stop, saves a note of each, and returns those notes.
 fn take_walk(
   edit state: State,
   seat: Seat,
@@ -103,7 +105,8 @@ fn take_walk(
 
   (valley, member, day) = (seat.valley_id, seat.member, seat.valley.day)
   var rng = random.new(seed), written = List<NoteReply>()
-  visits = surveyor.walk(state.ground(valley), from, legs, edit rng)
+  real = state.ground(valley)
+  visits = surveyor.walk(real, from, legs, edit rng)
   for done, visit in visits {
     invariant written.size == done and (done == 0 or written[0].at == some(from))
     invariant every number: Int {
@@ -126,8 +129,9 @@ fn take_walk(
           and written.any(it => it.number == number))
     }
 
-    number = state.add_note(valley, seat.mapmaker.name, day, visit)
-    written.push(NoteReply(number, Note { author: seat.mapmaker.name, day, stop: visit.stop }))
+    scouted = visit.scouted(real.terrain, edit rng)
+    number = state.add_note(valley, seat.mapmaker.name, day, scouted)
+    written.push(NoteReply(number, Note { author: seat.mapmaker.name, day, stop: scouted.stop }))
   }
 
   numbers = written.map(it => it.number)

@@ -1,8 +1,9 @@
 #!/usr/bin/env python3
-"""Starts the built server on a valley that was saved before hosts could close one.
+"""Starts the built server on valleys that earlier programs saved.
 
-saved/mid_season.zip has the data folder that the earlier program left on day 3, after walks, a
-trade and an award. Its shown.json has what that program then replied.
+saved/mid_season.zip is from before hosts could close a valley, and saved/unscouted.zip from before
+scouts. Each has the data folder that its program left on day 3, after walks, a trade and an award.
+Its shown.json has what that program then replied.
 """
 import json
 import os
@@ -26,22 +27,36 @@ def sign_in(path, name):
     return call(None, path, {"name": name, "password": "a long password"})["token"]
 
 
-os.umask(0o077)
-zipfile.ZipFile(pathlib.Path(__file__).parent / "saved/mid_season.zip").extractall()
-shown = json.loads(pathlib.Path("shown.json").read_text())
-valley = "/valleys/" + shown["valley"]["id"]
+def upgraded(path, reply):
+    """What an earlier program's reply should have become."""
+    if path == "/notes":
+        return {**reply, "notes": [{**note, "scouts": []} for note in reply["notes"]]}
+    return reply
 
-server = subprocess.Popen([os.environ["PROGRAM"]], stdout=subprocess.PIPE, stderr=subprocess.DEVNULL)
-try:
-    assert server.stdout.readline(), "the server didn't start"
+
+def check(shown):
+    valley = "/valleys/" + shown["valley"]["id"]
     assert call(sign_in("/login", "hal"), valley) == {**shown["valley"], "takes_newcomers": True}
     for name, replies in shown["replies"].items():
         token = sign_in("/login", name)
         for path, reply in replies.items():
-            assert call(token, valley + path) == reply, (name, path)
+            assert call(token, valley + path) == upgraded(path, reply), (name, path)
 
     joined = call(sign_in("/join", "cy"), valley + "/mapmakers", {"invitation": shown["valley"]["invitation"]})
     assert joined["mapmakers"] == ["ann", "bo", "cy"]
-finally:
-    server.kill()
-    server.wait()
+
+    legs = [{"bearing": bearing, "metres": 500} for bearing in (0, 90, 180, 270)]
+    walked = call(sign_in("/login", "ann"), valley + "/walks", {"from": "beacon_hill", "legs": legs})
+    assert any(note["scouts"] for note in walked["notes"])
+
+
+os.umask(0o077)
+for saved in ["mid_season", "unscouted"]:
+    zipfile.ZipFile(pathlib.Path(__file__).parent / f"saved/{saved}.zip").extractall(saved)
+    server = subprocess.Popen([os.environ["PROGRAM"]], cwd=saved, stdout=subprocess.PIPE, stderr=subprocess.DEVNULL)
+    try:
+        assert server.stdout.readline(), "the server didn't start"
+        check(json.loads(pathlib.Path(saved, "shown.json").read_text()))
+    finally:
+        server.kill()
+        server.wait()
