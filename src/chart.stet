@@ -6,12 +6,16 @@ import ./compass { Bearing }
 import ./fit { Estimate, first_stop, Fit }
 import ./fixing { is_well_founded, Ray }
 import ./ground { Obstacle, Point }
+import ./hazards { Finding, Hazard }
 import ./landmarks { Landmark }
 import ./matrix { Block }
 import ./notes { Stop }
 
 // A spot whose bearings leave it more uncertain than this many metres isn't put on the map yet.
 const widest_error = 300
+
+// Scouts' reports count only from a spot that's known to within this many metres.
+const widest_error_for_scouts = 100
 
 // The true position is in this ellipse 19 times in 20. `major` and `minor` are its half axes in
 // metres, and `bearing` is the direction of the longer.
@@ -26,6 +30,7 @@ pub data Chart is Json {
   landmarks: List<Placed>,
   unplaced: List<Unplaced>,
   stops: List<PlacedStop>,
+  hazards: List<Hazard>,
 }
 
 pub fn Chart.find(self, landmark: Landmark) -> Placed? {
@@ -98,7 +103,24 @@ pub fn draw(hilltops: [Point; 2], notes: [(Int, Stop)]) -> Chart {
     stops.push(PlacedStop { note, x, y, error, halted_by: stop.halted_by })
   }
 
-  Chart { landmarks, unplaced, stops: stops.sorted_by(stop => stop.note) }
+  stops.sort_by(stop => stop.note)
+  Chart { landmarks, unplaced, stops, hazards: hazards.tally(findings_in(notes, landmarks, stops)) }
+}
+
+// Where each report falls, if it's from a spot that's on the map and known well enough.
+fn findings_in(notes: [(Int, Stop)], landmarks: [Placed], stops: [PlacedStop]) -> List<Finding> {
+  by_landmark = Map.of(landmarks, it => (it.landmark, (it.x, it.y, it.error)))
+  by_note = Map.of(stops, it => (it.note, (it.x, it.y, it.error)))
+
+  var findings = List<Finding>()
+  for (number, stop) in notes {
+    shown = if stop.at is some(landmark) { by_landmark.get(landmark) } else { by_note.get(number) }
+    if shown is some((x, y, error)) and error.major <= widest_error_for_scouts {
+      findings += stop.scouts.filter_map(report => hazards.locate(report, x, y))
+    }
+  }
+
+  findings
 }
 
 fn rays_in(notes: [(Int, Stop)]) -> List<Ray> {

@@ -3,7 +3,7 @@ import ./compass { Degrees }
 import ./ground { Ground }
 import ./landscape
 import ./matrix { Vector }
-import ./notes { Sighting }
+import ./notes { ScoutReport, Sighting }
 import ./surveyor
 import ./travel { Leg }
 
@@ -81,6 +81,54 @@ test "each stop has its own note's number and obstacle, oldest first" {
 
   expect drawn.stops.map(it => (it.note, it.x, it.y, it.halted_by))
     == [(4, 1_000, 2_000, some(:water)), (9, 2_000, 499, none)]
+}
+
+fn water_at(bearing: Bearing, paced: Int) -> ScoutReport {
+  ScoutReport { bearing, paced, by: :water }
+}
+
+test "reports from a hilltop are counted by square and kind" {
+  hilltop = stop_at(:beacon_hill, [])
+  underfoot = ScoutReport { bearing: 0.0, paced: 0, by: :cliff }
+  drawn = draw(
+    [Point { x: 1_000, y: 2_000 }, two_hills[1]],
+    [
+      (1, Stop { ..hilltop, scouts: [underfoot, water_at(90.0, 500)] }),
+      (2, Stop { ..hilltop, scouts: [water_at(90.0, 549)] }),
+      (3, Stop { ..hilltop, scouts: [water_at(90.0, 550)] }),
+    ],
+  )
+
+  expect drawn.hazards == [
+    Hazard { x: 1_025, y: 2_025, by: :cliff, reports: 1 },
+    Hazard { x: 1_525, y: 2_025, by: :water, reports: 2 },
+    Hazard { x: 1_575, y: 2_025, by: :water, reports: 1 },
+  ]
+}
+
+test "reports count from a landmark or a stop with an ellipse of up to 100 m, and no wider" {
+  (major, eastings) = each((100, "510 720"), (101, ""))
+  error = Ellipse { major, minor: 1, bearing: 0.0 }
+  scouts: List<ScoutReport> = [water_at(90.0, 10)]
+  findings = findings_in(
+    [(4, Stop { ..stop_at(:needle, []), scouts }), (9, Stop { ..stop_at(none, []), scouts })],
+    [Placed { landmark: :needle, x: 500, y: 0, error, bearings: 2 }],
+    [PlacedStop { note: 9, x: 710, y: 0, error, halted_by: none }],
+  )
+
+  expect findings.map(it => "{it.at.x}").join(" ") == eastings
+}
+
+test "scouts move nothing on the map, and those from a spot that's off it add no hazards" {
+  plain = [
+    (4, stop_at(none, [(:crown_hill, 10.0)])),
+    (7, stop_at(:needle, [(:beacon_hill, 225.0)])),
+    (9, stop_at(none, [(:beacon_hill, 296.6), (:crown_hill, 63.4)])),  // at (2000, 499)
+  ]
+
+  scouted = plain.map(((number, stop)) => (number, Stop { ..stop, scouts: [water_at(0.0, 50)] }))
+  hazard = Hazard { x: 2_025, y: 525, by: :water, reports: 1 }
+  expect draw(two_hills, scouted) == Chart { ..draw(two_hills, plain), hazards: [hazard] }
 }
 
 test "even bearings that make no sense give a map" (stops: [Stop]) {

@@ -524,6 +524,21 @@ test "each stop is scouted, and a rival sees the reports only with the note" wit
   })
 }
 
+test "a traded note brings its hazards, and doesn't add to them when it comes back" with scenarios {
+  with_server(() => {
+    game = Game()
+    reports = game.walk(game.ann).int_at("notes.0.scouts.size")
+    own = game.map(game.ann)
+    expect reports > 0 and game.map(game.bo).hazards == []
+
+    _ = game.accept(game.bo, game.offer(game.ann, "bo", [1], []))
+    expect game.map(game.bo).hazards.sum(it => it.reports) == reports
+
+    expect game.accept(game.ann, game.offer(game.bo, "ann", [1], [])).status() == 200
+    expect game.map(game.ann) == own
+  })
+}
+
 test "an offer is of held notes, to one rival at a time, and can be declined" with scenarios {
   with_server(() => {
     game = Game(days: 1)

@@ -1,4 +1,4 @@
-// Proves that a bearing which comes back through trading never counts as a second observation.
+// Proves that a bearing or a scout's report which comes back through trading never counts twice.
 // Nothing calls this code.
 import ./maps
 import ./notes

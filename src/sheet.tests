@@ -13,6 +13,7 @@ test "the sheet has north up, and a key to its landmarks" {
       PlacedStop { note: 1, x: -5, y: 10, error, halted_by: :water },
       PlacedStop { note: 2, x: 10, y: 10, error, halted_by: none },
     ],
+    hazards: [],
   })
     .lines()
     .map(line => copy line)

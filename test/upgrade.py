@@ -31,6 +31,8 @@ def upgraded(path, reply):
     """What an earlier program's reply should have become."""
     if path == "/notes":
         return {**reply, "notes": [{**note, "scouts": []} for note in reply["notes"]]}
+    if path == "/map":
+        return {**reply, "hazards": []}
     return reply
 
 
