@@ -2,6 +2,7 @@
 import ./chart { Chart, Placed }
 import ./ground { Obstacle, width }
 import ./landmarks { Landmark }
+import ./notes { Barrier }
 
 // A character is about twice as tall as it's wide.
 const columns = 80
@@ -14,13 +15,22 @@ table mark_of(halted_by: Obstacle?) -> u8 {
   some(:valley_edge) => '#'
 }
 
+table hazard_mark(by: Barrier) -> u8 {
+  :water => '~'
+  :cliff => '^'
+}
+
 // No two landmarks begin with the same letter.
 fn initial(landmark: Landmark) -> u8 { landmark.name[0].upper_ascii() }
 
 pub fn draw(drawn: Chart) -> Text {
   var grid = List.filled(rows, List.filled(columns, u8(' ')))
 
-  // Later marks cover earlier ones, so plain stops go first.
+  // Later marks cover earlier ones, so cliffs go before water, and plain stops before halted ones.
+  for hazard in drawn.hazards.sorted_by(it => it.by is :water) {
+    put(edit grid, hazard.x, hazard.y, hazard_mark(hazard.by))
+  }
+
   for stop in drawn.stops.sorted_by(it => it.halted_by is not none) {
     put(edit grid, stop.x, stop.y, mark_of(stop.halted_by))
   }
@@ -37,6 +47,7 @@ pub fn draw(drawn: Chart) -> Text {
   lines.push(border)
   lines.push(" " + [0, 1, 2, 3].map(km => "{km * 1_000}".pad_end(columns / 4)).join("").trim_end())
   lines.push(" . a stop   ~ halted by water   ^ halted by a cliff   # halted by the valley's edge")
+  lines.push(" ~ water and ^ a cliff are also hazards that scouts reported")
   lines.push("")
   lines += drawn.landmarks.map(key_line)
   if not drawn.unplaced.is_empty() {
