@@ -1,12 +1,10 @@
 // The routes for the host's commissions, and for the trails that compete for them.
 import error
 import json { Json }
-import vectors { vec2 }
 import server/http { Created, Reply, Request, Response, SignedIn }
 import server/verbs { Verbs }
 import ./access { Seat }
-import ./chart { Chart }
-import ./ground { Point }
+import ./course { Waypoints }
 import ./hikers { Report }
 import ./judging { Contest, Score }
 import ./landmarks { Landmark }
@@ -90,17 +88,7 @@ fn describe_trail(state: State, valley: Str, number: Int, trail: Trail, reader: 
   }
 }
 
-type Waypoints = List<Point> where it.size <= 12, "a trail has at most 12 waypoints"
 data NewTrail is Json { from: Text, via: Waypoints = [] }
-
-// A trail ends wherever its maker's map puts the destination. Returns none if that's not on the
-// map.
-fn lay_out(drawn: Chart, from: Landmark, via: [Point], destination: Landmark) -> List<Leg>? {
-  (start, end) = (try drawn.find(from), try drawn.find(destination))
-  hikers.legs_through(
-    [vec2(F64(start.x), F64(start.y))] + via.map(it => it.vector()) + [vec2(F64(end.x), F64(end.y))]
-  )
-}
 
 fn publish(
   caller: SignedIn<Text>,
@@ -109,8 +97,7 @@ fn publish(
   destination: Str,
   new: NewTrail,
 ) -> Response {
-  from = landmarks.named(new.from)
-  error.check(from.is_hilltop(), "a trail starts at a known hilltop", code: "not_a_hilltop")
+  from = course.start_named(new.from)
   drawn = maps.read(caller, request, valley)
 
   database.write(request, caller, (state, tx) => {
@@ -121,8 +108,7 @@ fn publish(
       fail error.conflict("you have published today's trail", code: "already_published")
     }
 
-    legs = lay_out(drawn, from, new.via, commission.destination)
-      else fail error.conflict("the destination isn't on your map", code: "not_on_map")
+    legs = course.lay_out(drawn, from, new.via, commission.destination).legs()
     (number, trail) = enter_trail(edit state, seat, destination, from, legs)
     Created(describe_trail(state, valley, number, trail, tx.user_id)).respond()
   })

@@ -14,6 +14,7 @@ import ./accounts
 import ./commissions
 import ./landscape
 import ./maps
+import ./planning
 import ./privacy
 import ./round_trip
 import ./state { database, State }
@@ -47,6 +48,7 @@ fn add_routes(edit router: http.Router<Text>) {
   valleys.add_routes(edit router)
   walks.add_routes(edit router)
   maps.add_routes(edit router)
+  planning.add_routes(edit router)
   trades.add_routes(edit router)
   commissions.add_routes(edit router)
   router.health("/healthz", () => true)

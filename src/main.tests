@@ -687,6 +687,77 @@ test "a trail runs from its hilltop through up to 12 points in order, and is the
   })
 }
 
+test "a check uses nothing up, and has the legs that publishing then lays out despite its warnings"
+    with scenarios {
+  with_server(() => {
+    game = Game(days: 3)
+    game.survey([game.ann])
+    (goal, hazard) = (game.best_known(game.ann)[0], game.map(game.ann).hazards[0])
+    path = "/check?from=crown_hill&to={goal}&via={hazard.x},{hazard.y},0,3999"
+    checked = game.get(game.ann, path)
+    for leg in [1, 2] {
+      warning = json.object().put("leg", leg).put("x", hazard.x).put("y", hazard.y)
+      expect checked.json_at("warnings").contains(warning.put("by", hazard.by.name).finish())
+    }
+
+    _ = game.commission(goal)
+    trail = `{"from":"crown_hill","via":VIA}`.replace("VIA", checked.json_at("via"))
+    published = game.post(game.ann, "/commissions/{goal}/trails", trail)
+    expect published.status() == 201 and published.json_at("legs") == checked.json_at("legs")
+    expect checked.int_at("metres") == [0, 1, 2].sum(i => published.int_at("legs.{i}.metres"))
+
+    game.end_season()
+    expect game.get(game.ann, path).body == checked.body
+  })
+}
+
+test "a check is for a mapmaker, from a hilltop to a landmark on their map" with scenarios {
+  with_server(() => {
+    (game, route) = (Game(), "/check")
+    fair = "{route}?from=beacon_hill&to=crown_hill"
+    expect game.get(game.ann, fair).int_at("legs.size") == 1
+    expect is_refusal(game.get(game.host, fair), 403, "mapmakers_only")
+    expect game.get(sign_up("cy"), fair).status() == 404
+    for (query, status, code) in [
+      ("from=needle&to=crown_hill", 400, "not_a_hilltop"),
+      ("from=x&to=crown_hill", 400, "unknown_landmark"),
+      ("from=beacon_hill&to=x", 400, "unknown_landmark"),
+      ("from=beacon_hill&to=needle", 409, "not_on_map"),
+    ] {
+      expect is_refusal(game.get(game.ann, "{route}?{query}"), status, code)
+    }
+
+    expect game.get(game.ann, "{route}?from=beacon_hill").status() == 400
+    expect game.get(game.ann, "{route}?from=beacon_hill&to=beacon_hill").body
+      == `{"via":[],"legs":[],"metres":0,"warnings":[]}`
+  })
+}
+
+test "a check takes up to 12 whole points inside the valley" with scenarios {
+  with_server(() => {
+    (game, path) = (Game(), "/check?from=beacon_hill&to=crown_hill&via=")
+    twelve = List.filled_by(12, i => "{i},3999").join(",")
+    expect game.get(game.ann, path + twelve).int_at("legs.size") == 13
+    expect game.get(game.ann, path).json_at("via") == "[]"
+    for via in [
+      "5",
+      "4000,0",
+      "0,4000",
+      "-1,0",
+      "1.5,2",
+      "a,b",
+      "1,2,",
+      ",",
+      "1,,2,3",
+      "1,%202",
+      "99999999999999999999,0",
+      "{twelve},5,5",
+    ] {
+      expect game.get(game.ann, path + via).status() == 400
+    }
+  })
+}
+
 test "a commission goes to the earlier of two equal trails, and is then closed and public"
     with scenarios {
   with_server(() => {
@@ -815,7 +886,8 @@ test "another valley's people can't see a map or the ground, even after the seas
   with_server(() => {
     (game, other) = (Game(days: 1), Game(prefix: "x"))
     game.end_day()
-    for path in ["/map", "/map.txt", "/ground"] {
+    ends = "?from=beacon_hill&to=crown_hill"
+    for path in ["/map", "/map.txt", "/ground", "/check{ends}"] {
       expect game.get(game.ann, path).status() == 200
       expect game.get(other.host, path).status() == 404
         and game.get(other.ann, path).status() == 404
@@ -858,6 +930,7 @@ const read_paths: List<Text> = [
   "/notes",
   "/map",
   "/map.txt",
+  "/check",
   "/mapmakers/:name/notes",
   "/offers",
   "/commissions",
@@ -906,9 +979,10 @@ test "no route is left out of the checks of secrets" with scenarios {
 
 // What a client is told by every route that reads.
 fn Game.reads(self, client: TestClient, goal: Str) -> List<Text> {
+  query = "?from=crown_hill&to={goal}&via=200,0"  // A route ignores what it has no use for.
   read_paths.flat_map(pattern => {
     paths = fill_in_path(pattern.replace(":destination", goal), ["ann", "cy"])
-    paths.map(path => "GET {pattern} {told_by(@get(client, path))}")
+    paths.map(path => "GET {pattern} {told_by(@get(client, path + query))}")
   })
 }
 
@@ -1141,6 +1215,7 @@ fn set_up_valley(name: Str) -> Customer {
   game.end_day()
   goal = game.best_known(game.ann).last() else panic("the map has landmarks")
   _ = game.commission(goal)
+  _ = game.get(game.ann, "/check?from=crown_hill&to={goal}&via=1,2,3,4")
   via = `{"from":"crown_hill","via":[{"x":1,"y":2},{"x":3,"y":4}]}`
   _ = game.post(game.bo, "/commissions/{goal}/trails", via)
 

@@ -4,10 +4,12 @@
 import error
 import ./chart { Chart }
 import ./commissions { CommissionsReply, StandingsReply, TrailsReply }
+import ./course { Check }
 import ./ground { Ground }
 import ./maps
 import ./notes { Stop }
 import ./paging { Page }
+import ./planning { CheckQuery }
 import ./state { State }
 import ./trades { Catalogue, OffersReply }
 import ./valleys { GroundReply, ValleyReply, ValleysReply }
@@ -20,6 +22,7 @@ pub type Get =
   | ground
   | notes(Page)
   | map
+  | check(CheckQuery)
   | catalogue(name: Text, page: Page)
   | offers
   | commissions
@@ -32,6 +35,7 @@ type Outcome =
   | ground(GroundReply)
   | notes(NotesReply)
   | map(Chart)
+  | check(Check)
   | catalogue(Catalogue)
   | offers(OffersReply)
   | commissions(CommissionsReply)
@@ -46,6 +50,7 @@ fn reply_to(state: State, valley: Str, member: Str, get: Get) -> Outcome {
     :ground => :ground(valleys.ground_for(state, valley, member))
     :notes(page) => :notes(walks.notes_for(state, valley, member, page))
     :map => :map(maps.map_for(state, valley, member))
+    :check(asked) => :check(planning.check_for(state, valley, member, asked))
     :catalogue(name, page) => :catalogue(trades.catalogue_for(state, valley, member, name, page))
     :offers => :offers(trades.offers_for(state, valley, member))
     :commissions => :commissions(commissions.commissions_for(state, valley, member))

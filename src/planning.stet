@@ -1,0 +1,46 @@
+// The routes that try a trail on a mapmaker's own map, before they publish it.
+import error
+import server/http { Request, SignedIn }
+import server/verbs { Verbs }
+import ./course { Check, Waypoints }
+import ./ground { Coordinate, Point }
+import ./landmarks
+import ./maps
+import ./state { database, State }
+
+pub fn add_routes(edit router: http.Router<Text>) {
+  router.read("GET /valleys/:valley/check", show_check)
+}
+
+pub data CheckQuery is http.Query { from: Text, to: Text, via: Text = "" }
+
+// Reads points that are written as "x,y,x,y".
+fn parse_via(text: Str) -> Waypoints? {
+  var points = List<Point>()
+  if not text.is_empty() {
+    for pair in text.split(',').list().chunks(2) {
+      [x, y] = pair else return none
+      points.push(Point { x: try parse_coordinate(x), y: try parse_coordinate(y) })
+    }
+  }
+
+  Waypoints.of(points)
+}
+
+fn parse_coordinate(text: Str) -> Coordinate? { Coordinate.of(try text.bytes.parse_digits(10)) }
+
+pub fn check_for(state: State, valley: Str, member: Str, asked: CheckQuery) -> Check {
+  (from, to) = (course.start_named(asked.from), landmarks.named(asked.to))
+  via = error.check_field(
+    "via",
+    parse_via(asked.via),
+    "must be up to 12 points, written x,y,x,y in whole metres from 0 to 3999",
+  )
+
+  drawn = maps.map_for(state, valley, member)
+  course.lay_out(drawn, from, via, to).check(drawn.hazards)
+}
+
+fn show_check(caller: SignedIn<Text>, request: Request, valley: Str, asked: CheckQuery) -> Check {
+  database.read(request, state => check_for(state, valley, caller.id, asked))
+}
