@@ -32,5 +32,20 @@ pub fn Stretch.passes_near(self, x: Int, y: Int) -> Bool {
   }
 }
 
+// Returns a lowest and a highest y. At this x, the stretch passes near nothing outside them.
+pub fn Stretch.span_at(self, x: Int) -> (Int, Int) {
+  (south, north) = (min(@from.y, @to.y) - clearance, max(@from.y, @to.y) + clearance)
+  (dx, dy) = (@to.x - @from.x, @to.y - @from.y)
+  if dx == 0 { return (south, north) }
+
+  // Both are multiplied by the stretch's width. Its width and height add up to at least its length.
+  rise = (x - @from.x) * if dx > 0 { dy } else { -dy }
+  margin = clearance * (dx.abs() + dy.abs())
+  (
+    max(south, @from.y + (rise - margin).floor_div(dx.abs())),
+    min(north, @from.y + (rise + margin).floor_div(dx.abs())),
+  )
+}
+
 // The square of an offset's length.
 fn squared(east: Int, north: Int) -> Int { east * east + north * north }
