@@ -11,6 +11,7 @@ import server/scenarios {
   start, stored_rows,
 }
 import ./chart { Chart }
+import ./ground { Point }
 import ./luck { Luck, RealLuck }
 import ./landmarks { Landmark }
 import ./state { Walk }
@@ -711,9 +712,52 @@ test "a check uses nothing up, and has the legs that publishing then lays out de
   })
 }
 
-test "a check is for a mapmaker, from a hilltop to a landmark on their map" with scenarios {
+fn Game.plans(self, client: TestClient) -> List<Reply> {
+  @best_known(client).map(goal => @get(client, "/plan?from=crown_hill&to={goal}"))
+}
+
+test "a plan replies as a check of it does, uses nothing up, and can be published" with scenarios {
   with_server(() => {
-    (game, route) = (Game(), "/check")
+    game = Game(days: 3)
+    game.survey([game.ann])
+    plans = game.plans(game.ann)
+    detour = plans.find_where(it => it.int_at("via.size") > 0) else panic("a lake is in the way")
+    (goal, planned) = (game.best_known(game.ann)[detour], plans[detour])
+    ends = "?from=crown_hill&to={goal}"
+    via = json.decode<List<Point>>(planned.json_at("via")).map(it => "{it.x},{it.y}").join(",")
+    expect game.get(game.ann, "/check{ends}&via={via}").body == planned.body
+    expect game.get(game.ann, "/check{ends}").int_at("warnings.size")
+      > planned.int_at("warnings.size")
+    for _ in 0..3 {
+      expect game.get(game.ann, "/plan{ends}").body == planned.body
+    }
+
+    _ = game.commission(goal)
+    trail = `{"from":"crown_hill","via":VIA}`.replace("VIA", planned.json_at("via"))
+    published = game.post(game.ann, "/commissions/{goal}/trails", trail)
+    expect published.status() == 201 and published.json_at("legs") == planned.json_at("legs")
+
+    // She may see the ground now, but her plan still doesn't.
+    game.end_season()
+    expect game.get(game.ann, "/plan{ends}").body == planned.body
+  })
+}
+
+test "notes that come back through trading change no plan" with scenarios {
+  with_server(() => {
+    game = Game()
+    game.survey([game.ann])
+    (own, numbers) = (game.plans(game.ann).map(it => it.body), game.numbers(game.ann))
+    expect game.accept(game.bo, game.offer(game.ann, "bo", numbers, [])).status() == 200
+    expect game.accept(game.ann, game.offer(game.bo, "ann", numbers, [])).status() == 200
+    for player in [game.ann, game.bo] { expect game.plans(player).map(it => it.body) == own }
+  })
+}
+
+test "a check or a plan is for a mapmaker, from a hilltop to a landmark on their map"
+    with scenarios {
+  with_server(() => {
+    (game, route) = (Game(), each("/check", "/plan"))
     fair = "{route}?from=beacon_hill&to=crown_hill"
     expect game.get(game.ann, fair).int_at("legs.size") == 1
     expect is_refusal(game.get(game.host, fair), 403, "mapmakers_only")
@@ -887,7 +931,7 @@ test "another valley's people can't see a map or the ground, even after the seas
     (game, other) = (Game(days: 1), Game(prefix: "x"))
     game.end_day()
     ends = "?from=beacon_hill&to=crown_hill"
-    for path in ["/map", "/map.txt", "/ground", "/check{ends}"] {
+    for path in ["/map", "/map.txt", "/ground", "/check{ends}", "/plan{ends}"] {
       expect game.get(game.ann, path).status() == 200
       expect game.get(other.host, path).status() == 404
         and game.get(other.ann, path).status() == 404
@@ -931,6 +975,7 @@ const read_paths: List<Text> = [
   "/map",
   "/map.txt",
   "/check",
+  "/plan",
   "/mapmakers/:name/notes",
   "/offers",
   "/commissions",
@@ -1216,6 +1261,7 @@ fn set_up_valley(name: Str) -> Customer {
   goal = game.best_known(game.ann).last() else panic("the map has landmarks")
   _ = game.commission(goal)
   _ = game.get(game.ann, "/check?from=crown_hill&to={goal}&via=1,2,3,4")
+  _ = game.get(game.ann, "/plan?from=crown_hill&to={goal}")
   via = `{"from":"crown_hill","via":[{"x":1,"y":2},{"x":3,"y":4}]}`
   _ = game.post(game.bo, "/commissions/{goal}/trails", via)
 

@@ -1,15 +1,17 @@
-// The routes that try a trail on a mapmaker's own map, before they publish it.
+// The routes that check or plan a trail on a mapmaker's own map, before they publish it.
 import error
 import server/http { Request, SignedIn }
 import server/verbs { Verbs }
-import ./course { Check, Waypoints }
+import ./course { Check, Course, Waypoints }
 import ./ground { Coordinate, Point }
 import ./landmarks
 import ./maps
+import ./planner
 import ./state { database, State }
 
 pub fn add_routes(edit router: http.Router<Text>) {
   router.read("GET /valleys/:valley/check", show_check)
+  router.read("GET /valleys/:valley/plan", show_plan)
 }
 
 pub data CheckQuery is http.Query { from: Text, to: Text, via: Text = "" }
@@ -43,4 +45,18 @@ pub fn check_for(state: State, valley: Str, member: Str, asked: CheckQuery) -> C
 
 fn show_check(caller: SignedIn<Text>, request: Request, valley: Str, asked: CheckQuery) -> Check {
   database.read(request, state => check_for(state, valley, caller.id, asked))
+}
+
+pub data PlanQuery is http.Query { from: Text, to: Text }
+
+pub fn plan_for(state: State, valley: Str, member: Str, asked: PlanQuery) -> Check {
+  (from, to) = (course.start_named(asked.from), landmarks.named(asked.to))
+  drawn = maps.map_for(state, valley, member)
+  straight = course.lay_out(drawn, from, [], to)
+  via = planner.choose_via(drawn.hazards, straight.start, straight.end)
+  Course { ..straight, via }.check(drawn.hazards)
+}
+
+fn show_plan(caller: SignedIn<Text>, request: Request, valley: Str, asked: PlanQuery) -> Check {
+  database.read(request, state => plan_for(state, valley, caller.id, asked))
 }

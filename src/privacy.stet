@@ -9,7 +9,7 @@ import ./ground { Ground }
 import ./maps
 import ./notes { Stop }
 import ./paging { Page }
-import ./planning { CheckQuery }
+import ./planning { CheckQuery, PlanQuery }
 import ./state { State }
 import ./trades { Catalogue, OffersReply }
 import ./valleys { GroundReply, ValleyReply, ValleysReply }
@@ -23,6 +23,7 @@ pub type Get =
   | notes(Page)
   | map
   | check(CheckQuery)
+  | plan(PlanQuery)
   | catalogue(name: Text, page: Page)
   | offers
   | commissions
@@ -36,6 +37,7 @@ type Outcome =
   | notes(NotesReply)
   | map(Chart)
   | check(Check)
+  | plan(Check)
   | catalogue(Catalogue)
   | offers(OffersReply)
   | commissions(CommissionsReply)
@@ -51,6 +53,7 @@ fn reply_to(state: State, valley: Str, member: Str, get: Get) -> Outcome {
     :notes(page) => :notes(walks.notes_for(state, valley, member, page))
     :map => :map(maps.map_for(state, valley, member))
     :check(asked) => :check(planning.check_for(state, valley, member, asked))
+    :plan(asked) => :plan(planning.plan_for(state, valley, member, asked))
     :catalogue(name, page) => :catalogue(trades.catalogue_for(state, valley, member, name, page))
     :offers => :offers(trades.offers_for(state, valley, member))
     :commissions => :commissions(commissions.commissions_for(state, valley, member))

@@ -78,6 +78,31 @@ def trade(valley, maker, taker, taker_name):
     return call(taker, "POST", f"{valley}/offers/{made['id']}/accept")
 
 
+def timed(token, path):
+    """Returns the reply to a GET, and the seconds that the quickest of three tries took."""
+    seconds = []
+    for _ in range(3):
+        began = time.monotonic()
+        reply = call(token, "GET", path)
+        seconds.append(time.monotonic() - began)
+    return reply, min(seconds)
+
+
+def check_plans(valley, player):
+    """A plan is a check of its own waypoints, and takes at most a second longer than the map."""
+    drawn, map_seconds = timed(player, valley + "/map")
+    assert drawn["hazards"]
+    for placed in drawn["landmarks"][::4]:
+        ends = "from=crown_hill&to=" + placed["landmark"]
+        planned, seconds = timed(player, f"{valley}/plan?{ends}")
+        assert seconds <= map_seconds + 1, (seconds, map_seconds)
+        via = ",".join(f"{it['x']},{it['y']}" for it in planned["via"])
+        assert call(player, "GET", f"{valley}/check?{ends}&via={via}") == planned
+
+    with ThreadPoolExecutor(PLAYERS) as pool:
+        assert all(pool.map(lambda _: call(player, "GET", f"{valley}/plan?{ends}") == planned, range(PLAYERS)))
+
+
 def check(valley, host, players):
     """Gathers every note into one map, tries it, and returns it."""
     for i in range(1, PLAYERS):
@@ -101,11 +126,16 @@ def check(valley, host, players):
         off = math.hypot(placed["x"] - real["x"], placed["y"] - real["y"])
         assert off <= 4 * placed["error"]["major"], (placed, real)
 
+    check_plans(valley, players[0])
     goal = drawn["landmarks"][2]["landmark"]
     call(host, "POST", valley + "/commissions", {"destination": goal})
     corners = [{"x": 3999 * (i % 2), "y": 3999 * (i % 2)} for i in range(12)]
     trail = {"from": "crown_hill", "via": corners}
-    hikers = call(players[0], "POST", f"{valley}/commissions/{goal}/trails", trail)["hikers"]
+    via = ",".join(f"{it['x']},{it['y']}" for it in corners)
+    checked = call(players[0], "GET", f"{valley}/check?from=crown_hill&to={goal}&via={via}")
+    published = call(players[0], "POST", f"{valley}/commissions/{goal}/trails", trail)
+    assert published["legs"] == checked["legs"]
+    hikers = published["hikers"]
     assert hikers["arrived"] + hikers["lost"] + sum(it["hikers"] for it in hikers["halted"]) == 20
     assert call(host, "POST", valley + "/nightfall", {"day": DAYS})["is_over"]
     assert len(call(host, "GET", valley + "/standings")["standings"]) == PLAYERS
