@@ -109,6 +109,8 @@ pub fn draw(hilltops: [Point; 2], notes: [(Int, Stop)]) -> Chart {
 
 // Where each report falls, if it's from a spot that's on the map and known well enough.
 fn findings_in(notes: [(Int, Stop)], landmarks: [Placed], stops: [PlacedStop]) -> List<Finding> {
+  claim result.size <= notes.sum(note => note.1.scouts.size)
+
   by_landmark = Map.of(landmarks, it => (it.landmark, (it.x, it.y, it.error)))
   by_note = Map.of(stops, it => (it.note, (it.x, it.y, it.error)))
 

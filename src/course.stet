@@ -8,7 +8,7 @@ import ./hazards { Hazard }
 import ./hikers
 import ./landmarks { Landmark }
 import ./notes { Barrier }
-import ./stretch { Position, Stretch }
+import ./stretch { comes_close, Position, Stretch }
 import ./travel { Leg }
 
 pub type Waypoints = List<Point> where it.size <= 12, "a trail has at most 12 waypoints"
@@ -28,36 +28,83 @@ pub fn lay_out(drawn: Chart, from: Landmark, via: [Point], destination: Landmark
   Course { start: Position { x: start.x, y: start.y }, via, end: Position { x: end.x, y: end.y } }
 }
 
-// The ends of the legs. A point that repeats the one before it makes no leg.
-fn Course.corners(self) -> List<Position> {
-  var corners = [@start] + @via.map(point => Position(point)) + [@end]
-  corners.dedup()
-  corners
-}
+fn Course.points(self) -> List<Position> { [@start] + @via.map(point => Position(point)) + [@end] }
 
-pub fn Course.legs(self) -> List<Leg> { hikers.legs_through(@corners().map(it => it.vector())) }
+pub fn Course.legs(self) -> List<Leg> { hikers.legs_through(@points().map(it => it.vector())) }
+
+// Where each leg runs. A point that repeats the one before it makes no leg.
+fn stretches_through(points: [Position]) -> List<Stretch> {
+  claim every i in 1..points.size {
+    points[i - 1] == points[i] or result.has(Stretch { from: points[i - 1], to: points[i] })
+  }
+
+  var stretches = List<Stretch>()
+  for i in 1..points.size {
+    if points[i - 1] != points[i] {
+      stretches.push(Stretch { from: points[i - 1], to: points[i] })
+    }
+  }
+
+  stretches
+}
 
 // `leg` counts from 1.
 pub data Warning is Json { leg: Int, x: Int, y: Int, by: Barrier }
 
+spec fn Warning.names(self, hazard: Hazard) -> Bool {
+  @x == hazard.x and @y == hazard.y and @by == hazard.by
+}
+
 pub data Check is Json { via: List<Point>, legs: List<Leg>, metres: Int, warnings: List<Warning> }
 
+// Wherever the trail goes within 75 m of a hazard, on its way from `start` through `via` to `end`,
+// a warning names that hazard.
+pub spec fn Check.warns_of_all(self, start: Position, end: Position, hazards: [Hazard]) -> Bool {
+  points = [start] + @via.map(it => Position { x: it.x, y: it.y }) + [end]
+  every i in 1..points.size {
+    every hazard in hazards {
+      if points[i - 1] != points[i] and comes_close(points[i - 1], points[i], hazard.x, hazard.y) {
+        @warnings.any(it => it.names(hazard))
+      }
+    }
+  }
+}
+
 pub fn Course.check(self, hazards: [Hazard]) -> Check {
+  claim result.via == @via and result.warns_of_all(@start, @end, hazards)
+
   legs = @legs()
   Check {
     via: @via,
     legs,
     metres: legs.sum(leg => Int(leg.metres)),
-    warnings: warnings_along(@corners(), hazards),
+    warnings: warnings_along(stretches_through(@points()), hazards),
   }
 }
 
-fn warnings_along(corners: [Position], hazards: [Hazard]) -> List<Warning> {
+fn warnings_along(stretches: [Stretch], hazards: [Hazard]) -> List<Warning> {
+  // A leg is warned of each hazard that it comes close to, and of no other.
+  claim every i, line in stretches {
+    every hazard in hazards {
+      if comes_close(line.from, line.to, hazard.x, hazard.y) {
+        result.any(it => it.leg == i + 1 and it.names(hazard))
+      }
+    }
+  }
+
+  claim every it in result {
+    stretches.get(it.leg - 1) is some(line)
+      and comes_close(line.from, line.to, it.x, it.y)
+      and hazards.any(hazard => it.names(hazard))
+  }
+
   var warnings = List<Warning>()
-  for leg in 1..corners.size {
-    line = Stretch { from: corners[leg - 1], to: corners[leg] }
-    near = hazards.filter(it => line.passes_near(it.x, it.y))
-    warnings += near.map(it => Warning { leg, x: it.x, y: it.y, by: it.by })
+  for i, line in stretches {
+    for hazard in hazards {
+      if line.passes_near(hazard.x, hazard.y) {
+        warnings.push(Warning { leg: i + 1, x: hazard.x, y: hazard.y, by: hazard.by })
+      }
+    }
   }
 
   warnings

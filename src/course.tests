@@ -40,9 +40,7 @@ test "warnings are ordered by leg, and then as the map is" {
       + "2 2525 cliff, 2 2525 water, 2 2825 cliff"
 }
 
-test "each corner after the first ends a leg, however close the points are" (
-  steps: [(Bool, Bool)],
-) {
+test "each stretch has its own leg, however close the points are" (steps: [(Bool, Bool)]) {
   via = steps.map(((east, north)) => Point {
     x: if east { 1 } else { 0 },
     y: if north { 1 } else { 0 },
@@ -50,7 +48,8 @@ test "each corner after the first ends a leg, however close the points are" (
 
   origin = Position { x: 0, y: 0 }
   laid = Course { start: origin, via, end: origin }
-  expect laid.legs().size == laid.corners().size - 1
+  stretches = stretches_through(laid.points())
+  expect laid.legs().size == stretches.size
   expect laid.legs()
-    == hikers.legs_through([origin.vector()] + via.map(it => it.vector()) + [origin.vector()])
+    == stretches.flat_map(it => hikers.legs_through([it.from.vector(), it.to.vector()]))
 }

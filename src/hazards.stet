@@ -26,13 +26,44 @@ fn nearest_metre(metres: F64) -> Coordinate? {
   ((metres * 1e9).round() / 1e9).round().to_int(0, width - 1)
 }
 
+spec fn Hazard.covers(self, finding: Finding) -> Bool {
+  finding.by == @by and @x - 25 <= finding.at.x < @x + 25 and @y - 25 <= finding.at.y < @y + 25
+}
+
+spec fn Hazard.counts(self, findings: [Finding]) -> Bool {
+  @x % 50 == 25 and @y % 50 == 25 and @reports > 0 and @reports == findings.count(it => @covers(it))
+}
+
+spec fn Hazard.is_before(self, other: Hazard) -> Bool {
+  (@x, @y, @by is :water) < (other.x, other.y, other.by is :water)
+}
+
 // Returns a hazard for each square and kind that has findings, by x, then y, then cliff first.
 pub fn tally(findings: [Finding]) -> List<Hazard> {
+  // Each finding is counted once, in the hazard of its own square and kind.
+  claim every finding in findings { result.any(hazard => hazard.covers(finding)) }
+  claim every hazard in result { hazard.counts(findings) }
+  claim every j in 0..result.size {
+    every i in 0..j { result[i].is_before(result[j]) }
+  }
+
   var counts = List.filled(squares_across * squares_across * 2, 0)
-  for finding in findings { counts[slot_of(finding)] += 1 }
+  for done, finding in findings {
+    invariant every slot in 0..counts.size {
+      counts[slot] == findings[..done].count(it => slot_of(it) == slot)
+    }
+
+    counts[slot_of(finding)] += 1
+  }
 
   var hazards = List<Hazard>()
   for slot, reports in counts {
+    invariant every it in findings {
+      if slot_of(it) < slot { hazards.any(hazard => hazard.covers(it)) }
+    }
+
+    invariant every hazard in hazards { hazard.counts(findings) }
+
     if reports > 0 { hazards.push(hazard_in(slot, reports)) }
   }
 
@@ -45,7 +76,9 @@ fn slot_of(finding: Finding) -> Int {
   square * 2 + if finding.by is :cliff { 0 } else { 1 }
 }
 
-fn hazard_in(slot: Int, reports: Int) -> Hazard {
+fn hazard_in(slot: Size, reports: Int) -> Hazard {
+  claim every finding: Finding { result.covers(finding) == (slot_of(finding) == slot) }
+
   (column, row) = (slot / 2 / squares_across, slot / 2 % squares_across)
   by: Barrier = if slot % 2 == 0 { :cliff } else { :water }
   Hazard { x: centre_of(column), y: centre_of(row), by, reports }

@@ -2,16 +2,33 @@
 import error
 import server/http { Request, SignedIn }
 import server/verbs { Verbs }
+import ./chart { Chart }
 import ./course { Check, Course, Waypoints }
 import ./ground { Coordinate, Point }
 import ./landmarks
 import ./maps
 import ./planner
 import ./state { database, State }
+import ./stretch { Position }
 
 pub fn add_routes(edit router: http.Router<Text>) {
   router.read("GET /valleys/:valley/check", show_check)
   router.read("GET /valleys/:valley/plan", show_plan)
+}
+
+// The reply warns of each hazard that its trail passes on this map, between these two landmarks.
+spec fn is_warned(reply: Check, drawn: Chart, from: Str, to: Str) -> Bool {
+  any start in drawn.landmarks {
+    any end in drawn.landmarks {
+      start.landmark.name == from
+        and end.landmark.name == to
+        and reply.warns_of_all(
+          Position { x: start.x, y: start.y },
+          Position { x: end.x, y: end.y },
+          drawn.hazards,
+        )
+    }
+  }
 }
 
 pub data CheckQuery is http.Query { from: Text, to: Text, via: Text = "" }
@@ -32,6 +49,12 @@ fn parse_via(text: Str) -> Waypoints? {
 fn parse_coordinate(text: Str) -> Coordinate? { Coordinate.of(try text.bytes.parse_digits(10)) }
 
 pub fn check_for(state: State, valley: Str, member: Str, asked: CheckQuery) -> Check {
+  claim if succeeds {
+    any maps.map_for(_, id, owner) returned drawn {
+      id == valley and owner == member and is_warned(result, drawn, asked.from, asked.to)
+    }
+  }
+
   (from, to) = (course.start_named(asked.from), landmarks.named(asked.to))
   via = error.check_field(
     "via",
@@ -44,12 +67,20 @@ pub fn check_for(state: State, valley: Str, member: Str, asked: CheckQuery) -> C
 }
 
 fn show_check(caller: SignedIn<Text>, request: Request, valley: Str, asked: CheckQuery) -> Check {
+  claim before maps.map_for(_, _, owner) { owner == caller.id }
+
   database.read(request, state => check_for(state, valley, caller.id, asked))
 }
 
 pub data PlanQuery is http.Query { from: Text, to: Text }
 
 pub fn plan_for(state: State, valley: Str, member: Str, asked: PlanQuery) -> Check {
+  claim if succeeds {
+    any maps.map_for(_, id, owner) returned drawn {
+      id == valley and owner == member and is_warned(result, drawn, asked.from, asked.to)
+    }
+  }
+
   (from, to) = (course.start_named(asked.from), landmarks.named(asked.to))
   drawn = maps.map_for(state, valley, member)
   straight = course.lay_out(drawn, from, [], to)
@@ -58,5 +89,7 @@ pub fn plan_for(state: State, valley: Str, member: Str, asked: PlanQuery) -> Che
 }
 
 fn show_plan(caller: SignedIn<Text>, request: Request, valley: Str, asked: PlanQuery) -> Check {
+  claim before maps.map_for(_, _, owner) { owner == caller.id }
+
   database.read(request, state => plan_for(state, valley, caller.id, asked))
 }

@@ -15,21 +15,57 @@ pub fn Position.vector(self) -> Vec2<F64> { vec2(F64(@x), F64(@y)) }
 
 pub data Stretch { from: Position, to: Position }
 
+// Whether some point of the way from one position to another is within 75 m of (x, y). This calls
+// none of the code's helpers, so a slip in one of those can't change it too.
+pub spec fn comes_close(from: Position, to: Position, x: Int, y: Int) -> Bool {
+  any part: Int, whole: Int {
+    is_close_at(x - from.x, y - from.y, to.x - from.x, to.y - from.y, part, whole)
+  }
+}
+
+// Whether (east, north) is within 75 m of the point that's `part / whole` of the way to (dx, dy).
+spec fn is_close_at(east: Int, north: Int, dx: Int, dy: Int, part: Int, whole: Int) -> Bool {
+  opaque
+  (gap_east, gap_north) = (east * whole - dx * part, north * whole - dy * part)
+  0 <= part <= whole
+    and whole > 0
+    and gap_east * gap_east + gap_north * gap_north <= 75 * 75 * whole * whole
+}
+
 // Whether some point of the stretch, including its ends, is within the clearance of (x, y).
 pub fn Stretch.passes_near(self, x: Int, y: Int) -> Bool {
+  claim result == comes_close(@from, @to, x, y)
+
   // From here on, the stretch starts at 0, 0.
   (dx, dy) = (@to.x - @from.x, @to.y - @from.y)
   (east, north) = (x - @from.x, y - @from.y)
 
   // These are the metres along the stretch and to one side of it, multiplied by its length.
   (ahead, aside) = (east * dx + north * dy, east * dy - north * dx)
-  if ahead <= 0 {
+  is_near = if ahead <= 0 {
     squared(east, north) <= clearance * clearance
   } else if ahead >= squared(dx, dy) {
     squared(east - dx, north - dy) <= clearance * clearance
   } else {
     aside * aside <= clearance * clearance * squared(dx, dy)
   }
+
+  proof foot_is_close(east, north, dx, dy)
+  prove if is_near {
+    is_close_at(east, north, dx, dy, 0, 1)
+      or is_close_at(east, north, dx, dy, 1, 1)
+      or is_close_at(east, north, dx, dy, ahead, dx * dx + dy * dy)
+  }
+
+  prove every part: Int, whole: Int {
+    if is_close_at(east, north, dx, dy, part, whole) { is_near }
+  } by {
+    start_is_nearest(east, north, dx, dy, part, whole)
+    start_is_nearest(east - dx, north - dy, -dx, -dy, whole - part, whole)
+    foot_is_nearest(east, north, dx, dy, part, whole)
+  }
+
+  is_near
 }
 
 // Returns a lowest and a highest y. At this x, the stretch passes near nothing outside them.
@@ -49,3 +85,58 @@ pub fn Stretch.span_at(self, x: Int) -> (Int, Int) {
 
 // The square of an offset's length.
 fn squared(east: Int, north: Int) -> Int { east * east + north * north }
+
+// The rest of this file is the geometry that `passes_near` rests on. The stretch runs from 0, 0 to
+// dx, dy, and the hazard is at east, north.
+
+// A hazard that's behind the start is nearer to that than to any later point.
+proof fn start_is_nearest(east: Int, north: Int, dx: Int, dy: Int, part: Int, whole: Int) {
+  claim if east * dx + north * dy <= 0 and is_close_at(east, north, dx, dy, part, whole) {
+    east * east + north * north <= 75 * 75
+  }
+}
+
+// No point of a line is nearer to a hazard than the foot of the perpendicular is.
+proof fn foot_is_nearest(east: Int, north: Int, dx: Int, dy: Int, part: Int, whole: Int) {
+  spec aside = east * dy - north * dx
+  spec length_squared = dx * dx + dy * dy
+  claim if is_close_at(east, north, dx, dy, part, whole) {
+    aside * aside <= 75 * 75 * length_squared
+  }
+
+  if is_close_at(east, north, dx, dy, part, whole) {
+    (gap_east, gap_north) = (east * whole - dx * part, north * whole - dy * part)
+    gap_squared = gap_east * gap_east + gap_north * gap_north
+    along = gap_east * dx + gap_north * dy
+    prove gap_squared * length_squared == along * along + aside * aside * whole * whole
+    side_is_within_hypotenuse(gap_squared, along, aside, length_squared, whole)
+  }
+}
+
+proof fn side_is_within_hypotenuse(
+  gap_squared: Int,
+  along: Int,
+  aside: Int,
+  length_squared: Int,
+  whole: Int,
+) {
+  require whole > 0 and length_squared >= 0 and gap_squared <= 75 * 75 * whole * whole
+  require gap_squared * length_squared == along * along + aside * aside * whole * whole
+  claim aside * aside <= 75 * 75 * length_squared
+}
+
+// The foot is `ahead / length_squared` of the way along.
+proof fn foot_is_close(east: Int, north: Int, dx: Int, dy: Int) {
+  spec ahead = east * dx + north * dy
+  spec aside = east * dy - north * dx
+  spec length_squared = dx * dx + dy * dy
+  claim if 0 < ahead < length_squared and aside * aside <= 75 * 75 * length_squared {
+    is_close_at(east, north, dx, dy, ahead, length_squared)
+  }
+
+  (gap_east, gap_north) = (east * length_squared - dx * ahead, north * length_squared - dy * ahead)
+  prove gap_east * gap_east + gap_north * gap_north == aside * aside * length_squared
+  prove if aside * aside <= 75 * 75 * length_squared {
+    aside * aside * length_squared <= 75 * 75 * length_squared * length_squared
+  }
+}

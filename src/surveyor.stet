@@ -111,6 +111,8 @@ fn look_around(ground: Ground, here: Point, edit rng: Rng) -> List<Sighting> {
 
 // Sends scouts out from where the surveyor stands, and adds their reports to the stop.
 pub fn Visit.scouted(self, terrain: Terrain, edit rng: Rng) -> Visit {
+  claim result.place == @place and Stop { ..result.stop, scouts: @stop.scouts } == @stop
+
   var scouts = List<ScoutReport>()
   for degrees in 0..360 by scout_spacing {
     drift = fresh_drift(edit rng)
