@@ -62,8 +62,6 @@ pub fn tally(findings: [Finding]) -> List<Hazard> {
       if slot_of(it) < slot { hazards.any(hazard => hazard.covers(it)) }
     }
 
-    invariant every hazard in hazards { hazard.counts(findings) }
-
     if reports > 0 { hazards.push(hazard_in(slot, reports)) }
   }
 

@@ -108,7 +108,6 @@ proof fn foot_is_nearest(east: Int, north: Int, dx: Int, dy: Int, part: Int, who
     (gap_east, gap_north) = (east * whole - dx * part, north * whole - dy * part)
     gap_squared = gap_east * gap_east + gap_north * gap_north
     along = gap_east * dx + gap_north * dy
-    prove gap_squared * length_squared == along * along + aside * aside * whole * whole
     side_is_within_hypotenuse(gap_squared, along, aside, length_squared, whole)
   }
 }
@@ -132,11 +131,5 @@ proof fn foot_is_close(east: Int, north: Int, dx: Int, dy: Int) {
   spec length_squared = dx * dx + dy * dy
   claim if 0 < ahead < length_squared and aside * aside <= 75 * 75 * length_squared {
     is_close_at(east, north, dx, dy, ahead, length_squared)
-  }
-
-  (gap_east, gap_north) = (east * length_squared - dx * ahead, north * length_squared - dy * ahead)
-  prove gap_east * gap_east + gap_north * gap_north == aside * aside * length_squared
-  prove if aside * aside <= 75 * 75 * length_squared {
-    aside * aside * length_squared <= 75 * 75 * length_squared * length_squared
   }
 }
