@@ -5,10 +5,11 @@ are judged by whether simulated hikers arrive.
 
 A **host** opens a valley: 4 km square, with hills, lakes, cliffs and 24 landmarks. **Mapmakers** are
 told only where two hilltops are. Each day they may order one **walk**, and get a **note** of the
-compass bearings taken at each stop. The server fits a **map** to the notes that they hold, their
-own or traded, with an error ellipse for each position. The host opens **commissions** for new
-destinations. Each day a mapmaker may publish one **trail**, which ends wherever their map puts the
-destination, and 20 hikers follow it over the real ground. The trail that brings the most wins.
+compass bearings taken at each stop, and of the water and cliffs that **scouts** met around it. The
+server fits a **map** to the notes that they hold, their own or traded, with an error ellipse for
+each position, and the scouts' **hazards**. The host opens **commissions** for new destinations. Each
+day a mapmaker may publish one **trail**, which ends wherever their map puts the destination, and 20
+hikers follow it over the real ground. The trail that brings the most wins.
 
 ## Running it
 
@@ -43,12 +44,16 @@ get $ann $valley/map.txt
 
 goal=$(get $ann $valley/map | jq -r '.landmarks[2].landmark')
 post $hal $valley/commissions "{\"destination\": \"$goal\", \"prize\": 50}"
-post $ann $valley/commissions/$goal/trails '{"from": "beacon_hill"}'
+plan=$(get $ann "$valley/plan?from=beacon_hill&to=$goal")
+echo "$plan" | jq .warnings
+post $ann $valley/commissions/$goal/trails "$(echo "$plan" | jq '{from: "beacon_hill", via}')"
 post $hal $valley/commissions/$goal/award ''
 get $ann $valley/standings
 ```
 
-If no hiker arrives, the award is refused. Walk some more, or lead them round the lake with `via`.
+**Unscouted ground gives no warnings.** A plan only knows the hazards on your map, so one with no
+warnings may still lead into a lake. If no hiker arrives, the award is refused. Walk where the trail
+goes, and plan again.
 
 ## The API
 
@@ -71,10 +76,12 @@ The rest are under `/valleys/:id`. "Both" is the host and the mapmakers, and any
 | `POST /entry` | host | Sets `takes_newcomers`, until the season is over. While it's false, a newcomer gets 409 `entry_closed` |
 | `POST /nightfall` | host | Ends the `day` that it names. Ending the last one ends the season |
 | `GET /ground` | host, and all after the season | The real heights and landmarks |
-| `POST /walks` | mapmaker | Walks `from` a landmark on your map, along up to 4 `legs` of `bearing` and `metres`, 2 km in all. Returns a note for the start and for each leg's end |
+| `POST /walks` | mapmaker | Walks `from` a landmark on your map, along up to 4 `legs` of `bearing` and `metres`, 2 km in all. Returns a note for the start and for each leg's end. Its `scouts` has the `bearing` and metres `paced` of each scout that was halted `by` `water` or a `cliff` |
 | `GET /notes` | mapmaker | Your notes, `limit` (200) at a time. Pass a page's `next` as `after` |
-| `GET /map` | mapmaker | Placed `landmarks` and `stops`, each with a 95% `error` ellipse, and the landmarks that are sighted but `unplaced` |
-| `GET /map.txt` | mapmaker | The same, drawn for a terminal |
+| `GET /map` | mapmaker | Placed `landmarks` and `stops`, each with a 95% `error` ellipse, and the landmarks that are sighted but `unplaced`. Its `hazards` count the scouts' `reports` for each 50 m square (its centre's `x` and `y`) and kind (`by`), in order of x, then y, then cliff before water |
+| `GET /map.txt` | mapmaker | The same, drawn for a terminal. Water (`~`) covers cliffs (`^`), and stops and landmarks cover both |
+| `GET /check` | mapmaker | Lays out a trail `from` a hilltop `to` a landmark on your map, `via` up to 12 points written `x,y,x,y`. Returns `via` as publishing takes it, the `legs`, their total `metres`, and `warnings`. Each leg has one for every hazard within 75 m, with the `leg` (from 1), `x`, `y` and `by` |
+| `GET /plan` | mapmaker | Takes `from` and `to`, chooses `via`, and replies as a check of that would |
 | `GET /mapmakers/:name/notes` | mapmaker | What a rival's notes sighted, without the bearings, in pages as above |
 | `POST /offers` | mapmaker | Offers `to` a rival the notes numbered in `gives` for those in `wants`. Either may be empty |
 | `GET /offers` | mapmaker | The open offers to you and from you |
@@ -86,6 +93,11 @@ The rest are under `/valleys/:id`. "Both" is the host and the mapmakers, and any
 | `GET /commissions/:destination/trails` | both | Its trails, and how their hikers did |
 | `POST /commissions/:destination/award` | host | Closes it, and pays the best trail |
 | `GET /standings` | both | A point for each hiker on your best trail to each destination, plus your prizes |
+
+A plan considers every trail with up to two waypoints at multiples of 200 m, from 200 to 3,800. It
+takes the fewest warnings, then the fewest waypoints, then the least `metres`, then the lowest
+coordinates in the order that they're written. Checks and plans need no commission, use nothing up,
+and work after the season. Warnings never stop you publishing.
 
 The landmarks' names are in src/landmarks.stet, and NOTES.md has the game's finer rules.
 
@@ -110,22 +122,30 @@ store to keep its rows.
   ellipse reaches over 300 m. The positions and ellipses themselves, which bearings the fit sets
   aside, and that a spot does appear once it's fixed, are only tested. So is that the two bearings
   tie it to different places, which rests on a compass never being over 3° out.
+- **Hazards.** Of the points where a map puts its scouts' reports, each is counted once, in the hazard
+  of its own square and kind. There are no other hazards, and they're in order. Which reports count,
+  and where each one's point is, are only tested.
+- **Warnings.** Wherever a checked or planned trail goes within 75 m of a hazard on the caller's own
+  map, the reply has a warning of that hazard. That's about every point of the straight lines from
+  its start through `via` to its end. A warning's `leg`, their order, that a reply has no others,
+  and that a plan is the best trail, are only tested.
 - **Trades.** An offer can be accepted by the mapmaker that it was made to until the season is over,
   and by nobody else. Each side then gains just the notes that it was promised, and no note is
-  copied. A trade that brings someone only notes that they hold leaves their map exactly as it was.
+  copied. A trade that brings someone only notes that they hold leaves their map exactly as it was,
+  hazards and all.
 - **Secrets.** No GET's reply or refusal depends on a valley's ground, except for its host, and its
-  mapmakers after the season. Nor does one depend on the bearings, paces or obstacle in a note that
-  the caller doesn't hold. That covers the routes listed in src/privacy.stet. `GET /ground` is proved
-  to ask in its caller's own name, and that the others do is only tested. It says nothing of timing.
-  The hilltops, notes and hikers' reports come from the ground, and the game means to tell what they
-  do.
+  mapmakers after the season. Nor does one depend on the bearings, paces, obstacle or scouts in a
+  note that the caller doesn't hold. That covers the routes listed in src/privacy.stet. /ground,
+  /check and /plan are proved to ask in their caller's own name, and that the others do is only
+  tested. It says nothing of timing. The hilltops, notes and hikers' reports come from the ground,
+  and the game means to tell what they do.
 - **Trails.** A commission's list of trails shows nobody a rival's legs while it's open.
 - **Writes and new routes.** Only three routes can reach `State.ground`, each through one function:
-  `GET /ground` to show it, a walk to send its surveyor, and a trail to send its hikers. Routes can
-  only call `State.note` through the three functions that serve its holder or list it without
-  bearings. The compiler checks that. It wouldn't stop a route that read notes from someone else's
-  seat, or a new function in src/state.stet that read the tables itself. Those, and what a write
-  replies, are only tested.
+  `GET /ground` to show it, a walk to send its surveyor and scouts, and a trail to send its hikers.
+  Routes can only call `State.note` through the three functions that serve its holder or list it
+  without bearings. The compiler checks that. It wouldn't stop a route that read notes from someone
+  else's seat, or a new function in src/state.stet that read the tables itself. Those, and what a
+  write replies, are only tested.
 - **Commissions.** The function that saves a trail keeps its legs as they were laid out, and gives
   it the report of its commission's own 20 hikers on the real ground, so equal trails do equally
   well. A hiker counts just when their walk ends within 75 m of the real destination. An award goes
@@ -152,17 +172,20 @@ store to keep its rows.
 - The fit and its ellipses. On generated surveys, about 19 landmarks and stops in 20 are inside
   theirs. In a trial of a million sparse maps, four had a spot over three ellipses out, and the worst
   was 3.5.
-- How far out surveyors' and hikers' compasses and strides are.
+- How far out surveyors', scouts' and hikers' compasses and strides are, and what scouts report.
+- That publishing lays out the legs that a check or a plan showed.
 - That no other route gives away an open commission's legs, and that no write gives away the ground
   or a rival's bearings. Outsiders try each route of twin valleys that differ only in that secret.
   A test fails if the server has a route that isn't listed for that, or excused, as signing in and
   opening a valley are. On twin grounds, each listed route has to serve a mapmaker or forbid them. A
   leak in a state that the twins never reach, such as after an award, could still pass.
 - That a walk's or a trail's reply is just what its list then shows, with no field beyond today's.
-- That no route shows another valley's data. The access test can't judge /map, /map.txt or /ground,
-  which have no names in them, so scenes try those three.
+- That no route shows another valley's data. The access test can't judge /map, /map.txt, /check,
+  /plan or /ground, which have no names in them, so scenes try those five.
 - That joining a valley takes its invitation, and that only its host is shown that.
 - That fair requests are accepted, the scores and their order, requests that race, and what's kept
   through crashes and disk faults.
-- That a valley saved before `takes_newcomers` existed opens as it was, and takes them.
-- The largest season, with 16 mapmakers and 8,000 notes. Its map takes about 0.1 to 0.3 s to draw.
+- That a valley saved before `takes_newcomers` or scouts existed opens as it was, with no scouts or
+  hazards. It takes newcomers, and its next walk is scouted.
+- The largest season, with 16 mapmakers and 8,000 notes. Its map takes about 0.1 to 0.3 s to draw,
+  and a plan about 0.05 s more at worst.
