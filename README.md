@@ -127,8 +127,8 @@ store to keep its rows.
   and where each one's point is, are only tested.
 - **Warnings.** Wherever a checked or planned trail goes within 75 m of a hazard on the caller's own
   map, the reply has a warning of that hazard. That's about every point of the straight lines from
-  its start through `via` to its end. A warning's `leg`, their order, that a reply has no others,
-  and that a plan is the best trail, are only tested.
+  its start through `via` to its end, unless it has no legs at all. A warning's `leg`, their order,
+  that a reply has no others, and that a plan is the best trail, are only tested.
 - **Trades.** An offer can be accepted by the mapmaker that it was made to until the season is over,
   and by nobody else. Each side then gains just the notes that it was promised, and no note is
   copied. A trade that brings someone only notes that they hold leaves their map exactly as it was,
