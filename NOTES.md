@@ -1,7 +1,12 @@
 # Notes
 
 ## Open questions about the spec
-None.
+- **May a valley be handed to one of its own mapmakers?** The ticket lets a host name any member, but a
+  host sees the ground, so that would break rule 5. It's refused with 409 `is_mapmaker`, after all of
+  the ticket's own refusals.
+- **May a former host join as a mapmaker?** They still know the invitation, and could have seen the
+  ground, so that would break rule 5 too. It's refused with 409 `was_host`, even if they never looked.
+  A new host isn't asked, so a host can use this to shut someone out of their valley for good.
 
 ## Rules that must always hold
 1. Nobody sights a landmark through the ground.
@@ -10,7 +15,8 @@ None.
 3. A bearing that comes back to me through trading never counts as a second observation.
 4. A rival gets bearings or scouts' reports from me only by a trade that we both agreed to, and then
    I get my side too.
-5. No mapmaker sees the real ground until the season is over.
+5. No mapmaker sees the real ground until the season is over. So nobody plays in a valley that they
+   host or have hosted.
 6. Nobody gets more than one walk and one trail a day.
 7. A commission is paid once, to the trail that brought the most hikers to the real destination.
 8. When there's a hosting key, nobody opens a valley without it.
@@ -19,6 +25,8 @@ None.
 11. My hazards, checks and plans come only from the notes that I hold and the two hilltops, never from
     the real ground.
 12. A scout's report that comes back to me through trading never counts twice.
+13. A valley has exactly one host at a time, and only that host can hand it over, even if requests race.
+14. A handover changes nobody's notes, map, trails or score.
 
 ## Other rules
 **Hosting and joining**
@@ -29,8 +37,12 @@ None.
 - The host ends each day. No clock does it for them.
 - A valley takes newcomers until its host closes it, even one that was saved before hosts could. The
   host may open it again during the season, and the same invitation then works.
-- Joining is refused first for a wrong invitation, then for a finished season, to the host, to
-  someone who has joined, and only then because the valley is closed.
+- Joining is refused first for a wrong invitation, then for a finished season, to the host or a former
+  one, to someone who has joined, and only then because the valley is closed.
+- A handover's `to` is matched without its case or the spaces around it. A blank one is malformed.
+- A name that looks like an email address is just a name. Whoever signed up with it gets the valley.
+- A former host who repeats a write's idempotency key gets its first reply, and nothing is done
+  again. So a handover is safe to retry.
 
 **Walks**
 - A surveyor's compass is out by 1° (one standard deviation) and never by more than 3°, and their
