@@ -10,6 +10,7 @@ import ./surveyor { Visit }
 import ./travel { Leg }
 
 pub const longest_season = 100
+pub const most_hosted = 200
 
 pub type Day = Int where 1 <= it <= longest_season
 pub type ValleyName = Text where 1 <= it.char_count() <= 80
@@ -41,6 +42,9 @@ pub data ValleyIndexes { host: store.Index<Text> }
 pub ValleyIndexes is store.Indexes<Text, Valley> {
   fn add_keys(edit self, _id: Text, valley: Valley) { @host.add(valley.host) }
 }
+
+// Someone who has handed a valley over. They may have been given it back since.
+pub data FormerHost {}
 
 // `name` is the member's, which is unique and never changes.
 pub data Mapmaker { name: Text, notebook: Notebook = Notebook.empty() }
@@ -106,6 +110,9 @@ pub type State {
   grounds: store.Table<Text, Ground> = store.Table(),
 
   // By member.
+  pub former_hosts: store.Table<(Text, Text), FormerHost> = store.Table(),
+
+  // By member.
   pub mapmakers: store.Table<(Text, Text), Mapmaker, store.InMemory, MapmakerIndexes> =
     store.Table(),
 
@@ -134,6 +141,10 @@ pub fn State.add_valley(edit self, id: Str, take valley: Valley, take ground: Gr
 
   @valleys.insert(id, valley)
   @grounds.insert(id, ground)
+}
+
+pub fn State.has_ever_hosted(self, valley: Str, member: Str) -> Bool {
+  @valleys.get(valley)?.host == member or @former_hosts.has((valley, member))
 }
 
 // The ground is the game's secret, so package.stet lists the modules that may call this.
@@ -328,10 +339,14 @@ pub State is saved_state.Stored {
   // This runs after every change, whichever route made it. If a rule is broken, nothing is saved.
   fn rules(before: State, after: State, edit tx: Tx) {
     // A new table won't compile until it's listed here.
-    State { valleys, grounds, mapmakers, walks, notes, offers, commissions, trails } = after
+    State { valleys, grounds, former_hosts, mapmakers, walks, notes, offers, commissions, trails } =
+      after
 
     by_host = valleys.all_old_rows(before.valleys, valley => valley.host == tx.user_id)
-      and valleys.all_new_values(before.valleys, valley => valley.host, id => id == tx.user_id)
+      and valleys.all_changes(before.valleys, (_, earlier, later) => {
+        earlier is not none or later?.host == tx.user_id
+      })
+
     kept_by_host = tx.keeps_rule("only its host changes a valley", by_host)
     proved require kept_by_host
 
@@ -366,13 +381,48 @@ pub State is saved_state.Stored {
     kept_same_hilltops = tx.keeps_rule("the hilltops never move", same_hilltops)
     proved require kept_same_hilltops
 
-    // A valley never changes its host, so it's enough to test this as a mapmaker joins.
+    // A host sees the ground, so the next three rules keep hosts and mapmakers apart for good.
     host_is_out = mapmakers.all_changes(before.mapmakers, ((valley, member), earlier, _) => {
-      earlier is not none or (valleys.get(valley) is some(it) and it.host != member)
+      earlier is not none or (valleys.has(valley) and not after.has_ever_hosted(valley, member))
     })
 
-    kept_host_is_out = tx.keeps_rule("the host doesn't play", host_is_out)
+    kept_host_is_out = tx.keeps_rule("a host, past or present, doesn't play", host_is_out)
     proved require kept_host_is_out
+
+    no_player_hosts = valleys.all_changes(before.valleys, (id, earlier, later) => {
+      (some(was), some(now)) = (earlier, later) else return true
+      now.host == was.host or not mapmakers.has((id, now.host))
+    })
+
+    kept_no_player_hosts = tx.keeps_rule("a mapmaker isn't made the host", no_player_hosts)
+    proved require kept_no_player_hosts
+
+    remembered = former_hosts.all_changes(before.former_hosts, ((valley, member), _, later) => {
+      later is not none and before.valleys.get(valley)?.host == member
+    })
+      and valleys.all_changes(before.valleys, (id, earlier, _) => {
+        was = earlier else return true
+        after.has_ever_hosted(id, was.host)
+      })
+
+    kept_remembered = tx.keeps_rule("a valley remembers just who has hosted it", remembered)
+    proved require kept_remembered
+
+    // Maps and scores are worked out from these tables, so they stay as they were too.
+    same_play = mapmakers.all_changes(before.mapmakers, (_, _, _) => false)
+      and walks.all_changes(before.walks, (_, _, _) => false)
+      and notes.all_changes(before.notes, (_, _, _) => false)
+      and offers.all_changes(before.offers, (_, _, _) => false)
+      and commissions.all_changes(before.commissions, (_, _, _) => false)
+      and trails.all_changes(before.trails, (_, _, _) => false)
+
+    just_the_host = valleys.all_changes(before.valleys, (_, earlier, later) => {
+      (some(was), some(now)) = (earlier, later) else return true
+      now.host == was.host or (same_play and now == Valley { ..was, host: now.host })
+    })
+
+    kept_just_the_host = tx.keeps_rule("a handover changes just the host", just_the_host)
+    proved require kept_just_the_host
 
     was_let_in = mapmakers.all_changes(before.mapmakers, ((valley, _), earlier, _) => {
       earlier is not none or (before.valleys.get(valley) is some(it) and it.takes_newcomers)
@@ -498,9 +548,15 @@ pub State is saved_state.Stored {
       message: "You can't play in more than 200 valleys.",
     )
 
+    can_host = valleys.all_new_values(
+      before.valleys,
+      valley => valley.host,
+      host => { valleys.count_by(it => it.host, host) <= most_hosted },
+    )
+
     tx.guard_rule(
       "a member hosts at most 200 valleys",
-      valleys.count_by(it => it.host, tx.user_id) <= 200,
+      can_host,
       message: "You can't host more than 200 valleys.",
     )
   }

@@ -60,6 +60,57 @@ test "only its host changes a valley" {
     .contains("only its host")
 }
 
+fn hand_to(edit state: State, name: Str) {
+  state.valleys.put("v", valley_of(name))
+  state.former_hosts.put(("v", "hal"), FormerHost {})
+}
+
+// `game()`, once Hal has handed it to Ida.
+fn handed_game() -> State {
+  var state = game()
+  hand_to(edit state, "ida")
+  state
+}
+
+test "only its host hands a valley over" {
+  expect broken_by("hal", state => hand_to(edit state, "ida")) == ""
+  expect broken_by(each("ann", "ida", ""), state => hand_to(edit state, "ida"))
+    .contains("only its host")
+  expect broken_from(handed_game(), "hal", state => hand_to(edit state, "hal"))
+    .contains("only its host")
+}
+
+test "a mapmaker isn't made the host" {
+  expect broken_by("hal", state => hand_to(edit state, "ann")).contains("isn't made the host")
+}
+
+test "a valley remembers just who has hosted it" {
+  for rule in [
+    broken_by("hal", state => state.valleys.put("v", valley_of("ida"))),
+    broken_by("hal", state => state.former_hosts.put(("v", "cy"), FormerHost {})),
+    broken_from(handed_game(), "ida", state => state.former_hosts.remove(("v", "hal"))),
+  ] {
+    expect rule.contains("remembers")
+  }
+}
+
+test "a handover changes just the host" {
+  expect broken_by("hal", state => {
+    hand_to(edit state, "ida")
+    match each(0..9) {
+      0 => state.valleys.put("v", Valley { ..valley_of("ida"), day: 2 })
+      1 => state.valleys.put("v", Valley { ..valley_of("ida"), invitation: "new" })
+      2 => state.valleys.put("v", Valley { ..valley_of("ida"), takes_newcomers: false })
+      3 => give(edit state, "ann", [1])
+      4 => state.walks.remove(("v", "bo", 1))
+      5 => state.notes.remove(("v", 1))
+      6 => state.offers.put(("v", "o"), gift)
+      7 => state.commissions.put(("v", "needle"), to_needle)
+      else => state.trails.put(("v", 1), trail_by("bo", 3))
+    }
+  }).contains("just the host")
+}
+
 fn add_valleys(edit state: State, count: Int) {
   made = state.ground("v")
   for i in 0..count {
@@ -71,6 +122,13 @@ fn add_valleys(edit state: State, count: Int) {
 test "a member hosts at most 200 valleys" {
   expect broken_by("hal", state => add_valleys(edit state, 199)) == ""
   expect broken_by("hal", state => add_valleys(edit state, 200)).contains("200 valleys")
+
+  var full = handed_game()
+  add_valleys(edit full, 200)
+  expect broken_from(full, "ida", state => {
+    state.valleys.put("v", valley_of("hal"))
+    state.former_hosts.put(("v", "ida"), FormerHost {})
+  }).contains("200 valleys")
 }
 
 test "a valley is opened with its ground" {
@@ -87,10 +145,15 @@ test "the hilltops never move" {
   }).contains("hilltops")
 }
 
-test "the host doesn't play" {
+test "a host, past or present, doesn't play" {
   expect broken_by("cy", state => state.mapmakers.put(("v", "cy"), Mapmaker { name: "cy" })) == ""
   expect broken_by("hal", state => state.mapmakers.put(("v", "hal"), Mapmaker { name: "hal" }))
     .contains("doesn't play")
+
+  name = each("hal", "ida")
+  expect broken_from(handed_game(), name, state => {
+    state.mapmakers.put(("v", name), Mapmaker { name })
+  }).contains("doesn't play")
 }
 
 test "nobody joins a closed valley" {
