@@ -72,6 +72,10 @@ fn Game.set_entry(self, client: TestClient, takes_newcomers: Bool) -> Reply {
   @post(client, "/entry", json.object().put("takes_newcomers", takes_newcomers).finish())
 }
 
+fn Game.hand_over(self, client: TestClient, to: Str) -> Reply {
+  @post(client, "/host", json.object().put("to", to).finish())
+}
+
 fn Game.end_day(self) {
   day = @get(@host, "").int_at("day")
   expect @post(@host, "/nightfall", json.object().put("day", day).finish()).status() == 200
@@ -350,6 +354,132 @@ test "the host ends each day once, and the ground is hidden until the last has e
     expect game.get(game.ann, "/ground").body == game.get(game.host, "/ground").body
     expect is_refusal(game.post(game.host, "/nightfall", `{"day":2}`), 409, "season_over")
     expect is_refusal(game.join(sign_up("cy")), 409, "season_over")
+  })
+}
+
+fn valley_count(client: TestClient) -> Int { client.get("/valleys").int_at("valleys.size") }
+
+test "a handover moves the valley to its new host, and the old one gets 404" with scenarios {
+  with_server(() => {
+    (game, ida) = (Game(days: 3), sign_up("Ida"))
+    game.end_day()
+    (shown, ground) = (game.get(game.host, ""), game.get(game.host, "/ground"))
+    handed = game.hand_over(game.host, "IDA")
+    expect handed.status() == 200 and handed.body == `{"host":"Ida"}`
+
+    listed = ida.get("/valleys")
+    expect listed.json_at("valleys.0") == shown.body and listed.int_at("valleys.0.day") == 2
+    expect listed.text_at("valleys.0.invitation") == game.invitation
+    expect game.get(ida, "/ground").body == ground.body
+
+    expect valley_count(game.host) == 0
+    expect game.reads(game.host, "needle").all(told => told.split(' ').get(2) == "404")
+    for refused in [
+      game.post(game.host, "/nightfall", `{"day":2}`),
+      game.set_entry(game.host, false),
+      game.commission("needle"),
+      game.award("needle"),
+      game.hand_over(game.host, "hal"),
+    ] {
+      expect is_refusal(refused, 404, "not_found")
+    }
+
+    expect game.post(ida, "/nightfall", `{"day":2}`).int_at("day") == 3
+    expect game.join(sign_up("jo")).status() == 201
+  })
+}
+
+test "a new host is named just as they'd log in" with scenarios {
+  with_server(() => {
+    game = Game()
+    enter = `{"name":"NAME","password":"a long password"}`
+    for name in ["Ida", "Zoë", "Jo@example.com"] {
+      expect anonymous().post("/join", enter.replace("NAME", name)).status() == 200
+    }
+
+    // These are written as they are in JSON.
+    for name in [
+      "IDA",
+      " ida ",
+      `\tida\n`,
+      "id",
+      "i da",
+      `\u00a0ida`,
+      `\uff29da`,
+      `i\u200bda`,
+      "ZOË",
+      `Zoe\u0308`,
+      "Zoe",
+      "jo@EXAMPLE.com",
+      "jo",
+      "a/b",
+      "",
+      " ",
+    ] {
+      login = anonymous().post("/login", enter.replace("NAME", name))
+      handed = game.post(game.host, "/host", `{"to":"NAME"}`.replace("NAME", name))
+      match login.status() {
+        200 => {
+          expect handed.text_at("host") == login.text_at("name")
+          expect game.hand_over(as_user("heir").with_login(login), "hal").status() == 200
+        }
+        401 => expect is_refusal(handed, 404, "no_such_member")
+        else => expect login.status() == 400 and handed.status() == 400
+      }
+    }
+  })
+}
+
+test "a handover's refusals come in order and change nothing, and nor does naming oneself"
+    with scenarios {
+  with_server(() => {
+    (game, jo, _) = (Game(days: 3), sign_up("jo"), sign_up("Ida"))
+    saved = stored_rows("valleys")
+    for body in [`{}`, `{"to":null}`, `{"to":7}`, `{"to":["Ida"]}`, `{"to":""}`] {
+      for client in [game.host, game.ann, jo] {
+        expect game.post(client, "/host", body).status() == 400
+      }
+    }
+
+    for name in ["nobody", "ida\0", "x".repeat(65_000)] {
+      expect is_refusal(game.hand_over(game.host, name), 404, "no_such_member")
+    }
+
+    expect game.hand_over(game.host, "HAL").body == `{"host":"hal"}`
+    for name in ["Ida", "nobody", "ann", "jo"] {
+      expect is_refusal(game.hand_over(game.ann, name), 403, "host_only")
+      expect is_refusal(game.hand_over(jo, name), 404, "not_found")
+    }
+
+    expect stored_rows("valleys") == saved and stored_rows("former_hosts").size == 0
+
+    game.end_season()
+    for name in ["Ida", "nobody", "ann", "hal"] {
+      expect is_refusal(game.hand_over(game.host, name), 409, "season_over")
+    }
+
+    expect is_refusal(game.hand_over(game.ann, "Ida"), 403, "host_only")
+    expect is_refusal(game.hand_over(jo, "Ida"), 404, "not_found")
+  })
+}
+
+test "no handover lets a mapmaker see the ground, or lets someone who could see it play"
+    with scenarios {
+  with_server(() => {
+    (game, other, ida) = (Game(), Game(prefix: "x"), sign_up("Ida"))
+    expect is_refusal(game.hand_over(game.host, "ann"), 409, "is_mapmaker")
+    expect is_refusal(game.get(game.ann, "/ground"), 403, "ground_hidden")
+
+    // What someone does in another valley makes no difference.
+    expect game.hand_over(game.host, "Ida").status() == 200
+    expect game.hand_over(ida, "xann").status() == 200
+    expect other.join(game.host).status() == 201
+
+    kill()
+    start([])
+    expect game.set_entry(other.ann, each(true, false)).status() == 200
+    expect is_refusal(game.join(other.ann), 409, "is_host")
+    for former in [game.host, ida] { expect is_refusal(game.join(former), 409, "was_host") }
   })
 }
 
@@ -996,6 +1126,7 @@ fn Game.write_requests(self, trail: Str = straight_trail) -> List<(Text, Text, T
     ("POST", "/commissions/:destination/award", ""),
     ("POST", "/commissions/:destination/trails", trail),
     ("POST", "/entry", `{"takes_newcomers":true}`),
+    ("POST", "/host", `{"to":"hal"}`),
     ("POST", "/nightfall", json.object().put("day", @get(@host, "").int_at("day")).finish()),
   ]
 }
@@ -1253,6 +1384,7 @@ fn set_up_valley(name: Str) -> Customer {
   _ = game.accept(game.bo, game.offer(game.ann, "{name}bo", [1], [6]))
   _ = game.offer(game.ann, "{name}bo", [2], [7])
   _ = game.get(game.bo, "/mapmakers/{name}ann/notes")
+  _ = game.hand_over(game.host, "{name}hal")
 
   _ = game.award(game.reach_somewhere().0)
 

@@ -5,13 +5,14 @@ import json { Json }
 import settings
 import sha256
 import server/http { Created, Reply, Request, Response, SignedIn }
+import server/members { Member }
 import server/verbs { Verbs }
 import ./access { Hosting }
 import ./ground { cell_size, cells_across, Point, width }
 import ./landmarks { hilltops, Landmark }
 import ./landscape
 import ./luck { Luck }
-import ./state { database, Day, Mapmaker, State, Valley, ValleyName }
+import ./state { database, Day, FormerHost, Mapmaker, most_hosted, State, Valley, ValleyName }
 
 pub fn add_routes(edit router: http.Router<Text>) {
   router.write("POST /valleys", open)
@@ -19,6 +20,7 @@ pub fn add_routes(edit router: http.Router<Text>) {
   router.read("GET /valleys/:valley", show)
   router.write("POST /valleys/:valley/mapmakers", join)
   router.write("POST /valleys/:valley/entry", set_entry)
+  router.write("POST /valleys/:valley/host", hand_over)
   router.write("POST /valleys/:valley/nightfall", end_day)
   router.read("GET /valleys/:valley/ground", show_ground)
 }
@@ -116,6 +118,10 @@ fn join(caller: SignedIn<Text>, request: Request, valley: Str, joining: Joining)
       fail error.conflict("the host has seen the ground, so can't play", code: "is_host")
     }
 
+    if state.former_hosts.has((valley, tx.user_id)) {
+      fail error.conflict("a former host has seen the ground, so can't play", code: "was_host")
+    }
+
     if state.mapmakers.has((valley, tx.user_id)) {
       fail error.conflict("you have already joined", code: "already_joined")
     }
@@ -139,6 +145,41 @@ fn set_entry(caller: SignedIn<Text>, request: Request, valley: Str, rule: EntryR
     state.valleys.put(valley, Valley { ..found, takes_newcomers: rule.takes_newcomers })
     http.json_of(200, describe(state, valley, tx.user_id))
   })
+}
+
+type MemberName = Text where not it.is_blank(), "can't be blank"
+
+data Handover is Json { to: MemberName }
+data HostReply is Json { host: Text }
+
+fn hand_over(caller: SignedIn<Text>, request: Request, valley: Str, asked: Handover) -> Response {
+  database.write(request, caller, (state, tx) => {
+    // Logging in trims a name too. `by_name` would miss one that looks like an email address, since
+    // this server confirms none.
+    named = tx.members.any_by_name(asked.to.trim())
+    host = change_host(edit state, valley, tx.user_id, named)
+    http.json_of(200, HostReply { host: host.name })
+  })
+}
+
+// Returns the new host. `named` is none if no member has the name that the caller gave.
+fn change_host(edit state: State, valley: Str, caller: Str, named: Member?) -> Member {
+  found = access.hosted_valley(state, valley, caller)
+  check_in_season(found)
+  heir = named else fail error.new(404, "no member has that name", code: "no_such_member")
+  if heir.id == caller { return heir }
+
+  if state.valleys.count_by(it => it.host, heir.id) >= most_hosted {
+    fail error.conflict("they already host {most_hosted} valleys", code: "too_many_valleys")
+  }
+
+  if state.mapmakers.has((valley, heir.id)) {
+    fail error.conflict("a mapmaker mustn't see the ground, so can't host", code: "is_mapmaker")
+  }
+
+  state.valleys.put(valley, Valley { ..found, host: heir.id })
+  state.former_hosts.put((valley, caller), FormerHost {})
+  heir
 }
 
 // The host names the day, so that a request that's sent twice doesn't end two.
