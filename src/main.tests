@@ -483,6 +483,125 @@ test "no handover lets a mapmaker see the ground, or lets someone who could see 
   })
 }
 
+test "after a handover the game goes on as it stood" with scenarios {
+  with_server(() => {
+    (game, ida, goal) = (Game(days: 3), sign_up("Ida"), "hermitage")
+    _ = [game.set_entry(game.host, false), game.walk(game.ann)]
+    game.end_day()
+    Luck.seed.answer_next(4)  // This party loses two of its hikers on Ann's trail.
+    _ = [game.commission(goal), game.walk(game.ann, "crown_hill")]
+    offer = game.offer(game.ann, "bo", [1], [])
+    expect game.publish(game.ann, goal).int_at("hikers.arrived") == 18
+
+    told = [game.ann, game.bo, game.host].map(client => game.reads(client, goal))
+    expect game.hand_over(game.host, "Ida").status() == 200
+    expect [game.ann, game.bo, ida].map(client => game.reads(client, goal)) == told
+    expect is_refusal(game.join(sign_up("jo")), 409, "entry_closed")
+    expect is_refusal(game.walk(game.ann), 409, "already_walked")
+    expect is_refusal(game.publish(game.ann, goal), 409, "already_published")
+
+    expect game.accept(game.bo, offer).json_at("new_notes") == "[1]"
+    expect game.post(ida, "/commissions/{goal}/award", "").text_at("winner") == "ann"
+    expect game.get(ida, "/standings").int_at("standings.0.score.total") == 68
+    expect game.post(ida, "/commissions", `{"destination":"needle"}`).status() == 201
+  })
+}
+
+test "a handover needs no hosting key, outlasts a kill, and can be handed back" with scenarios {
+  with_server(() => {
+    (game, ida) = (Game(days: 3), sign_up("Ida"))
+    start(["HOSTING_KEY=open sesame"])
+    expect game.hand_over(game.host, "Ida").status() == 200
+
+    kill()
+    start(["HOSTING_KEY=open sesame"])
+    expect is_refusal(ida.post("/valleys", `{"name":"Far"}`), 403, "hosting_key")
+    expect game.hand_over(ida, "hal").text_at("host") == "hal"
+    expect game.post(ida, "/nightfall", `{"day":1}`).status() == 404
+    game.end_day()
+    expect is_refusal(game.join(game.host), 409, "is_host")
+  })
+}
+
+test "of two handovers at once, just one is made" with scenarios {
+  with_server(() => {
+    (game, names) = (Game(days: 3), ["Ida", "jo"])
+    heirs = names.map(name => sign_up(name))
+    replies = simulate(only: [], () => tasks.map_index(2, i => game.hand_over(game.host, names[i])))
+    expect replies.map(it => it.status()).sorted() == [200, 404]
+    for i, reply in replies {
+      if reply.status() == 200 {
+        expect reply.text_at("host") == names[i] and valley_count(heirs[i]) == 1
+      } else {
+        expect valley_count(heirs[i]) == 0
+      }
+    }
+
+    expect valley_count(game.host) == 0
+  })
+}
+
+test "someone who joins as they're handed the valley either plays or hosts" with scenarios {
+  with_server(() => {
+    (game, ida) = (Game(), sign_up("Ida"))
+    replies = simulate(only: [], () => tasks.map_index(2, i => {
+      if i == 0 { game.hand_over(game.host, "Ida") } else { game.join(ida) }
+    }))
+
+    if replies[0].status() == 200 {
+      expect is_refusal(replies[1], 409, "is_host")
+      expect is_refusal(game.walk(ida), 403, "mapmakers_only")
+    } else {
+      expect is_refusal(replies[0], 409, "is_mapmaker") and replies[1].status() == 201
+      expect is_refusal(game.get(ida, "/ground"), 403, "ground_hidden")
+    }
+  })
+}
+
+test "whatever fails, a valley has one host, and its handover is safe to retry" with scenarios {
+  with_server(() => {
+    (game, ida) = (Game(), sign_up("Ida"))
+    hal = game.host.with_header("idempotency-key", "k")
+    first = simulate(() => game.hand_over(hal, "Ida"))
+    is_handed = valley_count(ida) == 1
+    expect valley_count(game.host) + valley_count(ida) == 1
+    expect is_refusal(game.join(game.host), 409, if is_handed { "was_host" } else { "is_host" })
+    if first.end is :status(200) { expect is_handed }
+    expect game.hand_over(hal, "Ida").body == `{"host":"Ida"}`
+
+    // A late repeat doesn't take the valley from him again.
+    expect game.hand_over(ida, "hal").status() == 200
+    expect game.hand_over(hal, "Ida").status() == 200 and valley_count(ida) == 0
+  })
+}
+
+test "a handed valley counts towards its new host's 200, and no longer the old one's"
+    with scenarios {
+  set_time_limit(120s)
+  with_server(() => {
+    (game, ida, jo, far) = (Game(days: 3), sign_up("Ida"), sign_up("jo"), `{"name":"Far"}`)
+    for _ in 0..199 {
+      for host in [game.host, ida] { expect host.post("/valleys", far).status() == 201 }
+    }
+
+    // Another of his can be her 200th, and she then can't open one until she hands it back.
+    spare = "/valleys/{game.host.get("/valleys").text_at("valleys.199.id")}/host"
+    expect game.host.post(spare, `{"to":"Ida"}`).status() == 200
+    expect ida.post("/valleys", far).status() == 409
+    expect ida.post(spare, `{"to":"hal"}`).status() == 200
+    expect ida.post("/valleys", far).status() == 201
+
+    expect game.hand_over(game.host, "hal").status() == 200
+    expect is_refusal(game.hand_over(game.host, "Ida"), 409, "too_many_valleys")
+    expect game.join(ida).status() == 201
+    expect is_refusal(game.hand_over(game.host, "Ida"), 409, "too_many_valleys")
+    expect valley_count(game.host) == 200
+
+    expect game.hand_over(game.host, "jo").status() == 200 and valley_count(jo) == 1
+    expect [0, 1].map(_ => game.host.post("/valleys", far).status()) == [201, 409]
+  })
+}
+
 test "a mapmaker has one walk a day, and only they get its notes" with scenarios {
   with_server(() => {
     game = Game(days: 2)
@@ -1407,9 +1526,10 @@ fn set_up_valley(name: Str) -> Customer {
 test "each route keeps valleys apart" with scenarios {
   set_time_limit(5m)
 
-  // An invitation is meant to work for whoever has it.
+  // An invitation is meant to work for whoever has it, and a host may name any member.
   exceptions: List<access_test.Exception> = [
     :shared_input("POST /valleys/:valley/mapmakers", "invitation"),
+    :shared_input("POST /valleys/:valley/host", "to"),
   ]
   access_test.run(with_server, set_up_valley, exceptions)
 }
