@@ -110,7 +110,10 @@ def check(valley, host, players):
     assert len(numbers_held(players[0], valley)) == PLAYERS * DAYS * 5
     drawn = call(players[0], "GET", valley + "/map")
 
-    # Every note comes back, and changes nothing.
+    # A new host takes over, and every note comes back. Neither changes the map.
+    heir = sign_up("heir")
+    assert call(host, "POST", valley + "/host", {"to": "heir"}) == {"host": "heir"}
+    host = heir
     assert trade(valley, players[-1], players[0], "player0")["new_notes"] == []
     assert call(players[0], "GET", valley + "/map") == drawn
 

@@ -1,14 +1,16 @@
 #!/usr/bin/env python3
 """Starts the built server on valleys that earlier programs saved.
 
-saved/mid_season.zip is from before hosts could close a valley, and saved/unscouted.zip from before
-scouts. Each has the data folder that its program left on day 3, after walks, a trade and an award.
-Its shown.json has what that program then replied.
+saved/mid_season.zip is from before hosts could close a valley, saved/unscouted.zip from before
+scouts, and saved/one_host.zip from before handovers. Each has the data folder that its program left
+on day 3, after walks, a trade and an award. Its shown.json has what that program then replied.
 """
+import contextlib
 import json
 import os
 import pathlib
 import subprocess
+import urllib.error
 import urllib.request
 import zipfile
 
@@ -23,6 +25,13 @@ def call(token, path, body=None):
         return json.load(reply)
 
 
+def refusal(token, path, body):
+    try:
+        call(token, path, body)
+    except urllib.error.HTTPError as refused:
+        return refused.code, json.load(refused)["error"]
+
+
 def sign_in(path, name):
     return call(None, path, {"name": name, "password": "a long password"})["token"]
 
@@ -30,9 +39,9 @@ def sign_in(path, name):
 def upgraded(path, reply):
     """What an earlier program's reply should have become."""
     if path == "/notes":
-        return {**reply, "notes": [{**note, "scouts": []} for note in reply["notes"]]}
+        return {**reply, "notes": [{"scouts": [], **note} for note in reply["notes"]]}
     if path == "/map":
-        return {**reply, "hazards": []}
+        return {"hazards": [], **reply}
     return reply
 
 
@@ -52,13 +61,36 @@ def check(shown):
     assert any(note["scouts"] for note in walked["notes"])
 
 
-os.umask(0o077)
-for saved in ["mid_season", "unscouted"]:
-    zipfile.ZipFile(pathlib.Path(__file__).parent / f"saved/{saved}.zip").extractall(saved)
-    server = subprocess.Popen([os.environ["PROGRAM"]], cwd=saved, stdout=subprocess.PIPE, stderr=subprocess.DEVNULL)
+def check_handed_over(shown):
+    """Ida is the host, until she hands the valley back."""
+    valley = "/valleys/" + shown["valley"]["id"]
+    hal, ida = sign_in("/login", "hal"), sign_in("/login", "Ida")
+    assert refusal(hal, valley + "/mapmakers", {"invitation": shown["valley"]["invitation"]}) == (409, "was_host")
+    assert call(ida, valley + "/host", {"to": "hal"}) == {"host": "hal"}
+    assert refusal(ida, valley + "/nightfall", {"day": 3}) == (404, "not_found")
+    call(hal, valley + "/nightfall", {"day": 3})
+
+
+@contextlib.contextmanager
+def serving(folder):
+    """Runs the server with a hosting key, and then kills it."""
+    env = {**os.environ, "HOSTING_KEY": "open sesame"}
+    server = subprocess.Popen([env["PROGRAM"]], cwd=folder, env=env, stdout=subprocess.PIPE, stderr=subprocess.DEVNULL)
     try:
         assert server.stdout.readline(), "the server didn't start"
-        check(json.loads(pathlib.Path(saved, "shown.json").read_text()))
+        yield
     finally:
         server.kill()
         server.wait()
+
+
+os.umask(0o077)
+for saved in ["mid_season", "unscouted", "one_host"]:
+    zipfile.ZipFile(pathlib.Path(__file__).parent / f"saved/{saved}.zip").extractall(saved)
+    shown = json.loads(pathlib.Path(saved, "shown.json").read_text())
+    with serving(saved):
+        check(shown)
+        sign_in("/join", "Ida")
+        call(sign_in("/login", "hal"), f"/valleys/{shown['valley']['id']}/host", {"to": "Ida"})
+    with serving(saved):
+        check_handed_over(shown)
