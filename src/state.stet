@@ -147,6 +147,19 @@ pub fn State.has_ever_hosted(self, valley: Str, member: Str) -> Bool {
   @valleys.get(valley)?.host == member or @former_hosts.has((valley, member))
 }
 
+// Nobody plays in a valley whose ground they could ever have been shown as its host.
+spec fn State.has_no_host_playing(self) -> Bool {
+  every valley: Text, member: Text {
+    if @mapmakers.row((valley, member)) is not none {
+      @valleys.row(valley) is some(it)
+        and it.host != member
+        and @former_hosts.row((valley, member)) is none
+    }
+  }
+}
+
+pub proof fn no_host_plays_at_first() { claim State {}.has_no_host_playing() }
+
 // The ground is the game's secret, so package.stet lists the modules that may call this.
 pub fn State.ground(self, valley: Str) -> Ground {
   @grounds.get(valley) else panic("every valley has its ground")
@@ -407,6 +420,10 @@ pub State is saved_state.Stored {
 
     kept_remembered = tx.keeps_rule("a valley remembers just who has hosted it", remembered)
     proved require kept_remembered
+
+    if not tx.skips_proof {
+      proved require if before.has_no_host_playing() { after.has_no_host_playing() }
+    }
 
     // Maps and scores are worked out from these tables, so they stay as they were too.
     same_play = mapmakers.all_changes(before.mapmakers, (_, _, _) => false)

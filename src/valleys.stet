@@ -164,6 +164,26 @@ fn hand_over(caller: SignedIn<Text>, request: Request, valley: Str, asked: Hando
 
 // Returns the new host. `named` is none if no member has the name that the caller gave.
 fn change_host(edit state: State, valley: Str, caller: Str, named: Member?) -> Member {
+  // During the season, the host can keep the valley, or hand it to any member who has room for it
+  // and doesn't play in it. Nobody else can.
+  claim succeeds
+    == ((old state).valleys.row(valley) is some(was)
+      and was.host == caller
+      and not was.is_over
+      and named is some(member)
+      and (member.id == caller
+        or ((old state).valleys.rows_with(it => it.host, member.id).size() < 200
+          and (old state).mapmakers.row((valley, member.id)) is none)))
+
+  // The member who was named is then the host, and no other valley has changed.
+  claim if succeeds {
+    named == result and state.valleys.row(valley)?.host == result.id
+  }
+
+  claim every id: Text {
+    id == valley or state.valleys.row(id) == (old state).valleys.row(id)
+  }
+
   found = access.hosted_valley(state, valley, caller)
   check_in_season(found)
   heir = named else fail error.new(404, "no member has that name", code: "no_such_member")
