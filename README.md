@@ -72,8 +72,9 @@ The rest are under `/valleys/:id`. "Both" is the host and the mapmakers, and any
 | Route | Who | What it does |
 |-|-|-|
 | `GET` | both | The day, the two hilltops, the mapmakers' names, and whether it `takes_newcomers` |
-| `POST /mapmakers` | any member | Joins, with the `invitation` |
+| `POST /mapmakers` | any member | Joins, with the `invitation`. The host gets 409 `is_host`, and a former host 409 `was_host` |
 | `POST /entry` | host | Sets `takes_newcomers`, until the season is over. While it's false, a newcomer gets 409 `entry_closed` |
+| `POST /host` | host | Hands the valley `to` a member, named as in logging in, and returns their name as `host`. The new host isn't asked, and needs no hosting key |
 | `POST /nightfall` | host | Ends the `day` that it names. Ending the last one ends the season |
 | `GET /ground` | host, and all after the season | The real heights and landmarks |
 | `POST /walks` | mapmaker | Walks `from` a landmark on your map, along up to 4 `legs` of `bearing` and `metres`, 2 km in all. Returns a note for the start and for each leg's end. Its `scouts` has the `bearing` and metres `paced` of each scout that was halted `by` `water` or a `cliff` |
@@ -99,6 +100,12 @@ takes the fewest warnings, then the fewest waypoints, then the least `metres`, t
 coordinates in the order that they're written. Checks and plans need no commission, use nothing up,
 and work after the season. Warnings never stop you publishing.
 
+A handover takes effect at once, and the game goes on as it stood. The valley moves to the new host's
+list and counts towards their 200, and the old host gets 404. After the refusals of a bad `to` and of
+anyone but the host, the first of these that applies is given: 409 `season_over`, 404
+`no_such_member`, 409 `too_many_valleys` and 409 `is_mapmaker`. **A host sees the ground, so a valley
+can't be handed to one of its mapmakers, and nobody who has hosted it can join it.**
+
 The landmarks' names are in src/landmarks.stet, and NOTES.md has the game's finer rules.
 
 ## How sure it is
@@ -110,6 +117,9 @@ store to keep its rows.
 - **Hosting.** No route makes a ground or opens a valley unless a key was admitted in that request.
   If there's a hosting key, just that text is admitted, and otherwise anything is. Reading the
   setting, and that no reply, log or file has the key, are only tested.
+- **Handovers.** During the season, the host can hand a valley to any member who hosts fewer than 200
+  and doesn't play in it, and nobody else can. That member is then its one host, and no other valley
+  changes. Finding the member by name, the reply, and which refusal is given, are only tested.
 - **Sightings.** Each landmark in a saved note was in view: no point of the line from an eye 2 m above
   where the surveyor stood to the landmark's top is under that valley's ground. They stood at the
   walk's start, where a leg took them, or at a landmark within 60 m of there. A walk's reply is its
@@ -154,9 +164,12 @@ store to keep its rows.
   only tested.
 
 **Proved for every route,** and also checked on each change, which isn't saved if it breaks one
-- Only its host changes a valley. Its season runs forward a day at a time, and its ground and
-  hilltops never change.
-- The host doesn't play, and nobody joins, trades or commissions after the season.
+- Only its host changes a valley or hands it over. Its season runs forward a day at a time, and its
+  ground and hilltops never change.
+- A handover changes nothing of the valley but who hosts it and who has. It changes no note,
+  notebook, walk, offer, commission or trail, which are what maps and scores come from.
+- Nobody plays in a valley that they host or have hosted.
+- Nobody joins, trades or commissions after the season.
 - Nobody joins a valley that's closed to newcomers, and only its host closes or opens it.
 - A mapmaker has one walk a day. A note is written only on a walk, and never changes.
 - An offer is its maker's own, of notes that are held, and never changes. A notebook only grows, by
