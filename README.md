@@ -111,7 +111,13 @@ The landmarks' names are in src/landmarks.stet, and NOTES.md has the game's fine
 ## How sure it is
 
 `stet prove --list-claims` lists the claims. They're about calls that don't panic, and they trust the
-store to keep its rows.
+store to keep its rows. Three gaps are shared by the rules below:
+- Most proofs are about the function that does a route's work. That the route gives it just what you
+  sent, and replies with its answer, is only tested unless a rule says otherwise.
+- That a GET asks in its caller's own name is proved for /ground, /check and /plan, and only tested
+  for the rest.
+- The rules are about accounts, and anyone can sign up twice. A former host still knows the
+  invitation, so they can join under a new name unless the valley is closed.
 
 **Proved**
 - **Hosting.** No route makes a ground or opens a valley unless a key was admitted in that request.
@@ -129,33 +135,34 @@ store to keep its rows.
 - **Maps.** A map is fitted only to the bearings in its owner's saved notes, and to none of them
   twice. Apart from the hilltops, a landmark or a stop is on it only if two of those bearings cross
   at 10° or more and tie it to spots that were fixed before it, and so on back to the hilltops. No
-  ellipse reaches over 300 m. The positions and ellipses themselves, which bearings the fit sets
-  aside, and that a spot does appear once it's fixed, are only tested. So is that the two bearings
-  tie it to different places, which rests on a compass never being over 3° out.
-- **Hazards.** Of the points where a map puts its scouts' reports, each is counted once, in the hazard
-  of its own square and kind. There are no other hazards, and they're in order. Which reports count,
-  and where each one's point is, are only tested.
+  ellipse reaches over 300 m. **It isn't proved that a map is right, or that a fixed spot appears and
+  stays on it.** Those are only tested, and on rare maps they fail (see REVIEWS.md). It's also only
+  tested that the two bearings tie a spot to different places.
+- **Hazards.** Each scout's report that counts is turned into a point, and the points are tallied. The
+  tally counts each point once, in the hazard of its own square and kind. It makes no other hazards,
+  and they're in order. Which reports count, that each gives just one point and in the right place,
+  and that the map shows the tally unchanged, are only tested.
 - **Warnings.** Wherever a checked or planned trail goes within 75 m of a hazard on the caller's own
-  map, the reply has a warning of that hazard. That's about every point of the straight lines from
-  its start through `via` to its end, unless it has no legs at all. A warning's `leg`, their order,
-  that a reply has no others, and that a plan is the best trail, are only tested.
+  map, the reply has a warning of that hazard. The trail here is the straight lines from its start,
+  through the reply's `via`, to its end, and one with no legs gets no warnings. That the reply's
+  `legs` follow those lines is only tested, and hikers stray from them a little. A warning's `leg`,
+  their order, that a reply has no others, and that a plan is the best trail, are only tested too.
 - **Trades.** An offer can be accepted by the mapmaker that it was made to until the season is over,
   and by nobody else. Each side then gains just the notes that it was promised, and no note is
   copied. A trade that brings someone only notes that they hold leaves their map exactly as it was,
   hazards and all.
 - **Secrets.** No GET's reply or refusal depends on a valley's ground, except for its host, and its
   mapmakers after the season. Nor does one depend on the bearings, paces, obstacle or scouts in a
-  note that the caller doesn't hold. That covers the routes listed in src/privacy.stet. /ground,
-  /check and /plan are proved to ask in their caller's own name, and that the others do is only
-  tested. It says nothing of timing. The hilltops, notes and hikers' reports come from the ground,
-  and the game means to tell what they do.
+  note that the caller doesn't hold. That covers the routes listed in src/privacy.stet, and says
+  nothing of timing. The hilltops, notes and hikers' reports come from the ground, so they do tell a
+  mapmaker something of it, as the game intends.
 - **Trails.** A commission's list of trails shows nobody a rival's legs while it's open.
 - **Writes and new routes.** Only three routes can reach `State.ground`, each through one function:
   `GET /ground` to show it, a walk to send its surveyor and scouts, and a trail to send its hikers.
   Routes can only call `State.note` through the three functions that serve its holder or list it
-  without bearings. The compiler checks that. It wouldn't stop a route that read notes from someone
-  else's seat, or a new function in src/state.stet that read the tables itself. Those, and what a
-  write replies, are only tested.
+  without bearings. The compiler checks that. It wouldn't stop a route that read notes in another
+  mapmaker's name, or a new function in src/state.stet that read the tables itself. That there are
+  none of those, and that no write's reply gives a secret away, are only tested.
 - **Commissions.** The function that saves a trail keeps its legs as they were laid out, and gives
   it the report of its commission's own 20 hikers on the real ground, so equal trails do equally
   well. A hiker counts just when their walk ends within 75 m of the real destination. An award goes
@@ -164,10 +171,10 @@ store to keep its rows.
   only tested.
 
 **Proved for every route,** and also checked on each change, which isn't saved if it breaks one
-- Only its host changes a valley or hands it over. Its season runs forward a day at a time, and its
+- Only its host ends a valley's day or hands it over. Its season runs forward a day at a time, and its
   ground and hilltops never change.
-- A handover changes nothing of the valley but who hosts it and who has. It changes no note,
-  notebook, walk, offer, commission or trail, which are what maps and scores come from.
+- A handover changes nothing of the valley but its host and its list of former hosts. It changes no
+  note, notebook, walk, offer, commission or trail, which are what maps and scores come from.
 - Nobody plays in a valley that they host or have hosted.
 - Nobody joins, trades or commissions after the season.
 - Nobody joins a valley that's closed to newcomers, and only its host closes or opens it.
@@ -183,8 +190,8 @@ store to keep its rows.
 
 **Only tested**
 - The fit and its ellipses. On generated surveys, about 19 landmarks and stops in 20 are inside
-  theirs. In a trial of a million sparse maps, four had a spot over three ellipses out, and the worst
-  was 3.5.
+  theirs. A few early maps in a million have a spot over three ellipses out, and the worst seen was
+  5.4 ellipses, or 1.6 km. About one in a million loses all its fitted landmarks to a new walk.
 - How far out surveyors', scouts' and hikers' compasses and strides are, and what scouts report.
 - That publishing lays out the legs that a check or a plan showed.
 - That no other route gives away an open commission's legs, and that no write gives away the ground
