@@ -70,3 +70,63 @@ and seed 202 on 308.6, 83.9, 257.3 and 128.7.
   cut short, are both refused at startup.
 - The largest season, with all 16 mapmakers holding 7,920 notes, and 240 open offers of them all.
   Sixteen walks or trails at once took 1 s. 200 maps at once took 9 s, and memory peaked at 1 GB.
+
+## 2027-01-08, at 9720b83
+
+I found no new kind of bug. But **bug 1 is about 30 times commoner than measured above, and a trade
+can set it off too.** So README.md's "about one in a million" is too hopeful. I replayed both cases
+below through the real routes, in a scene with a fixed `Luck` as above.
+
+### Bug 1, by a trade: accepting one note can wipe a map
+Ground seed 1520. Ann takes three walks of four 500 m legs, one a day:
+
+| Seed | From | Bearings |
+|-|-|-|
+| 2 | beacon_hill | 100, 330, 220, 210 |
+| 4 | beacon_hill | 350, 330, 150, 140 |
+| 5 | crown_hill | 30, 220, 0, 310 |
+
+She gives notes 1 and 13 to Bo, who hasn't walked. His map has 12 fitted landmarks, with old_mill
+known to 49 m. Then she gives him note 9.
+
+- **Right answer:** those landmarks stay, since he still holds the bearings that fixed them. Note 9 is
+  an ordinary one, written about 180 m from the nearest landmark. Ann's own map has it, and fits 20.
+- **What it did:** Bo has no fitted landmarks, and 18 `unplaced`. His plan to old_mill went from 200 to
+  409. He can't see a note's bearings before he accepts it, or give it up afterwards.
+- **How often:** among 1.2 million newcomers who each got up to 8 random notes, one at a time, 131 maps
+  went from four or more fitted landmarks to none.
+
+### Bug 1, by walking towards landmarks on one's own map
+Ground seed 1003946. Seed 461 is from crown_hill, on 8.7 for 400 m and 126.4 for 1,600 m. It places 8
+landmarks, with watchtower known to 46 m. Seed 462 is from yew_tree, on 202.7 for 1,369 m and 350.1
+for 631 m.
+
+- **Right answer:** those landmarks stay, for the same reason.
+- **What it did:** it left none, and a plan to watchtower went from 200 to 409. Here a third walk
+  brought the map back.
+- **How often:** 99 such wipes in a million three-day games of this kind, or **1 game in 10,000**. In a
+  longer game, a map of 17 landmarks was wiped as late as day 5.
+
+### For the owner to decide
+- **Should two mapmakers be able to have names that look the same?** `аnn`, with a Cyrillic first
+  letter, joined beside `ann`. The host judges who's playing by that list, and offers go by name too.
+
+### What else I tried
+- Over 15 million maps, drawn by the program's own modules: from single traded notes, from walks
+  between landmarks, and from 100 days of the same walk, of short legs or of none. None panicked, and
+  in each kind of play about 19 spots in 20 were inside their ellipses. Bug 2 stayed rare, though four
+  traded notes once put a landmark 5.4 ellipses out.
+- Sixty seasons on the built server, against my own models of the real ground. 2,426 scouts' reports
+  and the arrivals on 1,200 trails were within what their errors allow. Of 8,441 lines of sight, all
+  agreed but two, which just touch a square's corner and were fairly hidden.
+- Whether plans help. Of 212 that made a detour, 120 brought more hikers than the straight trail, and 5
+  brought fewer.
+- 150 races of the last nightfall, an award, three trails, two accepts and a withdrawal. Each had the
+  right winner, and no half of a trade.
+- README.md's example game in 600 valleys. Its trail was always published. In 224 no hiker arrived, so
+  the award was refused, as README.md says it may be.
+- Odd names in `/mapmakers/:name/notes` and in offers, 24 joins at once for 14 places, the edges of
+  paging, an idempotency key reused in another valley, by a rival and after logging out, and hosting
+  keys that are blank, padded or not UTF-8. All were handled rightly.
+- Filling a 512 MB server that has a hosting key. Fifteen mapmakers made and withdrew 455,000 offers with
+  idempotency keys, until they got 429 or 507. Another valley could still walk and commission.
