@@ -3,6 +3,7 @@ import ./compass { Degrees }
 import ./ground { Ground }
 import ./landscape
 import ./matrix { Vector }
+import ./miss { miss_of }
 import ./notes { ScoutReport, Sighting }
 import ./surveyor
 import ./travel { Leg }
@@ -152,13 +153,6 @@ fn explore(real: Ground, seed: Int, days: Int, metres: travel.Metres) -> List<Ch
   }
 
   charts
-}
-
-// How far out a spot really is, where 1 is the edge of its ellipse.
-fn miss_of(truth: Vector, x: Int, y: Int, error: Ellipse) -> F64 {
-  off = truth - vec2(F64(x), F64(y))
-  axis = compass.direction(compass.degrees_of(error.bearing))
-  vec2(off.dot(axis) / F64(error.major), off.cross(axis) / F64(error.minor)).length()
 }
 
 fn misses(real: Ground, drawn: Chart) -> List<F64> {

@@ -3,6 +3,7 @@ import codec
 import json { Json }
 import random
 import tasks
+import vectors { vec2 }
 import server/access_test { Customer }
 import server/request_search
 import server/rules
@@ -11,11 +12,14 @@ import server/scenarios {
   start, stored_rows,
 }
 import ./chart { Chart }
+import ./compass { Bearing }
 import ./ground { Point }
 import ./luck { Luck, RealLuck }
 import ./landmarks { Landmark }
+import ./miss { miss_of }
 import ./state { Walk }
 import ./surveyor
+import ./travel { Leg }
 
 // Every valley gets the same ground, which the tests that compare two valleys rely on.
 data FixedLuck {}
@@ -687,6 +691,70 @@ test "a landmark that's sighted but not fixed can't start a walk or end a trail"
     _ = game.commission(sighted)
     expect is_refusal(game.walk(game.ann, sighted), 409, "not_on_map")
     expect is_refusal(game.publish(game.ann, sighted), 409, "not_on_map")
+  })
+}
+
+fn Game.on_ground(seed: u64) -> Game {
+  Luck.seed.answer_next(seed)
+  Game()
+}
+
+// Ann walks with this seed's errors, and the day ends.
+fn Game.day_out(self, seed: u64, from: Str, legs: List<Leg>) {
+  Luck.seed.answer_next(seed)
+  order = json.object().put("from", from).put("legs", legs).finish()
+  expect @post(@ann, "/walks", order).status() == 201
+  @end_day()
+}
+
+fn legs_on(bearings: [Bearing]) -> List<Leg> {
+  bearings.map(bearing => Leg { bearing, metres: 500 })
+}
+
+// How far out each spot on Ann's map is. `places` has where each of her notes was really written.
+fn Game.misses(self, places: [(Int, Int)]) -> List<F64> {
+  sites = json.decode<List<valleys.Site>>(@get(@host, "/ground").json_at("landmarks"))
+  drawn = @map(@ann)
+  of_landmarks = drawn.landmarks[2..].map(it => {
+    site = sites[Int(it.landmark)]
+    miss_of(vec2(F64(site.x), F64(site.y)), it.x, it.y, it.error)
+  })
+
+  of_landmarks + drawn.stops.map(it => {
+    (x, y) = places[it.note - 1]
+    miss_of(vec2(F64(x), F64(y)), it.x, it.y, it.error)
+  })
+}
+
+test "two walks that leave mine_chimney in doubt don't make a map sure of it" with scenarios {
+  with_server(() => {
+    game = Game.on_ground(103_185)
+    game.day_out(201, "crown_hill", legs_on([108.4, 219.0, 144.1, 114.7]))
+    game.day_out(202, "crown_hill", legs_on([308.6, 83.9, 257.3, 128.7]))
+    misses = game.misses([
+      (2_112, 2_712),
+      (2_579, 2_545),
+      (2_245, 2_149),
+      (2_274, 2_108),
+      (2_274, 2_108),
+      (2_112, 2_712),
+      (1_722, 3_029),
+      (2_208, 3_074),
+      (1_725, 2_972),
+      (2_112, 2_712),
+    ])
+
+    expect misses.size >= 10 and misses.filter(miss => miss > 2.0) == []
+  })
+}
+
+test "a walk that leaves watchtower in doubt doesn't make a map sure of it" with scenarios {
+  with_server(() => {
+    game = Game.on_ground(508)
+    game.day_out(301, "beacon_hill", legs_on([157.6, 290.9, 30.8, 130.7]))
+    misses =
+      game.misses([(1_387, 1_612), (1_555, 1_159), (1_114, 1_322), (1_358, 1_740), (1_737, 1_425)])
+    expect misses.size >= 4 and misses.filter(miss => miss > 2.0) == []
   })
 }
 
