@@ -195,41 +195,90 @@ test "a landmark isn't placed with confidence at the feet of a surveyor who saw 
   }
 }
 
-// The hardest kind of survey to fit has a few stops close together, with half of the landmarks
-// hidden from each. This maps one, and returns how far out each landmark and stop is.
-fn misses_in_cramped_survey(seed: Int) -> List<F64> {
-  var rng = random.new(seed)
-  sites = two_hills.map(hill => hill.vector())
-    + List.filled_by(22, _ => vec2(rng.float(), rng.float()).scale(4_000.0))
+// A survey on flat ground, with its truth: each landmark's site, and where each note was written.
+data Survey { sites: List<Vector>, places: List<Vector> = [], book: List<(Int, Stop)> = [] }
 
-  var places = List<Vector>(), book = List<(Int, Stop)>(), here = sites[0]
-  while book.size < 10 {
-    here += compass.direction(360.0 * rng.float()).scale(100.0)
-    if sites.any(site => (site - here).length() <= 60.0) { continue }
+fn Survey.new(edit rng: random.Rng, site: fn(edit random.Rng) -> Vector) -> Survey {
+  Survey { sites: two_hills.map(hill => hill.vector()) + List.filled_by(22, _ => site(edit rng)) }
+}
 
-    var seen = List<(Landmark, Bearing)>()
-    for i, site in sites {
-      if rng.below(100) >= 50 { continue }
-      error = compass.slight_error(edit rng, 1.0)
-      seen.push((Landmark.all[i], compass.bearing_along(site - here, error)))
-    }
+fn anywhere(edit rng: random.Rng) -> Vector { vec2(rng.float(), rng.float()).scale(4_000.0) }
 
-    book.push((book.size, stop_at(none, seen)))
-    places.push(here)
+fn step_from(here: Vector, metres: F64, edit rng: random.Rng) -> Vector {
+  here + compass.direction(360.0 * rng.float()).scale(metres)
+}
+
+// Writes a note, unless the surveyor would have gone and stood at a landmark. Each one is sighted
+// `percent` times in 100.
+fn Survey.look_from(edit self, here: Vector, percent: Int, edit rng: random.Rng) {
+  if @sites.any(site => (site - here).length() <= 60.0) { return }
+
+  var seen = List<(Landmark, Bearing)>()
+  for i, site in @sites {
+    if rng.below(100) >= percent { continue }
+    error = compass.slight_error(edit rng, 1.0)
+    seen.push((Landmark.all[i], compass.bearing_along(site - here, error)))
   }
 
-  drawn = draw(two_hills, book)
-  drawn.landmarks[2..].map(it => miss_of(sites[Int(it.landmark)], it.x, it.y, it.error))
-    + drawn.stops.map(it => miss_of(places[it.note], it.x, it.y, it.error))
+  @book.push((@book.size, stop_at(none, seen)))
+  @places.push(here)
+}
+
+// Goes from the first hilltop in random steps, until there are this many notes.
+fn Survey.wander(edit self, notes: Int, metres: F64, percent: Int, edit rng: random.Rng) {
+  var here = @sites[0]
+  while @book.size < notes {
+    here = step_from(here, metres, edit rng)
+    @look_from(here, percent, edit rng)
+  }
+}
+
+// How far out each landmark and stop on its map is.
+fn Survey.misses(self) -> List<F64> {
+  drawn = draw(two_hills, @book)
+  drawn.landmarks[2..].map(it => miss_of(@sites[Int(it.landmark)], it.x, it.y, it.error))
+    + drawn.stops.map(it => miss_of(@places[it.note], it.x, it.y, it.error))
+}
+
+// A survey is hard to fit if its stops are close together, with half of the landmarks hidden from
+// each.
+fn cramped_survey(seed: Int) -> Survey {
+  var rng = random.new(seed), survey = Survey(edit rng, anywhere)
+  survey.wander(10, 100.0, 50, edit rng)
+  survey
 }
 
 test "in cramped surveys, 19 spots in 20 are inside their ellipses, and none is far outside" {
   set_time_limit(120s)
   var found = List<F64>()
-  for seed in 0..10_000 { found += misses_in_cramped_survey(seed) }
+  for seed in 0..10_000 { found += cramped_survey(seed).misses() }
 
   expect found.size > 45_000  // So it can't pass by leaving everything off the map.
   expect 94 <= found.count(miss => miss <= 1.0) * 100 / found.size <= 96
+  expect found.count(miss => miss > 3.0) == 0
+  expect found.count(miss => miss > 2.0) < found.size / 2_000
+}
+
+fn up_a_glen(edit rng: random.Rng) -> Vector {
+  heading = compass.direction(20.0 + 20.0 * rng.float())
+  two_hills[0].vector() + heading.scale(300.0 + 2_600.0 * rng.float())
+}
+
+// It's harder still if the landmarks are nearly in line. The bearings then say little of how far
+// off they are, and may fit a huddle as well as they fit the truth.
+fn narrow_survey(seed: Int) -> Survey {
+  var rng = random.new(seed), survey = Survey(edit rng, up_a_glen)
+  survey.wander(5, 150.0, 70, edit rng)
+  survey
+}
+
+test "in narrow surveys, 19 spots in 20 are inside their ellipses, and none is far outside" {
+  set_time_limit(120s)
+  var found = List<F64>()
+  for seed in 0..15_000 { found += narrow_survey(seed).misses() }
+
+  expect found.size > 55_000
+  expect 94 <= found.count(miss => miss <= 1.0) * 100 / found.size <= 97
   expect found.count(miss => miss > 3.0) == 0
   expect found.count(miss => miss > 2.0) < found.size / 2_000
 }
