@@ -77,7 +77,7 @@ fn settle(hilltops: [Vector; 2], rays: [Ray], fixes: [Fix], spot_count: Size) ->
   for fix in fixes { positions[fix.spot] = first_guess(fix, positions) }
 
   for _ in 0..most_rounds {
-    solution = solve(rays, ray => pulls_of(ray, positions))
+    solution = solve(rays.map(ray => Spring(ray, pulls_of(ray, positions))))
     if solution.move(edit positions) < 0.05 { break }
   }
 
@@ -88,12 +88,13 @@ fn settle(hilltops: [Vector; 2], rays: [Ray], fixes: [Fix], spot_count: Size) ->
 fn covariances_of(rays: [Ray], positions: [Vector]) -> List<Block> {
   // A short ray holds its ends tightly, but only if it really is short. So none is taken to be
   // shorter than three deviations of its own length.
-  rough = solve(rays, ray => [Pull.across(ray, positions)]).covariances(positions.size)
-  solution = solve(rays, ray => {
+  rough =
+    solve(rays.map(ray => Spring(ray, [Pull.across(ray, positions)]))).covariances(positions.size)
+  solution = solve(rays.map(ray => {
     heading = heading_of(ray)
     variance = heading.dot(rough[ray.from].plus(rough[ray.to]).apply(heading))
-    [Pull.across(ray, positions, may_reach: 3.0 * variance.sqrt())]
-  })
+    Spring(ray, [Pull.across(ray, positions, may_reach: 3.0 * variance.sqrt())])
+  }))
 
   // If the fit misses the bearings by more than compasses explain, it's that much less certain.
   misfit = rays.sum(ray => pulls_of(ray, positions).sum(pull => pull.miss * pull.miss))
@@ -120,7 +121,7 @@ fn first_guess(fix: Fix, positions: [Vector]) -> Vector {
 }
 
 // What a ray asks for, in compass errors: that `slope · (to's move - from's move)` be `miss`.
-data Pull { to: Size, slope: Vector, miss: F64 }
+data Pull { slope: Vector, miss: F64 }
 
 // A ray pulls less the longer it is, or may be.
 fn Pull.across(ray: Ray, positions: [Vector], may_reach: F64 = 0.0) -> Pull {
@@ -132,87 +133,90 @@ fn Pull.across(ray: Ray, positions: [Vector], may_reach: F64 = 0.0) -> Pull {
   // anywhere, so until then the ray just pulls its ends onto the bearing's line.
   is_close = heading.dot(offset) > range * (45.0).to_radians().cos()
   along = if is_close { offset.scale(1.0 / range) } else { heading }
-  Pull {
-    to: ray.to,
-    slope: along.perpendicular().scale(weight),
-    miss: offset.cross(heading) * weight,
-  }
+  Pull { slope: along.perpendicular().scale(weight), miss: offset.cross(heading) * weight }
 }
 
 // A pull across a ray is just as content if the landmark is behind the surveyor, or under their
 // feet. Left at that, a survey with a short baseline can shrink to a point, and look very sure of
 // it. So this pushes the ends apart if they're too close, or the wrong way round.
-fn Pull.forward(ray: Ray, positions: [Vector]) -> List<Pull> {
+fn Pull.forward(ray: Ray, positions: [Vector]) -> Pull {
   shortfall = least_range - range_of(ray, positions)
-  if shortfall > 0.0 {
-    [Pull { to: ray.to, slope: heading_of(ray), miss: shortfall }]
-  } else {
-    []
+  weight = if shortfall > 0.0 { 1.0 } else { 0.0 }
+  Pull { slope: heading_of(ray).scale(weight), miss: shortfall * weight }
+}
+
+fn pulls_of(ray: Ray, positions: [Vector]) -> [Pull; 2] {
+  [Pull.across(ray, positions), Pull.forward(ray, positions)]
+}
+
+// A ray's pulls taken together. `force` acts on `to`, and its opposite on `from`. It falls by
+// `stiffness` times however far `to` moves from `from`.
+data Spring { from: Size, to: Size, stiffness: Block, force: Vector }
+
+fn Spring.new(ray: Ray, pulls: [Pull]) -> Spring {
+  var stiffness = Block {}, force = vec2(0.0, 0.0)
+  for pull in pulls {
+    stiffness = stiffness.plus(Block.outer(pull.slope, pull.slope))
+    force += pull.slope.scale(pull.miss)
   }
+
+  Spring { from: ray.from, to: ray.to, stiffness, force }
 }
 
-fn pulls_of(ray: Ray, positions: [Vector]) -> List<Pull> {
-  [Pull.across(ray, positions)] + Pull.forward(ray, positions)
-}
-
-// A stop's pulls, and the covariance that it would have if the landmarks were known exactly.
-data Station { spot: Size, pulls: List<Pull>, covariance: Block }
+// A stop's springs, and the covariance that it would have if the landmarks were known exactly.
+data Station { springs: List<Spring>, covariance: Block }
 
 // The normal equations for the landmarks' moves.
 data Equations { matrix: Matrix, totals: List<Vector> }
 
-fn Equations.add_from_landmark(edit self, from: Size, pull: Pull) {
-  (stiffness, force) = (Block.outer(pull.slope, pull.slope), pull.slope.scale(pull.miss))
-  for (a, b) in [(from, pull.to), (pull.to, from)] {
-    @matrix.add(a, a, stiffness)
-    @matrix.add(a, b, Block {}.minus(stiffness))
+fn Equations.add_from_landmark(edit self, spring: Spring) {
+  for (a, b) in [(spring.from, spring.to), (spring.to, spring.from)] {
+    @matrix.add(a, a, spring.stiffness)
+    @matrix.add(a, b, Block {}.minus(spring.stiffness))
   }
 
-  @totals[pull.to] += force
-  @totals[from] -= force
+  @totals[spring.to] += spring.force
+  @totals[spring.from] -= spring.force
 }
 
-// Adds a stop's pulls, less the part of them that moving the stop would take up.
-fn Equations.add_from_stop(edit self, spot: Size, take pulls: List<Pull>) -> Station {
-  var stiffness = Block.diagonal(damping)
-  for pull in pulls {
-    stiffness = stiffness.plus(Block.outer(pull.slope, pull.slope))
+// Adds a stop's springs, less the part of them that moving the stop would take up.
+fn Equations.add_from_stop(edit self, take springs: List<Spring>) -> Station {
+  var stiffness = Block.diagonal(damping), force = vec2(0.0, 0.0)
+  for spring in springs {
+    stiffness = stiffness.plus(spring.stiffness)
+    force += spring.force
   }
 
   covariance = stiffness.inverse()
 
-  for pull in pulls {
-    @matrix.add(pull.to, pull.to, Block.outer(pull.slope, pull.slope))
-    @totals[pull.to] += pull.slope.scale(pull.miss)
-
-    give = covariance.apply(pull.slope)
-    for other in pulls {
-      taken_up = pull.slope.scale(-give.dot(other.slope))
-      @matrix.add(pull.to, other.to, Block.outer(taken_up, other.slope))
-      @totals[pull.to] += taken_up.scale(other.miss)
+  for spring in springs {
+    taken_up = Block {}.minus(spring.stiffness.times(covariance))
+    @totals[spring.to] += spring.force + taken_up.apply(force)
+    @matrix.add(spring.to, spring.to, spring.stiffness)
+    for other in springs {
+      @matrix.add(spring.to, other.to, taken_up.times(other.stiffness))
     }
   }
 
-  Station { spot, pulls, covariance }
+  Station { springs, covariance }
 }
 
-// One round's answer: the landmarks' moves and their joint covariance.
-data Solution { moves: List<Vector>, covariance: Matrix, stations: List<Station> }
+// One round's answer: the landmarks' moves and their joint covariance, and each stop's station.
+data Solution { moves: List<Vector>, covariance: Matrix, stations: Map<Size, Station> }
 
-// All of a stop's rays have to be next to each other.
-fn solve(rays: [Ray], pulls_for: fn(Ray) -> List<Pull>) -> Solution {
+// All of a stop's springs have to be next to each other.
+fn solve(springs: [Spring]) -> Solution {
   var equations = Equations {
     matrix: Matrix.diagonal(first_stop, damping),
     totals: List.filled(first_stop, vec2(0.0, 0.0)),
   }
 
-  var stations = List<Station>()
-  for run in rays.chunks_by(ray => ray.from) {
-    (from, pulls) = (run[0].from, run.flat_map(pulls_for))
-    if from >= first_stop {
-      stations.push(equations.add_from_stop(from, pulls))
+  var stations = Map<Size, Station>()
+  for run in springs.chunks_by(spring => spring.from) {
+    if run[0].from >= first_stop {
+      stations[run[0].from] = equations.add_from_stop(copy run)
     } else {
-      for pull in pulls { equations.add_from_landmark(from, pull) }
+      for spring in run { equations.add_from_landmark(spring) }
     }
   }
 
@@ -244,18 +248,28 @@ fn Solution.move(self, edit positions: [Vector]) -> F64 {
     longest = max(longest, step.length())
   }
 
-  for station in @stations {
+  for spot, station in @stations {
     var force = vec2(0.0, 0.0)
-    for pull in station.pulls {
-      force += pull.slope.scale(pull.slope.dot(@moves[pull.to]) - pull.miss)
+    for spring in station.springs {
+      force += spring.stiffness.apply(@moves[spring.to]) - spring.force
     }
 
     step = station.covariance.apply(force)
-    positions[station.spot] += step
+    positions[spot] += step
     longest = max(longest, step.length())
   }
 
   longest
+}
+
+// The covariance of the stop's position with a landmark's. `joint` is that of all the landmarks.
+fn Station.shared_with(self, landmark: Size, joint: Matrix) -> Block {
+  var total = Block {}
+  for spring in @springs {
+    total = total.plus(spring.stiffness.times(joint.at(spring.to, landmark)))
+  }
+
+  @covariance.times(total)
 }
 
 fn Solution.covariances(self, spot_count: Size) -> List<Block> {
@@ -263,17 +277,14 @@ fn Solution.covariances(self, spot_count: Size) -> List<Block> {
   for spot in 0..first_stop { all[spot] = @covariance.at(spot, spot) }
 
   // A stop also inherits the uncertainty of the landmarks that it was fixed by.
-  for station in @stations {
-    var total = station.covariance
-    for a in station.pulls {
-      for b in station.pulls {
-        shared = a.slope.dot(@covariance.at(a.to, b.to).apply(b.slope))
-        (give_a, give_b) = (station.covariance.apply(a.slope), station.covariance.apply(b.slope))
-        total = total.plus(Block.outer(give_a.scale(shared), give_b))
-      }
+  for spot, station in @stations {
+    var inherited = Block {}
+    for spring in station.springs {
+      shared = station.shared_with(spring.to, @covariance)
+      inherited = inherited.plus(shared.times(spring.stiffness))
     }
 
-    all[station.spot] = total
+    all[spot] = station.covariance.plus(inherited.times(station.covariance))
   }
 
   all

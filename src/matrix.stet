@@ -72,8 +72,8 @@ pub fn Matrix.invert(edit self) {
     for column in 0..@size { @set(pivot, column, scale.times(@at(pivot, column))) }
 
     for row in 0..@size {
-      if row == pivot { continue }
       factor = @at(row, pivot)
+      if row == pivot or factor == Block {} { continue }
       @set(row, pivot, Block {})
       for column in 0..@size {
         @set(row, column, @at(row, column).minus(factor.times(@at(pivot, column))))
