@@ -64,6 +64,8 @@
   the bearings together could fix it.
 - A fixed spot also stays off the map while its ellipse reaches over 300 m from its centre. A new
   note can now and then widen an ellipse, and so take a doubtful spot off again.
+- Where the bearings leave it in real doubt how far apart two spots are, their ellipses allow for
+  their being much further apart than they were fitted. That can keep them off the map.
 - A bearing is set aside if the fit puts its landmark less than 45 m ahead of the surveyor, who
   would nearly always have gone and stood at it. A spot that needed that bearing stays off the map.
   A landmark's count of `bearings` still includes it.

@@ -4,7 +4,7 @@
 // was sighted from. There may be thousands of stops, but each is tied only to landmarks. So each
 // round eliminates the stops, solves a small system for the landmarks, and then moves the stops.
 import vectors { vec2 }
-import ./compass { compass_error }
+import ./compass { compass_error, Degrees }
 import ./fixing { Fix, is_well_founded, known_spots, Ray }
 import ./landmarks { Landmark }
 import ./matrix { Block, Matrix, Vector }
@@ -87,14 +87,8 @@ fn settle(hilltops: [Vector; 2], rays: [Ray], fixes: [Fix], spot_count: Size) ->
 // Returns each spot's covariance.
 fn covariances_of(rays: [Ray], positions: [Vector]) -> List<Block> {
   // A short ray holds its ends tightly, but only if it really is short. So none is taken to be
-  // shorter than three deviations of its own length.
-  rough =
-    solve(rays.map(ray => Spring(ray, [Pull.across(ray, positions)]))).covariances(positions.size)
-  solution = solve(rays.map(ray => {
-    heading = heading_of(ray)
-    variance = heading.dot(rough[ray.from].plus(rough[ray.to]).apply(heading))
-    Spring(ray, [Pull.across(ray, positions, may_reach: 3.0 * variance.sqrt())])
-  }))
+  // under a third as long as it might be. That only matters if its length is in real doubt.
+  solution = solve_as_if(rays, positions, longest_ranges(rays, positions).map(range => range / 3.0))
 
   // If the fit misses the bearings by more than compasses explain, it's that much less certain.
   misfit = rays.sum(ray => pulls_of(ray, positions).sum(pull => pull.miss * pull.miss))
@@ -102,7 +96,40 @@ fn covariances_of(rays: [Ray], positions: [Vector]) -> List<Block> {
   solution.covariances(positions.size).map(covariance => covariance.times(doubt))
 }
 
-fn heading_of(ray: Ray) -> Vector { compass.direction(compass.degrees_of(ray.bearing)) }
+// How long each ray might really be, which is up to six deviations longer than it was fitted. A
+// longer ray holds its ends more loosely, so that it and its neighbours might be longer still. That
+// soon dies away if the bearings fix them well. If they don't, it goes on until they hold nothing.
+fn longest_ranges(rays: [Ray], positions: [Vector]) -> List<F64> {
+  fitted = rays.map(ray => (positions[ray.to] - positions[ray.from]).length())
+  var longest = copy fitted
+  for _ in 0..most_rounds {
+    solution = solve_as_if(rays, positions, longest)
+    covariances = solution.covariances(positions.size)
+    var has_grown = false
+    for i, ray in rays {
+      range = fitted[i] + 6.0 * solution.deviation_along(ray, covariances)
+      if range > 1.05 * longest[i] { has_grown = true }
+      longest[i] = range
+    }
+
+    if not has_grown { break }
+  }
+
+  longest
+}
+
+// Solves as if each ray were at least as long as its range here.
+fn solve_as_if(rays: [Ray], positions: [Vector], ranges: [F64]) -> Solution {
+  solve(List.filled_by(rays.size, i => {
+    Spring(rays[i], [Pull.across(rays[i], positions, may_reach: ranges[i])])
+  }))
+}
+
+// Every round needs each ray's heading, and working that out would take much of the time.
+const headings: List<Vector> =
+  List.filled_by(3_600, tenths => compass.direction(compass.degrees_of(Degrees.units(tenths))))
+
+fn heading_of(ray: Ray) -> Vector { headings[ray.bearing.units] }
 
 // How far the ray's end is ahead of its start. It's negative if that's behind.
 fn range_of(ray: Ray, positions: [Vector]) -> F64 {
@@ -288,4 +315,17 @@ fn Solution.covariances(self, spot_count: Size) -> List<Block> {
   }
 
   all
+}
+
+// The standard deviation of a ray's length. Whatever moves both of its ends together doesn't count.
+fn Solution.deviation_along(self, ray: Ray, covariances: [Block]) -> F64 {
+  shared = if @stations.get(ray.from) is some(station) {
+    station.shared_with(ray.to, @covariance)
+  } else {
+    @covariance.at(ray.from, ray.to)
+  }
+
+  apart = covariances[ray.from].plus(covariances[ray.to]).minus(shared).minus(shared)
+  heading = heading_of(ray)
+  max(heading.dot(apart.apply(heading)), 0.0).sqrt()  // Rounding can take it just below 0.
 }

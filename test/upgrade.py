@@ -41,8 +41,22 @@ def upgraded(path, reply):
     if path == "/notes":
         return {**reply, "notes": [{"scouts": [], **note} for note in reply["notes"]]}
     if path == "/map":
-        return {"hazards": [], **reply}
+        return without_doubtful_needle({"hazards": [], **reply})
     return reply
+
+
+def without_doubtful_needle(drawn):
+    """One saved map has the needle on just two bearings. Its ellipse now reaches over 300 m."""
+    error = {"major": 297, "minor": 37, "bearing": 124.1}
+    needle = {"landmark": "needle", "x": 3032, "y": 1330, "error": error, "bearings": 2}
+    if needle not in drawn["landmarks"]:
+        return drawn
+    unplaced = drawn["unplaced"] + [{"landmark": "needle", "bearings": 2}]
+    return {
+        **drawn,
+        "landmarks": [it for it in drawn["landmarks"] if it != needle],
+        "unplaced": sorted(unplaced, key=lambda it: it["landmark"]),
+    }
 
 
 def check(shown):
