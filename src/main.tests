@@ -711,6 +711,83 @@ fn legs_on(bearings: [Bearing]) -> List<Leg> {
   bearings.map(bearing => Leg { bearing, metres: 500 })
 }
 
+// The fitted landmarks on a mapmaker's map whose ellipses reach no further than this.
+fn Game.known_to(self, client: TestClient, metres: Int) -> List<Landmark> {
+  @map(client).landmarks[2..].filter(it => it.error.major <= metres).map(it => it.landmark)
+}
+
+fn Game.expect_plans_to(self, client: TestClient, goals: [Landmark]) {
+  for goal in goals {
+    expect @get(client, "/plan?from=beacon_hill&to={goal.name}").status() == 200
+  }
+}
+
+test "a third walk and a fourth keep the landmarks that two fixed well" with scenarios {
+  with_server(() => {
+    game = Game.on_ground(202_528)
+    game.day_out(411, "beacon_hill", legs_on([77.8; 4]))
+    game.day_out(412, "beacon_hill", legs_on([175.6; 4]))
+    known = game.known_to(game.ann, 100)
+    expect known == [:yew_tree, :viaduct, :eagle_rock, :gibbet, :juniper_cairn, :mine_chimney]
+
+    game.day_out(413, "needle", legs_on([195.5; 4]))
+    game.expect_plans_to(game.ann, known)
+    game.day_out(415, "beacon_hill", legs_on([0.0, 90.0, 180.0, 270.0]))
+    game.expect_plans_to(game.ann, known)
+  })
+}
+
+test "a second walk keeps the landmarks that the first fixed well" with scenarios {
+  with_server(() => {
+    game = Game.on_ground(100_559)
+    game.day_out(261, "beacon_hill", legs_on([351.6, 328.4, 14.7, 219.1]))
+    known = game.known_to(game.ann, 100)
+    expect known == [:gibbet, :iron_cross, :mine_chimney, :three_sisters, :watchtower]
+
+    game.day_out(262, "beacon_hill", legs_on([299.3, 155.4, 212.7, 77.2]))
+    game.expect_plans_to(game.ann, known)
+  })
+}
+
+test "a walk from one fitted landmark towards others keeps those that were fixed well"
+    with scenarios {
+  with_server(() => {
+    game = Game.on_ground(1_003_946)
+    game.day_out(461, "crown_hill", [
+      Leg { bearing: 8.7, metres: 400 },
+      Leg { bearing: 126.4, metres: 1_600 },
+    ])
+
+    known = game.known_to(game.ann, 100)
+    expect known == [:shepherds_hut, :watchtower]
+
+    game.day_out(462, "yew_tree", [
+      Leg { bearing: 202.7, metres: 1_369 },
+      Leg { bearing: 350.1, metres: 631 },
+    ])
+
+    game.expect_plans_to(game.ann, known)
+  })
+}
+
+test "a traded note keeps the landmarks that were fixed well, whenever it comes" with scenarios {
+  with_server(() => {
+    (game, cy) = (Game.on_ground(1_520), sign_up("cy"))
+    game.day_out(2, "beacon_hill", legs_on([100.0, 330.0, 220.0, 210.0]))
+    game.day_out(4, "beacon_hill", legs_on([350.0, 330.0, 150.0, 140.0]))
+    game.day_out(5, "crown_hill", legs_on([30.0, 220.0, 0.0, 310.0]))
+    _ = game.accept(game.bo, game.offer(game.ann, "bo", [1, 13], []))
+    known = game.known_to(game.bo, 100)
+    expect known == [:old_mill, :urn_column]
+
+    expect game.accept(game.bo, game.offer(game.ann, "bo", [9], [])).status() == 200
+    game.expect_plans_to(game.bo, known)
+
+    _ = [game.join(cy), game.accept(cy, game.offer(game.ann, "cy", [1, 9, 13], []))]
+    expect game.get(cy, "/map").body == game.get(game.bo, "/map").body
+  })
+}
+
 // How far out each spot on Ann's map is. `places` has where each of her notes was really written.
 fn Game.misses(self, places: [(Int, Int)]) -> List<F64> {
   sites = json.decode<List<valleys.Site>>(@get(@host, "/ground").json_at("landmarks"))
