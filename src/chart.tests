@@ -282,3 +282,36 @@ test "in narrow surveys, 19 spots in 20 are inside their ellipses, and none is f
   expect found.count(miss => miss > 3.0) == 0
   expect found.count(miss => miss > 2.0) < found.size / 2_000
 }
+
+// Each stop is just too far from a landmark for the surveyor to go and stand at it. So the fit has
+// short rays, and much of the map may rest on one.
+fn near_miss_survey(seed: Int) -> Survey {
+  var rng = random.new(seed), survey = Survey(edit rng, anywhere)
+  while survey.book.size < 6 {
+    near = survey.sites[rng.below(if rng.below(2) == 0 { 2 } else { 24 })]
+    survey.look_from(step_from(near, 61.0 + 20.0 * rng.float(), edit rng), 60, edit rng)
+  }
+
+  survey
+}
+
+test "a landmark that's known to within 100 m stays on the map, whatever note comes next" {
+  set_time_limit(120s)
+  var kept = 0, lost = List<(Int, Landmark)>()
+  for seed in 0..1_500 {
+    for survey in [near_miss_survey(seed), narrow_survey(seed), cramped_survey(seed)] {
+      var known = List<Landmark>()
+      for held in 1..=survey.book.size {
+        drawn = draw(two_hills, survey.book[..held])
+        for landmark in known {
+          if drawn.find(landmark) is none { lost.push((seed, landmark)) } else { kept += 1 }
+        }
+
+        known = drawn.landmarks[2..].filter(it => it.error.major <= 100).map(it => it.landmark)
+      }
+    }
+  }
+
+  expect lost.size == 0
+  expect kept > 3_000  // So it can't pass by never knowing a landmark that well.
+}

@@ -5,7 +5,7 @@
 // round eliminates the stops, solves a small system for the landmarks, and then moves the stops.
 import vectors { vec2 }
 import ./compass { compass_error, Degrees }
-import ./fixing { Fix, is_well_founded, known_spots, Ray }
+import ./fixing { Fix, is_complete, is_well_founded, known_spots, Ray }
 import ./landmarks { Landmark }
 import ./matrix { Block, Matrix, Vector }
 
@@ -35,6 +35,9 @@ pub data Fit { fixes: List<Fix>, estimates: List<Estimate> }
 // trusted. It's made again without such bearings, and without the spots that depended on them.
 pub fn estimate(hilltops: [Vector; 2], rays: [Ray], spot_count: Size) -> Fit {
   claim is_well_founded(result.fixes, rays)
+
+  // Whatever the fit makes of the bearings, every spot that they fix gets an estimate.
+  claim is_complete(result.fixes, rays, spot_count) and result.estimates.size == result.fixes.size
 
   // No bearing is made up, or counted more often than it was taken.
   claim before settle(_, fitted, _, _) { is_drawn_from(fitted, rays) }

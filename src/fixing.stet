@@ -44,28 +44,48 @@ pub spec fn is_well_founded(fixes: [Fix], rays: [Ray]) -> Bool {
   every i in 0..fixes.size { follows_from(fixes[i], fixes[..i], rays) }
 }
 
-spec fn marks_only_known(is_fixed: [Bool], fixes: [Fix]) -> Bool {
-  every spot in 0..is_fixed.size {
-    if is_fixed[spot] { is_known(spot, fixes) }
+spec fn could_fix(spot: Int, fixes: [Fix], rays: [Ray]) -> Bool {
+  any a in rays {
+    any b in rays {
+      is_anchored(a, spot, fixes) and is_anchored(b, spot, fixes) and is_crossing(a, b)
+    }
   }
+}
+
+// No spot that the rays fix is left out. So more rays never unfix one.
+pub spec fn is_complete(fixes: [Fix], rays: [Ray], spot_count: Int) -> Bool {
+  every spot in 0..spot_count {
+    if could_fix(spot, fixes, rays) { is_known(spot, fixes) }
+  }
+}
+
+spec fn marks_known(is_fixed: [Bool], fixes: [Fix]) -> Bool {
+  every spot in 0..is_fixed.size { is_fixed[spot] == is_known(spot, fixes) }
 }
 
 // Returns the spots that the rays fix, in an order in which they can be worked out.
 pub fn find_fixes(rays: [Ray], spot_count: Size) -> List<Fix> {
   claim is_well_founded(result, rays)
+  claim is_complete(result, rays, spot_count)
 
   var touching = List.filled(spot_count, List<Size>())
   for i, ray in rays {
+    invariant every j in 0..i {
+      touching[rays[j].from].has(j) and touching[rays[j].to].has(j)
+    }
+
     touching[ray.from].push(i)
     touching[ray.to].push(i)
   }
 
   var fixes = List<Fix>(), is_fixed = List.filled_by(spot_count, spot => spot < known_spots)
   loop {
-    invariant is_well_founded(fixes, rays) and marks_only_known(is_fixed, fixes)
+    invariant is_well_founded(fixes, rays) and marks_known(is_fixed, fixes)
 
     found = fixes.size
     for spot in 0..spot_count {
+      invariant fixes.size > found or is_complete(fixes, rays, spot)
+
       if is_fixed[spot] { continue }
       anchored = touching[spot].map(i => rays[i]).filter(ray => {
         (ray.from == spot and is_fixed[ray.to]) or (ray.to == spot and is_fixed[ray.from])
@@ -86,6 +106,11 @@ pub fn find_fixes(rays: [Ray], spot_count: Size) -> List<Fix> {
 // they're all in a narrow fan, and only its two edges can cross.
 fn crossing_pair(rays: [Ray]) -> (Ray, Ray)? {
   claim if result is some((a, b)) { rays.has(a) and rays.has(b) and is_crossing(a, b) }
+  claim if result is none {
+    every a in rays {
+      every b in rays { not is_crossing(a, b) }
+    }
+  }
 
   first = try rays.first()
   left = try rays.min_by(ray => turn(first, ray))
