@@ -11,7 +11,7 @@
 ## Rules that must always hold
 1. Nobody sights a landmark through the ground.
 2. A landmark is on my map only once my bearings fix it, and the map is honest about how far out it
-   may be.
+   may be. It depends only on which notes I hold and the two hilltops.
 3. A bearing that comes back to me through trading never counts as a second observation.
 4. A rival gets bearings or scouts' reports from me only by a trade that we both agreed to, and then
    I get my side too.
@@ -27,6 +27,7 @@
 12. A scout's report that comes back to me through trading never counts twice.
 13. A valley has exactly one host at a time, and only that host can hand it over, even if requests race.
 14. A handover changes nobody's notes, map, trails or score.
+15. A new note never costs me the landmarks that my bearings still fix well.
 
 ## Other rules
 **Hosting and joining**
@@ -66,9 +67,8 @@
   note can now and then widen an ellipse, and so take a doubtful spot off again.
 - Where the bearings leave it in real doubt how far apart two spots are, their ellipses allow for
   their being much further apart than they were fitted. That can keep them off the map.
-- A bearing is set aside if the fit puts its landmark less than 45 m ahead of the surveyor, who
-  would nearly always have gone and stood at it. A spot that needed that bearing stays off the map.
-  A landmark's count of `bearings` still includes it.
+- No bearing is set aside for being short. The fit just leans against putting a landmark less than 30 m
+  ahead of the surveyor, who would nearly always have gone and stood at it.
 - A fresh bearing along an old line is a new observation, whoever took it.
 - A scout's report counts while its note's stop or landmark is on the map with a `major` of at most
   100 m. So a hazard moves with that spot as the fit changes, and can leave the map with it.

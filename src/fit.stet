@@ -22,17 +22,14 @@ const damping = 1e-8
 // A surveyor who's this close to a landmark nearly always goes and stands at it.
 const least_range = 30.0
 
-// A ray that's fitted shorter than this has been squeezed up against that limit.
-const least_credible_range = 1.5 * least_range
-
 // The covariance is in square metres.
 pub data Estimate { position: Vector, covariance: Block }
 
 // It has an estimate for each fix, in the same order.
 pub data Fit { fixes: List<Fix>, estimates: List<Estimate> }
 
-// Any bearing can be met by drawing its two ends together, so a fit that's done that can't be
-// trusted. It's made again without such bearings, and without the spots that depended on them.
+// No bearing between fixed spots is set aside, since a whole map may rest on it. One that can't be
+// trusted widens the covariances instead.
 pub fn estimate(hilltops: [Vector; 2], rays: [Ray], spot_count: Size) -> Fit {
   claim is_well_founded(result.fixes, rays)
 
@@ -43,24 +40,15 @@ pub fn estimate(hilltops: [Vector; 2], rays: [Ray], spot_count: Size) -> Fit {
   claim before settle(_, fitted, _, _) { is_drawn_from(fitted, rays) }
   claim before covariances_of(counted, _) { is_drawn_from(counted, rays) }
 
-  var credible = copy rays
-  loop {
-    invariant is_drawn_from(credible, rays)
-    decreases credible.size
+  fixes = fixing.find_fixes(rays, spot_count)
+  usable = between_fixed_spots(rays, fixes, spot_count)
+  positions = settle(hilltops, usable, fixes, spot_count)
+  covariances = covariances_of(usable, positions)
+  estimates = fixes.map(fix => {
+    Estimate { position: positions[fix.spot], covariance: covariances[fix.spot] }
+  })
 
-    fixes = fixing.find_fixes(credible, spot_count)
-    usable = between_fixed_spots(credible, fixes, spot_count)
-    positions = settle(hilltops, usable, fixes, spot_count)
-    credible = usable.filter(ray => range_of(ray, positions) >= least_credible_range)
-    if credible.size < usable.size { continue }
-
-    covariances = covariances_of(usable, positions)
-    estimates = fixes.map(fix => {
-      Estimate { position: positions[fix.spot], covariance: covariances[fix.spot] }
-    })
-
-    return Fit { fixes, estimates }
-  }
+  Fit { fixes, estimates }
 }
 
 spec fn is_drawn_from(part: [Ray], whole: [Ray]) -> Bool {
@@ -168,15 +156,28 @@ fn Pull.across(ray: Ray, positions: [Vector], may_reach: F64 = 0.0) -> Pull {
 
 // A pull across a ray is just as content if the landmark is behind the surveyor, or under their
 // feet. Left at that, a survey with a short baseline can shrink to a point, and look very sure of
-// it. So this pushes the ends apart if they're too close, or the wrong way round.
+// it. So this pushes the ends apart if they're too close, or the wrong way round. It's gentle, with
+// 10 m counting as one compass error, since a hard push would throw the rest of the map about.
 fn Pull.forward(ray: Ray, positions: [Vector]) -> Pull {
   shortfall = least_range - range_of(ray, positions)
-  weight = if shortfall > 0.0 { 1.0 } else { 0.0 }
+  weight = if shortfall > 0.0 { 0.1 } else { 0.0 }
   Pull { slope: heading_of(ray).scale(weight), miss: shortfall * weight }
 }
 
-fn pulls_of(ray: Ray, positions: [Vector]) -> [Pull; 2] {
-  [Pull.across(ray, positions), Pull.forward(ray, positions)]
+// A slope only holds while its ray stays about as long. So this brakes a round's change in that
+// length, and harder while the ray misses by more than a compass can. Without it, one doubtful spot
+// can be flung past its neighbours in every round. It asks for no move, so it can't bias a fit.
+fn Pull.brake(across: Pull) -> Pull {
+  strength = 0.5 + max(across.miss.abs() - 3.0, 0.0)
+  Pull {
+    slope: across.slope.perpendicular().scale(strength * compass_error.to_radians()),
+    miss: 0.0,
+  }
+}
+
+fn pulls_of(ray: Ray, positions: [Vector]) -> [Pull; 3] {
+  across = Pull.across(ray, positions)
+  [across, Pull.forward(ray, positions), Pull.brake(across)]
 }
 
 // A ray's pulls taken together. `force` acts on `to`, and its opposite on `from`. It falls by

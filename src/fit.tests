@@ -1,9 +1,10 @@
 import random
+import ./compass { Bearing }
 
 const two_hills = [vec2(0.0, 0.0), vec2(2_000.0, 0.0)]
 
-fn fit_all(rays: [Ray]) -> Map<Size, Estimate> {
-  Fit { fixes, estimates } = estimate(two_hills, rays, 30)
+fn fit_all(rays: [Ray], hills: [Vector; 2] = two_hills) -> Map<Size, Estimate> {
+  Fit { fixes, estimates } = estimate(hills, rays, 30)
   Map.of_pairs(List.filled_by(fixes.size, i => (fixes[i].spot, estimates[i])))
 }
 
@@ -75,16 +76,36 @@ test "bearings that disagree by more than compasses explain make a fit less cert
   expect (found.variance() / (24.68 * 24.68) - 4.5).abs() < 0.02
 }
 
-test "a bearing that's fitted under 45 m long fixes nothing, but the stop's others still can" {
-  (metres, is_credible) = each((20.0, false), (43.0, false), (47.0, true))
+test "a short bearing still fixes its stop, though the fit leans towards 30 m or more" {
+  (metres, tolerance) = each((20.0, 10.0), (43.0, 4.0), (47.0, 4.0))
   here = vec2(0.0, metres)
   rays = right_angle[..] + [
     Ray { from: 24, to: 0, bearing: 180.0 },
     Ray { from: 24, to: 2, bearing: compass.bearing_along(vec2(1_000.0, 1_000.0) - here) },
   ]
 
-  expect fit_all(rays).has(24) == is_credible
-
   third = Ray { from: 24, to: 1, bearing: compass.bearing_along(two_hills[1] - here) }
-  expect (fit_all(rays + [third])[24].position - here).length() < 4.0
+  for fitted in [fit_all(rays), fit_all(rays + [third])] {
+    off = (fitted[24].position - here).length()
+    expect off < tolerance and off * off < fitted[24].variance()
+  }
+}
+
+fn rays_from(from: Size, seen: [(Size, Bearing)]) -> List<Ray> {
+  seen.map(((to, bearing)) => Ray { from, to, bearing })
+}
+
+test "a doubtful stop doesn't disturb the landmarks that were fixed without it" {
+  hills = [vec2(1_637.0, 1_337.0), vec2(2_362.0, 2_687.0)]
+  sure = rays_from(24, [(0, 189.0), (1, 110.0), (2, 228.9), (12, 265.0)])
+    + rays_from(25, [(0, 117.7), (1, 51.2), (2, 339.6), (3, 32.0), (11, 24.0), (12, 324.5)])
+
+  // Its two anchors are nearly in line, so the fit can draw it right up to landmark 3.
+  doubtful = rays_from(26, [(2, 305.2), (3, 345.7), (11, 12.4), (12, 316.5)])
+  (before, after) = (fit_all(sure, hills), fit_all(sure + doubtful, hills))
+  for spot in [2, 12, 24, 25] {
+    (was, now) = (before[spot], after[spot])
+    expect (now.position - was.position).length() < was.variance().sqrt()
+    expect now.variance() < 1.1 * was.variance()
+  }
 }
