@@ -606,6 +606,43 @@ test "a handed valley counts towards its new host's 200, and no longer the old o
   })
 }
 
+fn open_valley(host: TestClient) -> Reply { host.post("/valleys", `{"name":"Far"}`) }
+
+fn hand_on(host: TestClient, opened: Reply, to: Str) -> Reply {
+  host.post("/valleys/{opened.text_at("id")}/host", json.object().put("to", to).finish())
+}
+
+test "a stranger can hand a member 100 valleys, and they can still open 100 of their own"
+    with scenarios {
+  set_time_limit(120s)
+  with_server(() => {
+    (eve, hal) = (sign_up("eve"), sign_up("hal"))
+    for _ in 0..100 { expect hand_on(eve, open_valley(eve), "hal").status() == 200 }
+    expect is_refusal(hand_on(eve, open_valley(eve), "hal"), 409, "too_many_valleys")
+    expect valley_count(eve) == 1
+
+    own = List.filled_by(100, _ => open_valley(hal))
+    expect own.all(opened => opened.status() == 201)
+    expect is_refusal(open_valley(hal), 409, "too_many_valleys")
+    expect hand_on(hal, own[0], "hal").status() == 200 and valley_count(hal) == 200
+  })
+}
+
+test "of two handovers at once to a member who hosts 99, just one is made" with scenarios {
+  set_time_limit(120s)
+  with_server(() => {
+    (ida, hosts) = (sign_up("Ida"), [sign_up("eve"), sign_up("hal")])
+    for _ in 0..99 { _ = open_valley(ida) }
+    opened = hosts.map(host => open_valley(host))
+    replies = simulate(only: [], () => tasks.map_index(2, i => hand_on(hosts[i], opened[i], "Ida")))
+    expect replies.count(it => it.status() == 200) == 1 and valley_count(ida) == 100
+    for i, reply in replies {
+      expect valley_count(hosts[i])
+        == if is_refusal(reply, 409, "too_many_valleys") { 1 } else { 0 }
+    }
+  })
+}
+
 test "a mapmaker has one walk a day, and only they get its notes" with scenarios {
   with_server(() => {
     game = Game(days: 2)
