@@ -441,6 +441,15 @@ pub State is saved_state.Stored {
     kept_just_the_host = tx.keeps_rule("a handover changes just the host", just_the_host)
     proved require kept_just_the_host
 
+    // A new host isn't asked, so others mustn't be able to use up all of their room.
+    leaves_room = valleys.all_changes(before.valleys, (_, earlier, later) => {
+      (some(was), some(now)) = (earlier, later) else return true
+      now.host == was.host or valleys.count_by(it => it.host, now.host) <= 100
+    })
+
+    kept_leaves_room = tx.keeps_rule("no handover takes a member past 100 valleys", leaves_room)
+    proved require kept_leaves_room
+
     was_let_in = mapmakers.all_changes(before.mapmakers, ((valley, _), earlier, _) => {
       earlier is not none or (before.valleys.get(valley) is some(it) and it.takes_newcomers)
     })

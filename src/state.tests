@@ -122,13 +122,34 @@ fn add_valleys(edit state: State, count: Int) {
 test "a member hosts at most 200 valleys" {
   expect broken_by("hal", state => add_valleys(edit state, 199)) == ""
   expect broken_by("hal", state => add_valleys(edit state, 200)).contains("200 valleys")
+}
 
-  var full = handed_game()
-  add_valleys(edit full, 200)
-  expect broken_from(full, "ida", state => {
+// Returns the rule that's broken if Ida hands the valley back to Hal, who hosts this many others.
+fn broken_by_handing_back(others: Int) -> Text {
+  var before = handed_game()
+  add_valleys(edit before, others)
+  broken_from(before, "ida", state => {
     state.valleys.put("v", valley_of("hal"))
     state.former_hosts.put(("v", "ida"), FormerHost {})
-  }).contains("200 valleys")
+  })
+}
+
+test "no handover takes a member past 100 valleys" {
+  expect broken_by_handing_back(99) == ""
+  expect broken_by_handing_back(each(100, 200)).contains("past 100 valleys")
+}
+
+test "a member who was handed 200 valleys before that rule can run them, and hand them on" {
+  var full = handed_game()
+  for i in 0..199 { full.valleys.put("{i}", valley_of("ida")) }
+  expect broken_from(full, "ida", state => {
+    state.valleys.put("v", Valley { ..valley_of("ida"), day: 2 })
+  }) == ""
+
+  expect broken_from(full, "ida", state => {
+    state.valleys.put("v", valley_of("jo"))
+    state.former_hosts.put(("v", "ida"), FormerHost {})
+  }) == ""
 }
 
 test "a valley is opened with its ground" {
