@@ -28,6 +28,7 @@
 13. A valley has exactly one host at a time, and only that host can hand it over, even if requests race.
 14. A handover changes nobody's notes, map, trails or score.
 15. A new note never costs me the landmarks that my bearings still fix well.
+16. No handover takes a member past 100 hosted valleys.
 
 ## Other rules
 **Hosting and joining**
@@ -104,4 +105,6 @@
 
 **Limits**
 - A valley has at most 16 mapmakers. A member hosts at most 200 valleys, and plays in at most 200.
+- A valley counts against its host even after its season. Someone who was handed over 100 by an earlier
+  program keeps them all.
 - Valleys and accounts can't be deleted, and nobody leaves a valley.

@@ -64,7 +64,7 @@ code and a `message`. A write may carry an `idempotency-key` header, so that it'
 | Route | Who | What it does |
 |-|-|-|
 | `POST /join`, `/login` | anyone | Takes `name` and `password`, and returns a bearer `token`. `POST /logout` ends it |
-| `POST /valleys` | any member | Opens a valley with a `name` and 1 to 100 `days` (10), and returns its `id` and `invitation`. If the server has a hosting key, a missing or wrong `key` gets 403 `hosting_key` |
+| `POST /valleys` | any member | Opens a valley with a `name` and 1 to 100 `days` (10), and returns its `id` and `invitation`. If the server has a hosting key, a missing or wrong `key` gets 403 `hosting_key`. After that, a member who hosts 200 gets 409 `too_many_valleys` |
 | `GET /valleys` | any member | The valleys that you host or play in |
 
 The rest are under `/valleys/:id`. "Both" is the host and the mapmakers, and anyone else gets 404.
@@ -103,7 +103,8 @@ and work after the season. Warnings never stop you publishing.
 A handover takes effect at once, and the game goes on as it stood. The valley moves to the new host's
 list and counts towards their 200, and the old host gets 404. After the refusals of a bad `to` and of
 anyone but the host, the first of these that applies is given: 409 `season_over`, 404
-`no_such_member`, 409 `too_many_valleys` and 409 `is_mapmaker`. **A host sees the ground, so a valley
+`no_such_member`, 409 `too_many_valleys` if they host 100 or more other valleys, and 409
+`is_mapmaker`. Naming yourself succeeds however many you host. **A host sees the ground, so a valley
 can't be handed to one of its mapmakers, and nobody who has hosted it can join it.**
 
 The landmarks' names are in src/landmarks.stet, and NOTES.md has the game's finer rules.
@@ -123,7 +124,7 @@ store to keep its rows. Three gaps are shared by the rules below:
 - **Hosting.** No route makes a ground or opens a valley unless a key was admitted in that request.
   If there's a hosting key, just that text is admitted, and otherwise anything is. Reading the
   setting, and that no reply, log or file has the key, are only tested.
-- **Handovers.** During the season, the host can hand a valley to any member who hosts fewer than 200
+- **Handovers.** During the season, the host can hand a valley to any member who hosts fewer than 100
   and doesn't play in it, and nobody else can. That member is then its one host, and no other valley
   changes. Finding the member by name, the reply, and which refusal is given, are only tested.
 - **Sightings.** Each landmark in a saved note was in view: no point of the line from an eye 2 m above
@@ -175,6 +176,7 @@ store to keep its rows. Three gaps are shared by the rules below:
   ground and hilltops never change.
 - A handover changes nothing of the valley but its host and its list of former hosts. It changes no
   note, notebook, walk, offer, commission or trail, which are what maps and scores come from.
+- No handover takes a member past 100 hosted valleys.
 - Nobody plays in a valley that they host or have hosted.
 - Nobody joins, trades or commissions after the season.
 - Nobody joins a valley that's closed to newcomers, and only its host closes or opens it.

@@ -579,21 +579,27 @@ test "whatever fails, a valley has one host, and its handover is safe to retry" 
   })
 }
 
+fn open_valley(host: TestClient) -> Reply { host.post("/valleys", `{"name":"Far"}`) }
+
+fn hand_on(host: TestClient, opened: Reply, to: Str) -> Reply {
+  host.post("/valleys/{opened.text_at("id")}/host", json.object().put("to", to).finish())
+}
+
 test "a handed valley counts towards its new host's 200, and no longer the old one's"
     with scenarios {
   set_time_limit(120s)
   with_server(() => {
-    (game, ida, jo, far) = (Game(days: 3), sign_up("Ida"), sign_up("jo"), `{"name":"Far"}`)
+    (game, ida, jo) = (Game(days: 3), sign_up("Ida"), sign_up("jo"))
+    spare = open_valley(game.host)
+    expect hand_on(game.host, spare, "Ida").status() == 200
     for _ in 0..199 {
-      for host in [game.host, ida] { expect host.post("/valleys", far).status() == 201 }
+      for host in [game.host, ida] { expect open_valley(host).status() == 201 }
     }
 
-    // Another of his can be her 200th, and she then can't open one until she hands it back.
-    spare = "/valleys/{game.host.get("/valleys").text_at("valleys.199.id")}/host"
-    expect game.host.post(spare, `{"to":"Ida"}`).status() == 200
-    expect ida.post("/valleys", far).status() == 409
-    expect ida.post(spare, `{"to":"hal"}`).status() == 200
-    expect ida.post("/valleys", far).status() == 201
+    // That one is among her 200, so she can't open another until she hands it on.
+    expect is_refusal(open_valley(ida), 409, "too_many_valleys")
+    expect hand_on(ida, spare, "jo").status() == 200
+    expect open_valley(ida).status() == 201
 
     expect game.hand_over(game.host, "hal").status() == 200
     expect is_refusal(game.hand_over(game.host, "Ida"), 409, "too_many_valleys")
@@ -601,15 +607,14 @@ test "a handed valley counts towards its new host's 200, and no longer the old o
     expect is_refusal(game.hand_over(game.host, "Ida"), 409, "too_many_valleys")
     expect valley_count(game.host) == 200
 
-    expect game.hand_over(game.host, "jo").status() == 200 and valley_count(jo) == 1
-    expect [0, 1].map(_ => game.host.post("/valleys", far).status()) == [201, 409]
+    expect game.hand_over(game.host, "jo").status() == 200 and valley_count(jo) == 2
+    expect [0, 1].map(_ => open_valley(game.host).status()) == [201, 409]
+
+    // A missing hosting key is still the first refusal.
+    start(["HOSTING_KEY=open sesame"])
+    expect is_refusal(open_valley(ida), 403, "hosting_key")
+    expect valley_count(ida) == 201  // She plays in one.
   })
-}
-
-fn open_valley(host: TestClient) -> Reply { host.post("/valleys", `{"name":"Far"}`) }
-
-fn hand_on(host: TestClient, opened: Reply, to: Str) -> Reply {
-  host.post("/valleys/{opened.text_at("id")}/host", json.object().put("to", to).finish())
 }
 
 test "a stranger can hand a member 100 valleys, and they can still open 100 of their own"

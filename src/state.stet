@@ -11,6 +11,7 @@ import ./travel { Leg }
 
 pub const longest_season = 100
 pub const most_hosted = 200
+pub const most_hosted_after_handover = 100
 
 pub type Day = Int where 1 <= it <= longest_season
 pub type ValleyName = Text where 1 <= it.char_count() <= 80
@@ -444,7 +445,8 @@ pub State is saved_state.Stored {
     // A new host isn't asked, so others mustn't be able to use up all of their room.
     leaves_room = valleys.all_changes(before.valleys, (_, earlier, later) => {
       (some(was), some(now)) = (earlier, later) else return true
-      now.host == was.host or valleys.count_by(it => it.host, now.host) <= 100
+      now.host == was.host
+        or valleys.count_by(it => it.host, now.host) <= most_hosted_after_handover
     })
 
     kept_leaves_room = tx.keeps_rule("no handover takes a member past 100 valleys", leaves_room)
@@ -580,10 +582,6 @@ pub State is saved_state.Stored {
       host => { valleys.count_by(it => it.host, host) <= most_hosted },
     )
 
-    tx.guard_rule(
-      "a member hosts at most 200 valleys",
-      can_host,
-      message: "You can't host more than 200 valleys.",
-    )
+    tx.guard_rule("a member hosts at most 200 valleys", can_host)
   }
 }

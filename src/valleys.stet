@@ -12,7 +12,10 @@ import ./ground { cell_size, cells_across, Point, width }
 import ./landmarks { hilltops, Landmark }
 import ./landscape
 import ./luck { Luck }
-import ./state { database, Day, FormerHost, Mapmaker, most_hosted, State, Valley, ValleyName }
+import ./state {
+  database, Day, FormerHost, Mapmaker, most_hosted, most_hosted_after_handover, State, Valley,
+  ValleyName,
+}
 
 pub fn add_routes(edit router: http.Router<Text>) {
   router.write("POST /valleys", open)
@@ -77,6 +80,10 @@ fn open(caller: SignedIn<Text>, request: Request, new: NewValley) -> Response {
   invitation = codec.hex(Random.bytes(16))
 
   database.write(request, caller, (state, tx) => {
+    if state.valleys.count_by(it => it.host, tx.user_id) >= most_hosted {
+      fail error.conflict("you already host {most_hosted} valleys", code: "too_many_valleys")
+    }
+
     id = tx.new_id()
     valley = Valley {
       name: new.name,
@@ -172,12 +179,16 @@ fn change_host(edit state: State, valley: Str, caller: Str, named: Member?) -> M
       and not was.is_over
       and named is some(member)
       and (member.id == caller
-        or ((old state).valleys.rows_with(it => it.host, member.id).size() < 200
+        or ((old state).valleys.rows_with(it => it.host, member.id).size() < 100
           and (old state).mapmakers.row((valley, member.id)) is none)))
 
   // The member who was named is then the host, and no other valley has changed.
   claim if succeeds {
     named == result and state.valleys.row(valley)?.host == result.id
+  }
+
+  claim if succeeds and result.id != caller {
+    state.valleys.rows_with(it => it.host, result.id).size() <= 100
   }
 
   claim every id: Text {
@@ -189,8 +200,11 @@ fn change_host(edit state: State, valley: Str, caller: Str, named: Member?) -> M
   heir = named else fail error.new(404, "no member has that name", code: "no_such_member")
   if heir.id == caller { return heir }
 
-  if state.valleys.count_by(it => it.host, heir.id) >= most_hosted {
-    fail error.conflict("they already host {most_hosted} valleys", code: "too_many_valleys")
+  if state.valleys.count_by(it => it.host, heir.id) >= most_hosted_after_handover {
+    fail error.conflict(
+      "they already host {most_hosted_after_handover} valleys or more",
+      code: "too_many_valleys",
+    )
   }
 
   if state.mapmakers.has((valley, heir.id)) {
