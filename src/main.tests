@@ -1324,6 +1324,43 @@ test "the highest score is listed first, and equal scores by name" with scenario
   })
 }
 
+// Ann, `Bo` and Cy play in it.
+fn Game.with_capital_bo() -> Game {
+  (host, ann, bo) = (sign_up("hal"), sign_up("ann"), sign_up("Bo"))
+  opened = open_valley(host)
+  path = "/valleys/{opened.text_at("id")}"
+  game = Game { path, invitation: opened.text_at("invitation"), host, ann, bo }
+  for player in [sign_up("cy"), bo, ann] { expect game.join(player).status() == 201 }
+  game
+}
+
+test "a capital doesn't move a name up a list" with scenarios {
+  with_server(() => {
+    game = Game.with_capital_bo()
+    expect game.get(game.ann, "").json_at("mapmakers") == `["ann","Bo","cy"]`
+    expect game.ranking() == ["ann", "Bo", "cy"]
+  })
+}
+
+test "a rival's name needs no capital, and is spelled in replies as they signed up" with scenarios {
+  with_server(() => {
+    (game, _) = (Game.with_capital_bo(), sign_up("jo"))
+    _ = [game.walk(game.ann), game.walk(game.bo)]
+    offered = game.offer(game.ann, " bO ", [1], [])
+    expect offered.status() == 201 and offered.text_at("to") == "Bo"
+    expect is_refusal(game.offer(game.ann, "BO", [1], []), 409, "offer_open")
+    expect is_refusal(game.offer(game.ann, "ANN", [1], []), 400, "own_offer")
+
+    // A member who doesn't play here is like a name that nobody has.
+    outsider = game.offer(game.ann, "jo", [1], [])
+    expect outsider.status() == 404 and outsider.body == game.offer(game.ann, "di", [1], []).body
+
+    listed = game.get(game.ann, "/mapmakers/bo/notes")
+    expect listed.text_at("notes.0.author") == "Bo"
+    expect listed.body == game.get(game.ann, "/mapmakers/Bo/notes").body
+  })
+}
+
 test "the season's end awards what's still open, unless nobody arrived" with scenarios {
   with_server(() => {
     game = Game()
