@@ -393,33 +393,48 @@ test "a handover moves the valley to its new host, and the old one gets 404" wit
   })
 }
 
+const enter = `{"name":"NAME","password":"a long password"}`
+
+// Members, in the order of their names in lower case.
+const odd_names: List<Text> = [
+  "_x", "Ida", "Jo@example.com", "Straße", "Zoë", "élan", "Émile", "ΟΔΟΣ", "аnn",
+]
+
+// What someone might type for one of those. These are written as they are in JSON.
+const typed_names: List<Text> = [
+  "IDA",
+  " ida ",
+  `\tida\n`,
+  "id",
+  "i da",
+  `\u00a0ida`,
+  `\uff29da`,
+  `i\u200bda`,
+  "İda",
+  "ıda",
+  "ZOË",
+  `Zoe\u0308`,
+  "Zoe",
+  "jo@EXAMPLE.com",
+  "jo",
+  "STRAßE",
+  "strasse",
+  "οδος",
+  "οδοσ",
+  "АNN",
+  "a/b",
+  "",
+  " ",
+]
+
 test "a new host is named just as they'd log in" with scenarios {
   with_server(() => {
     game = Game()
-    enter = `{"name":"NAME","password":"a long password"}`
-    for name in ["Ida", "Zoë", "Jo@example.com"] {
+    for name in odd_names {
       expect anonymous().post("/join", enter.replace("NAME", name)).status() == 200
     }
 
-    // These are written as they are in JSON.
-    for name in [
-      "IDA",
-      " ida ",
-      `\tida\n`,
-      "id",
-      "i da",
-      `\u00a0ida`,
-      `\uff29da`,
-      `i\u200bda`,
-      "ZOË",
-      `Zoe\u0308`,
-      "Zoe",
-      "jo@EXAMPLE.com",
-      "jo",
-      "a/b",
-      "",
-      " ",
-    ] {
+    for name in typed_names {
       login = anonymous().post("/login", enter.replace("NAME", name))
       handed = game.post(game.host, "/host", `{"to":"NAME"}`.replace("NAME", name))
       match login.status() {
@@ -431,6 +446,50 @@ test "a new host is named just as they'd log in" with scenarios {
         else => expect login.status() == 400 and handed.status() == 400
       }
     }
+  })
+}
+
+// Has each of these members sign up and join, and take a walk of one note.
+fn Game.seat_all(self, names: [Text]) {
+  for name in names {
+    player = as_user(name).with_login(anonymous().post("/join", enter.replace("NAME", name)))
+    expect @join(player).status() == 201
+    expect @post(player, "/walks", `{"from":"beacon_hill","legs":[]}`).status() == 201
+  }
+}
+
+test "a rival is named just as they'd log in, in an offer and in a listing" with scenarios {
+  with_server(() => {
+    game = Game()
+    game.seat_all(odd_names)
+    mine = game.walk(game.ann).int_at("notes.0.number")
+    for name in typed_names {
+      login = anonymous().post("/login", enter.replace("NAME", name))
+      typed = json.decode<Text>("\"{name}\"")
+      offered = game.offer(game.ann, typed, [mine], [])
+      listed = game.get(game.ann, "/mapmakers/{typed.percent_encode()}/notes")
+      if login.status() == 200 {
+        expect offered.status() == 201 and offered.text_at("to") == login.text_at("name")
+        expect listed.text_at("notes.0.author") == login.text_at("name")
+        expect game.ann.delete("{game.path}/offers/{offered.text_at("id")}").status() == 204
+      } else {
+        expect offered.status() == 404 and listed.status() == 404
+      }
+    }
+  })
+}
+
+test "names are listed in their order in lower case, whoever joined first" (seed: u64)
+    with scenarios {
+  with_server(() => {
+    var rng = random.new(seed), joining = copy odd_names
+    rng.shuffle(edit joining)
+    game = Game()
+    game.seat_all(joining)
+
+    expected = odd_names[..1] + ["ann", "bo"] + odd_names[1..]
+    expect json.decode<List<Text>>(game.get(game.ann, "").json_at("mapmakers")) == expected
+    expect game.ranking() == expected
   })
 }
 
