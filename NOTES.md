@@ -86,6 +86,7 @@
 
 **Trades**
 - Notes are traded, and never fitted positions.
+- A rival's name that's blank, or that no mapmaker in the valley has, gets the same 404.
 - Rivals may see where a note was written and what it sighted, without trading for it.
 - A mapmaker may pass on any note that they hold, and has one open offer to each rival at a time.
 - An offer can't be made or accepted after the season, but it can be withdrawn. A settled one isn't
@@ -101,7 +102,6 @@
   at the first obstacle. They've arrived if they end within 75 m of the destination, even if halted.
 - A trail's legs are shown only to its maker until the commission closes, and then to the valley.
 - The season's end awards each open commission. One that no hiker reached is paid to nobody.
-- Equal scores are listed by name.
 
 **Limits**
 - A valley has at most 16 mapmakers. A member hosts at most 200 valleys, and plays in at most 200.

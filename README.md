@@ -60,6 +60,8 @@ goes, and plan again.
 Bodies are JSON. Positions are metres east (`x`) and north (`y`) of the south-west corner, and
 bearings are degrees clockwise from north, with at most one decimal place. A refusal has an `error`
 code and a `message`. A write may carry an `idempotency-key` header, so that it's safe to retry.
+A member is named as in logging in, without case or the spaces around the name, and replies spell it
+as they signed up. A valley's mapmakers, and equal scores, go in the order of their names in lower case.
 
 | Route | Who | What it does |
 |-|-|-|
@@ -74,7 +76,7 @@ The rest are under `/valleys/:id`. "Both" is the host and the mapmakers, and any
 | `GET` | both | The day, the two hilltops, the mapmakers' names, and whether it `takes_newcomers` |
 | `POST /mapmakers` | any member | Joins, with the `invitation`. The host gets 409 `is_host`, and a former host 409 `was_host` |
 | `POST /entry` | host | Sets `takes_newcomers`, until the season is over. While it's false, a newcomer gets 409 `entry_closed` |
-| `POST /host` | host | Hands the valley `to` a member, named as in logging in, and returns their name as `host`. The new host isn't asked, and needs no hosting key |
+| `POST /host` | host | Hands the valley `to` a member, and returns their name as `host`. The new host isn't asked, and needs no hosting key |
 | `POST /nightfall` | host | Ends the `day` that it names. Ending the last one ends the season |
 | `GET /ground` | host, and all after the season | The real heights and landmarks |
 | `POST /walks` | mapmaker | Walks `from` a landmark on your map, along up to 4 `legs` of `bearing` and `metres`, 2 km in all. Returns a note for the start and for each leg's end. Its `scouts` has the `bearing` and metres `paced` of each scout that was halted `by` `water` or a `cliff` |

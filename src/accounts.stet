@@ -1,6 +1,7 @@
-// Signing up, logging in and logging out.
+// Signing up, logging in and logging out, and how members' names are matched and ordered.
+import unicode
 import server/http { Anyone, NoLimit, Request, Response, SignedIn }
-import server/members
+import server/members { Member, Members }
 import server/verbs { Verbs }
 import ./state { database }
 
@@ -13,6 +14,13 @@ pub fn add_routes(edit router: http.Router<Text>) {
     group.write("POST /login", log_in)
   })
 }
+
+// Returns the member who'd log in by this name. Logging in trims it too. `by_name` would miss one
+// that looks like an email address, since this server confirms none.
+pub fn named(all: Members, typed: Str) -> Member? { all.any_by_name(typed.trim()) }
+
+// What a list of names is sorted by.
+pub fn sort_key(name: Str) -> Text { unicode.lower(name) }
 
 // server/members limits the rate of these two itself.
 fn join(_: Anyone<NoLimit>, request: Request) -> Response {

@@ -4,6 +4,7 @@ import json { Json }
 import server/http { Created, Reply, Request, Response, SignedIn }
 import server/verbs { Verbs }
 import ./access { Seat }
+import ./accounts
 import ./course { Waypoints }
 import ./hikers { Report }
 import ./judging { Contest, Score }
@@ -226,7 +227,8 @@ pub fn standings_for(state: State, valley: Str, member: Str) -> StandingsReply {
     Standing { mapmaker: mapmaker.name, score: judging.score(contests, player) }
   })
 
-  StandingsReply { standings: standings.sorted_by(it => (-it.score.total, it.mapmaker[..])) }
+  ranked = standings.sorted_by(it => (-it.score.total, accounts.sort_key(it.mapmaker)))
+  StandingsReply { standings: ranked }
 }
 
 fn show_standings(caller: SignedIn<Text>, request: Request, valley: Str) -> StandingsReply {

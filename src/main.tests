@@ -467,13 +467,22 @@ test "a rival is named just as they'd log in, in an offer and in a listing" with
       login = anonymous().post("/login", enter.replace("NAME", name))
       typed = json.decode<Text>("\"{name}\"")
       offered = game.offer(game.ann, typed, [mine], [])
-      listed = game.get(game.ann, "/mapmakers/{typed.percent_encode()}/notes")
       if login.status() == 200 {
         expect offered.status() == 201 and offered.text_at("to") == login.text_at("name")
-        expect listed.text_at("notes.0.author") == login.text_at("name")
         expect game.ann.delete("{game.path}/offers/{offered.text_at("id")}").status() == 204
       } else {
-        expect offered.status() == 404 and listed.status() == 404
+        expect offered.status() == 404
+      }
+
+      listed = game.get(game.ann, "/mapmakers/{typed.percent_encode()}/notes")
+      if typed.contains("\t") or typed.contains("/") {
+        expect is_refusal(listed, 400, "odd_path")  // The server refuses these in any path.
+      } else if typed == "" {
+        expect listed.status() == 308  // It tidies the doubled slash away.
+      } else if login.status() == 200 {
+        expect listed.text_at("notes.0.author") == login.text_at("name")
+      } else {
+        expect listed.status() == 404
       }
     }
   })

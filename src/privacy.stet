@@ -2,6 +2,7 @@
 // makes a reply, swaps the secret for any other, and makes the reply again. Nothing calls this
 // code.
 import error
+import server/members { Member }
 import ./chart { Chart }
 import ./commissions { CommissionsReply, StandingsReply, TrailsReply }
 import ./course { Check }
@@ -24,7 +25,7 @@ pub type Get =
   | map
   | check(CheckQuery)
   | plan(PlanQuery)
-  | catalogue(name: Text, page: Page)
+  | catalogue(named: Member?, page: Page)
   | offers
   | commissions
   | trails(destination: Text)
@@ -54,7 +55,7 @@ fn reply_to(state: State, valley: Str, member: Str, get: Get) -> Outcome {
     :map => :map(maps.map_for(state, valley, member))
     :check(asked) => :check(planning.check_for(state, valley, member, asked))
     :plan(asked) => :plan(planning.plan_for(state, valley, member, asked))
-    :catalogue(name, page) => :catalogue(trades.catalogue_for(state, valley, member, name, page))
+    :catalogue(named, page) => :catalogue(trades.catalogue_for(state, valley, member, named, page))
     :offers => :offers(trades.offers_for(state, valley, member))
     :commissions => :commissions(commissions.commissions_for(state, valley, member))
     :trails(destination) => :trails(commissions.trails_for(state, valley, member, destination))

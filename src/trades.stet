@@ -3,8 +3,10 @@
 import error
 import json { Json }
 import server/http { Created, Reply, Request, Response, SignedIn }
+import server/members { Member }
 import server/verbs { Verbs }
 import ./access { Listing }
+import ./accounts
 import ./paging { Page }
 import ./state { database, Mapmaker, Offer, State }
 import ./valleys
@@ -21,10 +23,10 @@ pub fn add_routes(edit router: http.Router<Text>) {
   })
 }
 
-// Returns a mapmaker's member id too.
-fn named(state: State, valley: Str, name: Str) -> (Text, Mapmaker) {
-  for row in state.mapmakers.all().under(valley) {
-    if row.value().name == name { return (row.key().1, row.value()) }
+// Returns a mapmaker's member id too. `named` is none if no member has the name that was given.
+fn find_mapmaker(state: State, valley: Str, named: Member?) -> (Text, Mapmaker) {
+  if named is some(member) and state.mapmakers.get((valley, member.id)) is some(mapmaker) {
+    return (member.id, mapmaker)
   }
 
   fail error.not_found("the valley has no such mapmaker")
@@ -32,9 +34,15 @@ fn named(state: State, valley: Str, name: Str) -> (Text, Mapmaker) {
 
 pub data Catalogue is Json { notes: List<Listing>, next: Int? }
 
-pub fn catalogue_for(state: State, valley: Str, member: Str, name: Str, page: Page) -> Catalogue {
+pub fn catalogue_for(
+  state: State,
+  valley: Str,
+  member: Str,
+  named: Member?,
+  page: Page,
+) -> Catalogue {
   seat = access.seat(state, valley, member)
-  (numbers, next) = page.of(named(state, valley, name).1.notebook)
+  (numbers, next) = page.of(find_mapmaker(state, valley, named).1.notebook)
   Catalogue { notes: numbers.map(number => access.listing(state, seat, number)), next }
 }
 
@@ -45,7 +53,8 @@ fn browse(
   name: Str,
   page: Page,
 ) -> Catalogue {
-  database.read(request, state => catalogue_for(state, valley, caller.id, name, page))
+  named = accounts.named(database.members(), name)
+  database.read(request, state => catalogue_for(state, valley, caller.id, named, page))
 }
 
 pub data OfferReply is Json { id: Text, from: Text, to: Text, gives: List<Int>, wants: List<Int> }
@@ -69,7 +78,7 @@ fn propose(caller: SignedIn<Text>, request: Request, valley: Str, proposal: Prop
   database.write(request, caller, (state, tx) => {
     seat = access.seat(state, valley, tx.user_id)
     valleys.check_in_season(seat.valley)
-    (to, rival) = named(state, valley, proposal.to)
+    (to, rival) = find_mapmaker(state, valley, accounts.named(tx.members, proposal.to))
     error.check(to != tx.user_id, "you can't trade with yourself", code: "own_offer")
 
     // Notebooks only grow, so this still holds when the offer is accepted.

@@ -8,6 +8,7 @@ import server/http { Created, Reply, Request, Response, SignedIn }
 import server/members { Member }
 import server/verbs { Verbs }
 import ./access { Hosting }
+import ./accounts
 import ./ground { cell_size, cells_across, Point, width }
 import ./landmarks { hilltops, Landmark }
 import ./landscape
@@ -63,7 +64,11 @@ pub fn describe(state: State, id: Str, member: Str) -> ValleyReply {
     invitation: if member == valley.host { valley.invitation } else { none },
     width,
     hilltops: hilltops.map(hilltop => Site(hilltop, valley.hilltops[Int(hilltop)])),
-    mapmakers: state.mapmakers.all().under(id).values().map(it => it.name).sorted(),
+    mapmakers: state.mapmakers.all()
+      .under(id)
+      .values()
+      .map(it => it.name)
+      .sorted_by(accounts.sort_key),
   }
 }
 
@@ -161,9 +166,7 @@ data HostReply is Json { host: Text }
 
 fn hand_over(caller: SignedIn<Text>, request: Request, valley: Str, asked: Handover) -> Response {
   database.write(request, caller, (state, tx) => {
-    // Logging in trims a name too. `by_name` would miss one that looks like an email address, since
-    // this server confirms none.
-    named = tx.members.any_by_name(asked.to.trim())
+    named = accounts.named(tx.members, asked.to)
     host = change_host(edit state, valley, tx.user_id, named)
     http.json_of(200, HostReply { host: host.name })
   })
