@@ -1306,6 +1306,31 @@ test "a check takes up to 12 whole points inside the valley" with scenarios {
   })
 }
 
+test "a plan refuses waypoints, whoever asks, and points to a check" with scenarios {
+  with_server(() => {
+    (game, ends) = (Game(), "?from=beacon_hill&to=crown_hill")
+    for client in [game.ann, game.host, sign_up("jo")] {
+      for via in ["1000,1000", "x", "%20"] {
+        refused = game.get(client, "/plan{ends}&via={via}")
+        expect refused.status() == 400 and refused.text_at("message").contains("/check")
+        expect refused.text_at("error") == game.get(client, "/check{ends}&via=x").text_at("error")
+      }
+    }
+
+    // As in a check, that comes after a bad end, and before one that's off the map.
+    expect is_refusal(
+      game.get(game.ann, "/plan?from=needle&to=gibbet&via=1,1"),
+      400,
+      "not_a_hilltop",
+    )
+    expect game.get(game.ann, "/plan?from=beacon_hill&to=needle&via=1,1").status() == 400
+
+    planned = game.get(game.ann, "/plan{ends}&via=")
+    expect planned.status() == 200 and planned.body == game.get(game.ann, "/plan{ends}").body
+    expect game.get(game.ann, "/check{ends}&via=1000,1000").status() == 200
+  })
+}
+
 test "a commission goes to the earlier of two equal trails, and is then closed and public"
     with scenarios {
   with_server(() => {
