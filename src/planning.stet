@@ -31,7 +31,12 @@ spec fn is_warned(reply: Check, drawn: Chart, from: Str, to: Str) -> Bool {
   }
 }
 
-pub data CheckQuery is http.Query { from: Text, to: Text, via: Text = "" }
+pub data TrailQuery is http.Query { from: Text, to: Text, via: Text = "" }
+
+// If waypoints were asked for, the reply's trail has just those.
+spec fn heeds_via(reply: Check, asked: TrailQuery) -> Bool {
+  asked.via == "" or (parse_via(asked.via) is some(points) and reply.via == points)
+}
 
 // Reads points that are written as "x,y,x,y".
 fn parse_via(text: Str) -> Waypoints? {
@@ -48,12 +53,14 @@ fn parse_via(text: Str) -> Waypoints? {
 
 fn parse_coordinate(text: Str) -> Coordinate? { Coordinate.of(try text.bytes.parse_digits(10)) }
 
-pub fn check_for(state: State, valley: Str, member: Str, asked: CheckQuery) -> Check {
+pub fn check_for(state: State, valley: Str, member: Str, asked: TrailQuery) -> Check {
   claim if succeeds {
     any maps.map_for(_, id, owner) returned drawn {
       id == valley and owner == member and is_warned(result, drawn, asked.from, asked.to)
     }
   }
+
+  claim if succeeds { heeds_via(result, asked) }
 
   (from, to) = (course.start_named(asked.from), landmarks.named(asked.to))
   via = error.check_field(
@@ -66,20 +73,20 @@ pub fn check_for(state: State, valley: Str, member: Str, asked: CheckQuery) -> C
   course.lay_out(drawn, from, via, to).check(drawn.hazards)
 }
 
-fn show_check(caller: SignedIn<Text>, request: Request, valley: Str, asked: CheckQuery) -> Check {
+fn show_check(caller: SignedIn<Text>, request: Request, valley: Str, asked: TrailQuery) -> Check {
   claim before maps.map_for(_, _, owner) { owner == caller.id }
 
   database.read(request, state => check_for(state, valley, caller.id, asked))
 }
 
-pub data PlanQuery is http.Query { from: Text, to: Text }
-
-pub fn plan_for(state: State, valley: Str, member: Str, asked: PlanQuery) -> Check {
+pub fn plan_for(state: State, valley: Str, member: Str, asked: TrailQuery) -> Check {
   claim if succeeds {
     any maps.map_for(_, id, owner) returned drawn {
       id == valley and owner == member and is_warned(result, drawn, asked.from, asked.to)
     }
   }
+
+  claim if succeeds { heeds_via(result, asked) }
 
   (from, to) = (course.start_named(asked.from), landmarks.named(asked.to))
   drawn = maps.map_for(state, valley, member)
@@ -88,7 +95,7 @@ pub fn plan_for(state: State, valley: Str, member: Str, asked: PlanQuery) -> Che
   Course { ..straight, via }.check(drawn.hazards)
 }
 
-fn show_plan(caller: SignedIn<Text>, request: Request, valley: Str, asked: PlanQuery) -> Check {
+fn show_plan(caller: SignedIn<Text>, request: Request, valley: Str, asked: TrailQuery) -> Check {
   claim before maps.map_for(_, _, owner) { owner == caller.id }
 
   database.read(request, state => plan_for(state, valley, caller.id, asked))

@@ -10,7 +10,7 @@ import ./ground { Ground }
 import ./maps
 import ./notes { Stop }
 import ./paging { Page }
-import ./planning { CheckQuery, PlanQuery }
+import ./planning { TrailQuery }
 import ./state { State }
 import ./trades { Catalogue, OffersReply }
 import ./valleys { GroundReply, ValleyReply, ValleysReply }
@@ -23,8 +23,8 @@ pub type Get =
   | ground
   | notes(Page)
   | map
-  | check(CheckQuery)
-  | plan(PlanQuery)
+  | check(TrailQuery)
+  | plan(TrailQuery)
   | catalogue(named: Member?, page: Page)
   | offers
   | commissions
