@@ -82,7 +82,7 @@
   plan counts warnings, and not the reports behind them.
 - The numbers in `via` are plain digits. An empty `via` is the same as none.
 - As in publishing, a bad `from`, `to` or `via` gets its 400 before the caller's place in the valley is
-  looked at, and `not_on_map` comes last.
+  looked at, and `not_on_map` comes last. That goes for any `via` in a plan too.
 
 **Trades**
 - Notes are traded, and never fitted positions.

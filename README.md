@@ -84,7 +84,7 @@ The rest are under `/valleys/:id`. "Both" is the host and the mapmakers, and any
 | `GET /map` | mapmaker | Placed `landmarks` and `stops`, each with a 95% `error` ellipse, and the landmarks that are sighted but `unplaced`. Its `hazards` count the scouts' `reports` for each 50 m square (its centre's `x` and `y`) and kind (`by`), in order of x, then y, then cliff before water |
 | `GET /map.txt` | mapmaker | The same, drawn for a terminal. Water (`~`) covers cliffs (`^`), and stops and landmarks cover both |
 | `GET /check` | mapmaker | Lays out a trail `from` a hilltop `to` a landmark on your map, `via` up to 12 points written `x,y,x,y`. Returns `via` as publishing takes it, the `legs`, their total `metres`, and `warnings`. Each leg has one for every hazard within 75 m, with the `leg` (from 1), `x`, `y` and `by` |
-| `GET /plan` | mapmaker | Takes `from` and `to`, chooses `via`, and replies as a check of that would |
+| `GET /plan` | mapmaker | Takes `from` and `to`, chooses `via`, and replies as a check of that would. A `via` of your own gets 400, unless it's empty |
 | `GET /mapmakers/:name/notes` | mapmaker | What a rival's notes sighted, without the bearings, in pages as above |
 | `POST /offers` | mapmaker | Offers `to` a rival the notes numbered in `gives` for those in `wants`. Either may be empty |
 | `GET /offers` | mapmaker | The open offers to you and from you |

@@ -1591,8 +1591,9 @@ test "no route is left out of the checks of secrets" with scenarios {
 
 // What a client is told by every route that reads.
 fn Game.reads(self, client: TestClient, goal: Str) -> List<Text> {
-  query = "?from=crown_hill&to={goal}&via=200,0"  // A route ignores what it has no use for.
+  ends = "?from=crown_hill&to={goal}"  // A route ignores these if it has no use for them.
   read_paths.flat_map(pattern => {
+    query = if pattern == "/check" { "{ends}&via=200,0" } else { ends }
     paths = fill_in_path(pattern.replace(":destination", goal), ["ann", "cy"])
     paths.map(path => "GET {pattern} {told_by(@get(client, path + query))}")
   })
@@ -1829,7 +1830,7 @@ fn set_up_valley(name: Str) -> Customer {
   goal = game.best_known(game.ann).last() else panic("the map has landmarks")
   _ = game.commission(goal)
   _ = game.get(game.ann, "/check?from=crown_hill&to={goal}&via=1,2,3,4")
-  _ = game.get(game.ann, "/plan?from=crown_hill&to={goal}")
+  _ = game.get(game.ann, "/plan?from=crown_hill&to={goal}&via=")
   via = `{"from":"crown_hill","via":[{"x":1,"y":2},{"x":3,"y":4}]}`
   _ = game.post(game.bo, "/commissions/{goal}/trails", via)
 

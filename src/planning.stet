@@ -89,6 +89,11 @@ pub fn plan_for(state: State, valley: Str, member: Str, asked: TrailQuery) -> Ch
   claim if succeeds { heeds_via(result, asked) }
 
   (from, to) = (course.start_named(asked.from), landmarks.named(asked.to))
+  if not asked.via.is_empty() {
+    refusal = error.bad_request("a plan chooses its own via, so ask /check to try yours")
+    fail error.with_field(refusal, "via")
+  }
+
   drawn = maps.map_for(state, valley, member)
   straight = course.lay_out(drawn, from, [], to)
   via = planner.choose_via(drawn.hazards, straight.start, straight.end)
