@@ -1,12 +1,7 @@
 # Notes
 
 ## Open questions about the spec
-- **May a valley be handed to one of its own mapmakers?** The ticket lets a host name any member, but a
-  host sees the ground, so that would break rule 5. It's refused with 409 `is_mapmaker`, after all of
-  the ticket's own refusals.
-- **May a former host join as a mapmaker?** They still know the invitation, and could have seen the
-  ground, so that would break rule 5 too. It's refused with 409 `was_host`, even if they never looked.
-  A new host isn't asked, so a host can use this to shut someone out of their valley for good.
+None.
 
 ## Rules that must always hold
 1. Nobody sights a landmark through the ground.
@@ -41,7 +36,12 @@
   host may open it again during the season, and the same invitation then works.
 - Joining is refused first for a wrong invitation, then for a finished season, to the host or a former
   one, to someone who has joined, and only then because the valley is closed.
-- A handover's `to` is matched without its case or the spaces around it. A blank one is malformed.
+- A new host isn't asked. A handover's blank `to` is malformed.
+- A host sees the ground, so a mapmaker can't be made the host (`is_mapmaker`), and a former host can't
+  join (`was_host`). That holds even for someone who was handed the valley unasked, and never looked.
+- A handover keeps the invitation. Hosts are trusted, and closing the valley keeps second accounts out.
+- Names that only look alike, such as `ann` with a Latin or a Cyrillic first letter, are different
+  members.
 - A name that looks like an email address is just a name. Whoever signed up with it gets the valley.
 - A former host who repeats a write's idempotency key gets its first reply, and nothing is done
   again. So a handover is safe to retry.

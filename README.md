@@ -23,6 +23,9 @@ then takes exactly that text as `key`, and nothing else needs it. Make it long a
 wrong guesses aren't limited. If it's unset or empty, anyone may host, and `key` is ignored. Even
 with a key, sign-up is open, key holders are trusted, and nothing is deleted.
 
+**Hosts: names that look alike may be different members,** such as `ann` and `аnn`, whose first
+letter is Cyrillic. Look twice at a valley's list of mapmakers, and close it once everyone has joined.
+
 With curl and jq, here are the first two days of a game:
 
 ```sh
