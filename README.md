@@ -114,6 +114,24 @@ can't be handed to one of its mapmakers, and nobody who has hosted it can join i
 
 The landmarks' names are in src/landmarks.stet, and NOTES.md has the game's finer rules.
 
+## How far to trust a map
+
+**A 95% ellipse is still missed now and then, and unlucky bearings can mislead any map.** Where the
+bearings leave a spot doubtful, its ellipse is widened or it stays off the map. A new note may move a
+spot, widen its ellipse, or take a doubtful one off.
+
+These figures are from 8 million maps, drawn by the program's own modules on 25,000 generated valleys.
+They're of the first three days, when maps are least sure. The players walked at random, in short
+steps or towards their own landmarks, or were given up to 8 notes one at a time.
+
+| What was counted | How often |
+|-|-|
+| A landmark or a stop is outside its ellipse | About 1 in 24 |
+| A map has a spot over two ellipses out | About 1 in 8,000 |
+| A map has a spot over three ellipses out | 2 of the 8 million, and the worst was 3.2 |
+| A new note or walk takes off a landmark that was known to within 100 m | Never seen |
+| A new note or walk takes a map from four or more fitted landmarks to none | Never seen |
+
 ## How sure it is
 
 `stet prove --list-claims` lists the claims. They're about calls that don't panic, and they trust the
@@ -140,10 +158,10 @@ store to keep its rows. Three gaps are shared by the rules below:
 - **Hilltops.** A valley is opened with its two hilltops just where they really are.
 - **Maps.** A map is fitted only to the bearings in its owner's saved notes, and to none of them
   twice. Apart from the hilltops, a landmark or a stop is on it only if two of those bearings cross
-  at 10° or more and tie it to spots that were fixed before it, and so on back to the hilltops. No
-  ellipse reaches over 300 m. **It isn't proved that a map is right, or that a fixed spot appears and
-  stays on it.** Those are only tested, and on rare maps they fail (see REVIEWS.md). It's also only
-  tested that the two bearings tie a spot to different places.
+  at 10° or more and tie it to spots that were fixed before it, and so on back to the hilltops. The
+  fit leaves out no spot that's fixed in that way. No ellipse reaches over 300 m. **It isn't proved
+  that a map is right, or that a fitted spot is shown and stays shown.** Those are only tested and
+  measured, as below. It's also only tested that the two bearings tie a spot to different places.
 - **Hazards.** Each scout's report that counts is turned into a point, and the points are tallied. The
   tally counts each point once, in the hazard of its own square and kind. It makes no other hazards,
   and they're in order. Which reports count, that each gives just one point and in the right place,
@@ -153,6 +171,8 @@ store to keep its rows. Three gaps are shared by the rules below:
   through the reply's `via`, to its end, and one with no legs gets no warnings. That the reply's
   `legs` follow those lines is only tested, and hikers stray from them a little. A warning's `leg`,
   their order, that a reply has no others, and that a plan is the best trail, are only tested too.
+- **Waypoints.** If a check or a plan is given a `via`, it's either refused or replies with just those
+  points. Reading them from the text, and that a plan always refuses them, are only tested.
 - **Trades.** An offer can be accepted by the mapmaker that it was made to until the season is over,
   and by nobody else. Each side then gains just the notes that it was promised, and no note is
   copied. A trade that brings someone only notes that they hold leaves their map exactly as it was,
@@ -196,9 +216,8 @@ store to keep its rows. Three gaps are shared by the rules below:
 - A valley has at most 16 mapmakers. A member hosts at most 200 valleys, and plays in at most 200.
 
 **Only tested**
-- The fit and its ellipses. On generated surveys, about 19 landmarks and stops in 20 are inside
-  theirs. A few early maps in a million have a spot over three ellipses out, and the worst seen was
-  5.4 ellipses, or 1.6 km. About one in a million loses all its fitted landmarks to a new walk.
+- The fit and its ellipses, and that a new note keeps the landmarks that were known well.
+- That a rival's name matches as in logging in, and the order of names.
 - How far out surveyors', scouts' and hikers' compasses and strides are, and what scouts report.
 - That publishing lays out the legs that a check or a plan showed.
 - That no other route gives away an open commission's legs, and that no write gives away the ground
@@ -214,5 +233,5 @@ store to keep its rows. Three gaps are shared by the rules below:
   through crashes and disk faults.
 - That a valley saved before `takes_newcomers` or scouts existed opens as it was, with no scouts or
   hazards. It takes newcomers, and its next walk is scouted.
-- The largest season, with 16 mapmakers and 8,000 notes. Its map takes about 0.1 to 0.3 s to draw,
+- The largest season, with 16 mapmakers and 8,000 notes. Its map takes about 0.1 s to draw,
   and a plan about 0.05 s more at worst.
