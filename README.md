@@ -126,8 +126,8 @@ steps or towards their own landmarks, or were given up to 8 notes one at a time.
 
 | What was counted | How often |
 |-|-|
-| A landmark or a stop is outside its ellipse | About 1 in 24 |
-| A map has a spot over two ellipses out | About 1 in 8,000 |
+| A landmark or a stop is outside its ellipse | About 1 in 23 |
+| A map has a spot over two ellipses out | About 1 in 7,600 |
 | A map has a spot over three ellipses out | 2 of the 8 million, and the worst was 3.2 |
 | A new note or walk takes off a landmark that was known to within 100 m | Never seen |
 | A new note or walk takes a map from four or more fitted landmarks to none | Never seen |
