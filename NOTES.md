@@ -105,6 +105,6 @@ None.
 
 **Limits**
 - A valley has at most 16 mapmakers. A member hosts at most 200 valleys, and plays in at most 200.
-- A valley counts against its host even after its season. Someone who was handed over 100 by an earlier
-  program keeps them all.
+- A valley counts against its host even after its season. Someone who was handed more than 100
+  before that was refused keeps them all.
 - Valleys and accounts can't be deleted, and nobody leaves a valley.
