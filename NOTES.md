@@ -1,47 +1,36 @@
 # Notes
 
-## Open questions about the spec
-None.
-
 ## Rules that must always hold
 1. Nobody sights a landmark through the ground.
 2. A landmark is on my map only once my bearings fix it, and the map is honest about how far out it
-   may be. It depends only on which notes I hold and the two hilltops.
-3. A bearing that comes back to me through trading never counts as a second observation.
-4. A rival gets bearings or scouts' reports from me only by a trade that we both agreed to, and then
+   may be.
+3. A new note never costs me the landmarks that my bearings still fix well.
+4. My map, hazards, checks and plans depend only on which notes I hold and the two hilltops, and never
+   on the real ground.
+5. A checked or planned trail never passes within 75 m of a hazard on my map without warning me of it.
+6. A bearing or a scout's report that comes back to me through trading never counts twice.
+7. A rival gets bearings or scouts' reports from me only by a trade that we both agreed to, and then
    I get my side too.
-5. No mapmaker sees the real ground until the season is over. So nobody plays in a valley that they
-   host or have hosted.
-6. Nobody gets more than one walk and one trail a day.
-7. A commission is paid once, to the trail that brought the most hikers to the real destination.
-8. When there's a hosting key, nobody opens a valley without it.
-9. Nobody joins a valley while its host has closed it, even if the two requests race.
-10. A checked or planned trail never passes within 75 m of a hazard on my map without warning me of it.
-11. My hazards, checks and plans come only from the notes that I hold and the two hilltops, never from
-    the real ground.
-12. A scout's report that comes back to me through trading never counts twice.
+8. Nobody gets more than one walk and one trail a day.
+9. A commission is paid once, to the trail that brought the most hikers to the real destination.
+10. No mapmaker sees the real ground until the season is over. So nobody plays in a valley that they
+    host or have hosted, even if they were handed it unasked and never looked.
+11. When there's a hosting key, nobody opens a valley without it.
+12. Nobody joins a valley while its host has closed it, even if the two requests race.
 13. A valley has exactly one host at a time, and only that host can hand it over, even if requests race.
 14. A handover changes nobody's notes, map, trails or score.
-15. A new note never costs me the landmarks that my bearings still fix well.
-16. No handover takes a member past 100 hosted valleys.
+15. No handover takes a member past 100 hosted valleys.
 
 ## Other rules
 **Hosting and joining**
-- Anyone may sign up. `HOSTING_KEY` only decides who opens valleys, and its holders are trusted.
-- A request that's refused for its key makes no ground. No reply or log shows the key.
+- A request that's refused for its hosting key makes no ground. No reply or log shows the key.
 - A malformed body gets its 400 before the key is looked at. A `key` that isn't text is a wrong key.
-- The host is trusted, sees the ground, and judges by the list of names who's playing.
+- A valley's name has 1 to 80 characters, however many bytes they take.
 - The host ends each day. No clock does it for them.
-- A valley takes newcomers until its host closes it, even one that was saved before hosts could. The
-  host may open it again during the season, and the same invitation then works.
+- A valley takes newcomers until its host closes it. If they open it again, the same invitation works.
 - Joining is refused first for a wrong invitation, then for a finished season, to the host or a former
-  one, to someone who has joined, and only then because the valley is closed.
-- A new host isn't asked. A handover's blank `to` is malformed.
-- A host sees the ground, so a mapmaker can't be made the host (`is_mapmaker`), and a former host can't
-  join (`was_host`). That holds even for someone who was handed the valley unasked, and never looked.
-- A handover keeps the invitation. Hosts are trusted, and closing the valley keeps second accounts out.
-- Names that only look alike, such as `ann` with a Latin or a Cyrillic first letter, are different
-  members.
+  one, to someone who has joined, because the valley is closed, and only then because it's full.
+- A handover's blank `to` is malformed.
 - A name that looks like an email address is just a name. Whoever signed up with it gets the valley.
 - A former host who repeats a write's idempotency key gets its first reply, and nothing is done
   again. So a handover is safe to retry.
@@ -56,19 +45,17 @@ None.
 - A surveyor who stops within 60 m of a landmark, with nothing in the way, goes and stands at it.
 - From where the surveyor stands at each stop, 24 scouts go 800 m, one every 15°, each with a
   surveyor's errors of their own. Only those that water or a cliff halts report.
-- A day's unused walk or trail isn't carried over. Mapmakers may join on any day of the season,
-  while the valley takes newcomers.
+- A day's unused walk or trail isn't carried over. Mapmakers may join on any day of the season.
 
 **Maps**
 - Only bearings are fitted. A surveyor's paced distance is just for the note's reader, and a scout's
   only places a hazard.
 - Spots are fixed one at a time, outward from the hilltops. A landmark needn't appear as soon as all
   the bearings together could fix it.
-- A fixed spot also stays off the map while its ellipse reaches over 300 m from its centre. A new
-  note can now and then widen an ellipse, and so take a doubtful spot off again.
+- A fixed spot also stays off the map while its ellipse reaches over 300 m from its centre.
 - Where the bearings leave it in real doubt how far apart two spots are, their ellipses allow for
-  their being much further apart than they were fitted. That can keep them off the map.
-- No bearing is set aside for being short. The fit just leans against putting a landmark less than 30 m
+  their being much further apart than they were fitted.
+- A bearing counts however short it is. The fit just leans against putting a landmark less than 30 m
   ahead of the surveyor, who would nearly always have gone and stood at it.
 - A fresh bearing along an old line is a new observation, whoever took it.
 - A scout's report counts while its note's stop or landmark is on the map with a `major` of at most
@@ -87,24 +74,18 @@ None.
 **Trades**
 - Notes are traded, and never fitted positions.
 - A rival's name that's blank, or that no mapmaker in the valley has, gets the same 404.
-- Rivals may see where a note was written and what it sighted, without trading for it.
-- A mapmaker may pass on any note that they hold, and has one open offer to each rival at a time.
+- Rivals may see where a note was written, without trading for it.
+- A mapmaker may pass on any note that they hold.
 - An offer can't be made or accepted after the season, but it can be withdrawn. A settled one isn't
   kept.
 
 **Commissions**
-- The host chooses when to award a commission, and the hikers decide who wins it.
-- Rivals may see how a trail's hikers did.
 - A destination is new if it's not a hilltop and has had no commission in that valley.
 - A trail needs its destination on its maker's map.
-- The same 20 hikers try every trail of a commission, so equal trails do equally well.
 - A hiker's compass is out by 0.7° and their stride by 1.2%, the same way on every leg. They give up
   at the first obstacle. They've arrived if they end within 75 m of the destination, even if halted.
-- A trail's legs are shown only to its maker until the commission closes, and then to the valley.
-- The season's end awards each open commission. One that no hiker reached is paid to nobody.
+- Once a commission closes, its trails' legs are shown to the whole valley.
 
 **Limits**
-- A valley has at most 16 mapmakers. A member hosts at most 200 valleys, and plays in at most 200.
-- A valley counts against its host even after its season. Someone who was handed more than 100
-  before that was refused keeps them all.
-- Valleys and accounts can't be deleted, and nobody leaves a valley.
+- A valley counts against its host even after its season.
+- Nobody leaves a valley.
