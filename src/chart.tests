@@ -3,7 +3,7 @@ import ./compass { Degrees }
 import ./ground { Ground }
 import ./landscape
 import ./matrix { Vector }
-import ./miss { miss_of }
+import ./miss { misses }
 import ./notes { ScoutReport, Sighting }
 import ./surveyor
 import ./travel { Leg }
@@ -155,9 +155,7 @@ fn explore(real: Ground, seed: Int, days: Int, metres: travel.Metres) -> List<Ch
   charts
 }
 
-fn misses(real: Ground, drawn: Chart) -> List<F64> {
-  drawn.landmarks[2..].map(it => miss_of(real.site(it.landmark).vector(), it.x, it.y, it.error))
-}
+fn sites_of(real: Ground) -> List<Vector> { real.sites.map(site => site.vector()) }
 
 test "on real ground, 19 landmarks in 20 are inside their ellipses, and a week places most" {
   set_time_limit(120s)
@@ -165,8 +163,8 @@ test "on real ground, 19 landmarks in 20 are inside their ellipses, and a week p
   for seed in 0..60 {
     real = landscape.generate(u64(seed))
     charts = explore(real, seed, 7, 500)
-    early += misses(real, charts[1])
-    late += misses(real, charts[6])
+    early += misses(charts[1], sites_of(real))
+    late += misses(charts[6], sites_of(real))
   }
 
   expect late.size > 60 * 17
@@ -181,7 +179,9 @@ test "on real ground, 19 landmarks in 20 are inside their ellipses, and a week p
 test "a survey with short baselines isn't sure of a wrong answer" {
   (seed, metres) = each((98, 100), (151, 100), (314, 30), (552, 100))
   real = landscape.generate(u64(seed))
-  for drawn in explore(real, seed, 8, metres) { expect misses(real, drawn).all(miss => miss < 2.2) }
+  for drawn in explore(real, seed, 8, metres) {
+    expect misses(drawn, sites_of(real)).all(miss => miss < 2.2)
+  }
 }
 
 // In each of these, a landmark and the stops that sighted it can be drawn into a huddle, hundreds
@@ -191,7 +191,7 @@ test "a landmark isn't placed with confidence at the feet of a surveyor who saw 
     each((282, 282_003, 500), (73, 73_002, 100), (316, 316_011, 100), (253, 253_003, 65))
   real = landscape.generate(u64(seed))
   for drawn in explore(real, walks, 6, metres) {
-    expect misses(real, drawn).all(miss => miss < 2.2)
+    expect misses(drawn, sites_of(real)).all(miss => miss < 2.2)
   }
 }
 
@@ -220,7 +220,7 @@ fn Survey.look_from(edit self, here: Vector, percent: Int, edit rng: random.Rng)
     seen.push((Landmark.all[i], compass.bearing_along(site - here, error)))
   }
 
-  @book.push((@book.size, stop_at(none, seen)))
+  @book.push((@book.size + 1, stop_at(none, seen)))
   @places.push(here)
 }
 
@@ -231,13 +231,6 @@ fn Survey.wander(edit self, notes: Int, metres: F64, percent: Int, edit rng: ran
     here = step_from(here, metres, edit rng)
     @look_from(here, percent, edit rng)
   }
-}
-
-// How far out each landmark and stop on its map is.
-fn Survey.misses(self) -> List<F64> {
-  drawn = draw(two_hills, @book)
-  drawn.landmarks[2..].map(it => miss_of(@sites[Int(it.landmark)], it.x, it.y, it.error))
-    + drawn.stops.map(it => miss_of(@places[it.note], it.x, it.y, it.error))
 }
 
 // A survey is hard to fit if its stops are close together, with half of the landmarks hidden from
@@ -251,7 +244,10 @@ fn cramped_survey(seed: Int) -> Survey {
 test "in cramped surveys, 19 spots in 20 are inside their ellipses, and none is far outside" {
   set_time_limit(120s)
   var found = List<F64>()
-  for seed in 0..10_000 { found += cramped_survey(seed).misses() }
+  for seed in 0..10_000 {
+    survey = cramped_survey(seed)
+    found += misses(draw(two_hills, survey.book), survey.sites, survey.places)
+  }
 
   expect found.size > 45_000  // So it can't pass by leaving everything off the map.
   expect 94 <= found.count(miss => miss <= 1.0) * 100 / found.size <= 96
@@ -275,7 +271,10 @@ fn narrow_survey(seed: Int) -> Survey {
 test "in narrow surveys, 19 spots in 20 are inside their ellipses, and none is far outside" {
   set_time_limit(120s)
   var found = List<F64>()
-  for seed in 0..15_000 { found += narrow_survey(seed).misses() }
+  for seed in 0..15_000 {
+    survey = narrow_survey(seed)
+    found += misses(draw(two_hills, survey.book), survey.sites, survey.places)
+  }
 
   expect found.size > 55_000
   expect 94 <= found.count(miss => miss <= 1.0) * 100 / found.size <= 97

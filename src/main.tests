@@ -16,7 +16,8 @@ import ./compass { Bearing }
 import ./ground { Point }
 import ./luck { Luck, RealLuck }
 import ./landmarks { Landmark }
-import ./miss { miss_of }
+import ./matrix { Vector }
+import ./miss { misses }
 import ./state { Walk }
 import ./surveyor
 import ./travel { Leg }
@@ -42,23 +43,62 @@ FreshLuck is Luck {
 
 fn with_server(scene: fn()) { scenarios.run(main, scene) }
 
-fn sign_in_at(path: Str, name: Str) -> TestClient {
-  as_user(name).with_login(anonymous().post(path, "name={name}&password={name}+password", :form))
+// Sends a name to /join or /login. Unless it's given, each name has a password of its own.
+fn enter(path: Str, name: Str, password: Str? = none) -> Reply {
+  secret = password else "{name} password"
+  anonymous().post(path, "name={name.percent_encode()}&password={secret.percent_encode()}", :form)
 }
 
-fn sign_up(name: Str) -> TestClient { sign_in_at("/join", name) }
+fn sign_up(name: Str, password: Str? = none) -> TestClient {
+  as_user(name).with_login(enter("/join", name, password))
+}
 
-// A valley with a host and two mapmakers. `path` is where its routes begin.
-data Game { path: Text, invitation: Text, host: TestClient, ann: TestClient, bo: TestClient }
+fn log_in(name: Str) -> TestClient { as_user(name).with_login(enter("/login", name)) }
 
-// Everyone's name begins with `prefix`.
-fn Game.new(days: Int = 30, prefix: Str = "") -> Game {
-  (host, ann, bo) = (sign_up("{prefix}hal"), sign_up("{prefix}ann"), sign_up("{prefix}bo"))
-  opened =
-    host.post("/valleys", json.object().put("name", "{prefix}far").put("days", days).finish())
-  path = "/valleys/{opened.text_at("id")}"
-  game = Game { path, invitation: opened.text_at("invitation"), host, ann, bo }
-  for player in [ann, bo] { expect game.join(player).status() == 201 }
+data Opening is Json { name: Text, days: Int?, key: Text? }
+
+fn open_valley(host: TestClient, name: Str = "Far", days: Int? = none, key: Str? = none) -> Reply {
+  host.post("/valleys", json.encode(Opening { name, days, key }))
+}
+
+// The members who take part in a game. Its mapmakers join in this order, and include Ann and Bo.
+data Cast { prefix: Text, host: TestClient, mapmakers: Map<Text, TestClient> }
+
+// Signs up Hal, who hosts, and the mapmakers. Everyone's name begins with `prefix`.
+fn Cast.new(mapmakers: [Str] = ["ann", "bo"], prefix: Str = "") -> Cast {
+  Cast {
+    prefix,
+    host: sign_up("{prefix}hal"),
+    mapmakers: Map.of(mapmakers, name => (name.lower_ascii(), sign_up("{prefix}{name}"))),
+  }
+}
+
+// A valley that's being played. `valley` is the reply to opening it, and `path` is where its routes
+// begin.
+data Game {
+  valley: Reply,
+  path: Text,
+  invitation: Text,
+  host: TestClient,
+  ann: TestClient,
+  bo: TestClient,
+}
+
+// `ground` is the seed of its ground, and `key` is the hosting key to send.
+fn Game.new(cast: Cast? = none, days: Int = 30, ground: u64? = none, key: Str? = none) -> Game {
+  Cast { prefix, host, mapmakers } = (cast else Cast())
+  if ground is some(seed) { Luck.seed.answer_next(seed) }
+  valley = open_valley(host, "{prefix}far", days, key)
+  game = Game {
+    valley,
+    path: "/valleys/{valley.text_at("id")}",
+    invitation: valley.text_at("invitation"),
+    host,
+    ann: mapmakers["ann"],
+    bo: mapmakers["bo"],
+  }
+
+  for _, player in mapmakers { expect game.join(player).status() == 201 }
   game
 }
 
@@ -76,8 +116,8 @@ fn Game.set_entry(self, client: TestClient, takes_newcomers: Bool) -> Reply {
   @post(client, "/entry", json.object().put("takes_newcomers", takes_newcomers).finish())
 }
 
-fn Game.hand_over(self, client: TestClient, to: Str) -> Reply {
-  @post(client, "/host", json.object().put("to", to).finish())
+fn hand_over(client: TestClient, valley: Reply, to: Str) -> Reply {
+  client.post("/valleys/{valley.text_at("id")}/host", json.object().put("to", to).finish())
 }
 
 fn Game.end_day(self) {
@@ -89,10 +129,22 @@ fn Game.end_season(self) {
   while @get(@host, "").json_at("is_over") == "false" { @end_day() }
 }
 
-// Walks a square from a hilltop, which makes five notes.
-fn Game.walk(self, client: TestClient, from: Str = "beacon_hill") -> Reply {
-  legs = [0, 90, 180, 270].map(bearing => "\{\"bearing\":{bearing},\"metres\":500}").join(",")
-  @post(client, "/walks", "\{\"from\":\"{from}\",\"legs\":[{legs}]}")
+fn legs_on(bearings: [Bearing]) -> List<Leg> {
+  bearings.map(bearing => Leg { bearing, metres: 500 })
+}
+
+const square: List<Leg> = legs_on([0.0, 90.0, 180.0, 270.0])
+
+// A square makes five notes. `luck` is the seed of the walk's errors.
+fn Game.walk(
+  self,
+  client: TestClient,
+  from: Str = "beacon_hill",
+  legs: List<Leg> = square,
+  luck: u64? = none,
+) -> Reply {
+  if luck is some(seed) { Luck.seed.answer_next(seed) }
+  @post(client, "/walks", json.object().put("from", from).put("legs", legs).finish())
 }
 
 fn Game.note_count(self, client: TestClient) -> Int { @get(client, "/notes").int_at("notes.size") }
@@ -119,6 +171,11 @@ fn Game.offer(self, from: TestClient, to: Str, gives: List<Int>, wants: List<Int
 
 fn Game.accept(self, client: TestClient, offer: Reply) -> Reply {
   @post(client, "/offers/{offer.text_at("id")}/accept", "")
+}
+
+// Withdraws an offer, or declines it.
+fn Game.drop_offer(self, client: TestClient, offer: Reply) -> Reply {
+  client.delete("{@path}/offers/{offer.text_at("id")}")
 }
 
 fn Game.numbers(self, client: TestClient) -> List<Int> {
@@ -172,19 +229,19 @@ fn is_refusal(reply: Reply, status: Int, code: Str) -> Bool {
 test "a valley is opened once for each idempotency key, even across a crash" with scenarios {
   with_server(() => {
     hal = sign_up("hal").with_header("idempotency-key", "k")
-    opened = hal.post("/valleys", `{"name":"Far"}`)
+    opened = open_valley(hal)
     expect opened.status() == 201 and opened.int_at("day") == 1 and opened.int_at("last_day") == 10
 
     kill()
     start([])
-    expect hal.post("/valleys", `{"name":"Far"}`).text_at("id") == opened.text_at("id")
+    expect open_valley(hal).text_at("id") == opened.text_at("id")
   })
 }
 
 test "each valley has its own ground, and each walk its own errors"
     with scenarios, Luck = RealLuck {} {
   with_server(() => {
-    (game, other) = (Game(), Game(prefix: "x"))
+    (game, other) = (Game(), Game(Cast(prefix: "x")))
     expect game.get(game.host, "/ground").body != other.get(other.host, "/ground").body
 
     (anns, bos) = (game.walk(game.ann), game.walk(game.bo))
@@ -201,17 +258,13 @@ test "a valley needs a name, and a season of 1 to 100 days" with scenarios {
   })
 }
 
-fn open_with_key(client: TestClient, key: Str) -> Reply {
-  client.post("/valleys", json.object().put("name", "Far").put("key", key).finish())
-}
-
 test "once there's a hosting key, strangers can't fill the server, and older valleys play on"
     with scenarios {
   with_server(() => {
     game = Game()
     start(["HOSTING_KEY=open sesame"])
     for client in [sign_up("cy"), sign_up("di"), game.host] {
-      expect is_refusal(client.post("/valleys", `{"name":"Far"}`), 403, "hosting_key")
+      expect is_refusal(open_valley(client), 403, "hosting_key")
     }
 
     expect stored_rows("valleys").size == 1 and stored_rows("grounds").size == 1
@@ -223,10 +276,11 @@ test "once there's a hosting key, strangers can't fill the server, and older val
 test "only the exact hosting key opens a valley, and nothing else needs it or shows it"
     with scenarios {
   scenarios.run(main, settings: ["HOSTING_KEY=open sesame"], () => {
-    (hal, ann) = (sign_up("hal"), sign_up("ann"))
-    var refused: List<Reply> = [hal.post("/valleys", `{"name":"Far"}`)]
+    cast = Cast()
+    hal = cast.host
+    var refused: List<Reply> = [open_valley(hal)]
     for key in ["Open Sesame", "", "open", "open sesame ", " open sesame", "open sesame\0"] {
-      refused.push(open_with_key(hal, key))
+      refused.push(open_valley(hal, key: key))
     }
 
     for key in ["null", "true", `["open sesame"]`] {
@@ -237,11 +291,9 @@ test "only the exact hosting key opens a valley, and nothing else needs it or sh
     expect hal.get("/valleys").int_at("valleys.size") == 0
     expect Luck.seed never called
 
-    opened = open_with_key(hal, "open sesame")
-    expect opened.json_at("takes_newcomers") == "true"
-    path = "/valleys/{opened.text_at("id")}"
-    game = Game { path, invitation: opened.text_at("invitation"), host: hal, ann, bo: anonymous() }
-    for reply in [opened, game.join(ann), game.walk(ann)] {
+    game = Game(cast, key: "open sesame")
+    expect game.valley.json_at("takes_newcomers") == "true"
+    for reply in [game.valley, game.join(sign_up("cy")), game.walk(game.ann)] {
       expect reply.status() == 201 and not reply.contains("sesame")
     }
 
@@ -254,7 +306,7 @@ test "with no hosting key, or an empty one, anyone may host and `key` is ignored
   with_server(() => {
     if each(false, true) { start(["HOSTING_KEY="]) }
     hal = sign_up("hal")
-    expect hal.post("/valleys", `{"name":"Far"}`).status() == 201
+    expect open_valley(hal).status() == 201
     for key in [`"anything"`, `""`, "null", "7"] {
       expect hal.post("/valleys", `{"name":"Far","key":KEY}`.replace("KEY", key)).status() == 201
     }
@@ -368,7 +420,7 @@ test "a handover moves the valley to its new host, and the old one gets 404" wit
     (game, ida) = (Game(days: 3), sign_up("Ida"))
     game.end_day()
     (shown, ground) = (game.get(game.host, ""), game.get(game.host, "/ground"))
-    handed = game.hand_over(game.host, "IDA")
+    handed = hand_over(game.host, game.valley, "IDA")
     expect handed.status() == 200 and handed.body == `{"host":"Ida"}`
 
     listed = ida.get("/valleys")
@@ -383,7 +435,7 @@ test "a handover moves the valley to its new host, and the old one gets 404" wit
       game.set_entry(game.host, false),
       game.commission("needle"),
       game.award("needle"),
-      game.hand_over(game.host, "hal"),
+      hand_over(game.host, game.valley, "hal"),
     ] {
       expect is_refusal(refused, 404, "not_found")
     }
@@ -393,27 +445,28 @@ test "a handover moves the valley to its new host, and the old one gets 404" wit
   })
 }
 
-const enter = `{"name":"NAME","password":"a long password"}`
+// These members share a password, so that it's right whichever of them a typed name matches.
+const same_password = "a long password"
 
 // Members, in the order of their names in lower case.
 const odd_names: List<Text> = [
   "_x", "Ida", "Jo@example.com", "Straße", "Zoë", "élan", "Émile", "ΟΔΟΣ", "аnn",
 ]
 
-// What someone might type for one of those. These are written as they are in JSON.
+// What someone might type for one of those.
 const typed_names: List<Text> = [
   "IDA",
   " ida ",
-  `\tida\n`,
+  "\tida\n",
   "id",
   "i da",
-  `\u00a0ida`,
-  `\uff29da`,
-  `i\u200bda`,
+  "\u{00a0}ida",
+  "\u{ff29}da",
+  "i\u{200b}da",
   "İda",
   "ıda",
   "ZOË",
-  `Zoe\u0308`,
+  "Zoe\u{0308}",
   "Zoe",
   "jo@EXAMPLE.com",
   "jo",
@@ -430,17 +483,15 @@ const typed_names: List<Text> = [
 test "a new host is named just as they'd log in" with scenarios {
   with_server(() => {
     game = Game()
-    for name in odd_names {
-      expect anonymous().post("/join", enter.replace("NAME", name)).status() == 200
-    }
+    for name in odd_names { expect enter("/join", name, same_password).status() == 200 }
 
     for name in typed_names {
-      login = anonymous().post("/login", enter.replace("NAME", name))
-      handed = game.post(game.host, "/host", `{"to":"NAME"}`.replace("NAME", name))
+      login = enter("/login", name, same_password)
+      handed = hand_over(game.host, game.valley, name)
       match login.status() {
         200 => {
           expect handed.text_at("host") == login.text_at("name")
-          expect game.hand_over(as_user("heir").with_login(login), "hal").status() == 200
+          expect hand_over(as_user("heir").with_login(login), game.valley, "hal").status() == 200
         }
         401 => expect is_refusal(handed, 404, "no_such_member")
         else => expect login.status() == 400 and handed.status() == 400
@@ -452,9 +503,9 @@ test "a new host is named just as they'd log in" with scenarios {
 // Has each of these members sign up and join, and take a walk of one note.
 fn Game.seat_all(self, names: [Text]) {
   for name in names {
-    player = as_user(name).with_login(anonymous().post("/join", enter.replace("NAME", name)))
+    player = sign_up(name, same_password)
     expect @join(player).status() == 201
-    expect @post(player, "/walks", `{"from":"beacon_hill","legs":[]}`).status() == 201
+    expect @walk(player, legs: []).status() == 201
   }
 }
 
@@ -463,13 +514,12 @@ test "a rival is named just as they'd log in, in an offer and in a listing" with
     game = Game()
     game.seat_all(odd_names)
     mine = game.walk(game.ann).int_at("notes.0.number")
-    for name in typed_names {
-      login = anonymous().post("/login", enter.replace("NAME", name))
-      typed = json.decode<Text>("\"{name}\"")
+    for typed in typed_names {
+      login = enter("/login", typed, same_password)
       offered = game.offer(game.ann, typed, [mine], [])
       if login.status() == 200 {
         expect offered.status() == 201 and offered.text_at("to") == login.text_at("name")
-        expect game.ann.delete("{game.path}/offers/{offered.text_at("id")}").status() == 204
+        expect game.drop_offer(game.ann, offered).status() == 204
       } else {
         expect offered.status() == 404
       }
@@ -514,37 +564,37 @@ test "a handover's refusals come in order and change nothing, and nor does namin
     }
 
     for name in ["nobody", "ida\0", "x".repeat(65_000)] {
-      expect is_refusal(game.hand_over(game.host, name), 404, "no_such_member")
+      expect is_refusal(hand_over(game.host, game.valley, name), 404, "no_such_member")
     }
 
-    expect game.hand_over(game.host, "HAL").body == `{"host":"hal"}`
+    expect hand_over(game.host, game.valley, "HAL").body == `{"host":"hal"}`
     for name in ["Ida", "nobody", "ann", "jo"] {
-      expect is_refusal(game.hand_over(game.ann, name), 403, "host_only")
-      expect is_refusal(game.hand_over(jo, name), 404, "not_found")
+      expect is_refusal(hand_over(game.ann, game.valley, name), 403, "host_only")
+      expect is_refusal(hand_over(jo, game.valley, name), 404, "not_found")
     }
 
     expect stored_rows("valleys") == saved and stored_rows("former_hosts").size == 0
 
     game.end_season()
     for name in ["Ida", "nobody", "ann", "hal"] {
-      expect is_refusal(game.hand_over(game.host, name), 409, "season_over")
+      expect is_refusal(hand_over(game.host, game.valley, name), 409, "season_over")
     }
 
-    expect is_refusal(game.hand_over(game.ann, "Ida"), 403, "host_only")
-    expect is_refusal(game.hand_over(jo, "Ida"), 404, "not_found")
+    expect is_refusal(hand_over(game.ann, game.valley, "Ida"), 403, "host_only")
+    expect is_refusal(hand_over(jo, game.valley, "Ida"), 404, "not_found")
   })
 }
 
 test "no handover lets a mapmaker see the ground, or lets someone who could see it play"
     with scenarios {
   with_server(() => {
-    (game, other, ida) = (Game(), Game(prefix: "x"), sign_up("Ida"))
-    expect is_refusal(game.hand_over(game.host, "ann"), 409, "is_mapmaker")
+    (game, other, ida) = (Game(), Game(Cast(prefix: "x")), sign_up("Ida"))
+    expect is_refusal(hand_over(game.host, game.valley, "ann"), 409, "is_mapmaker")
     expect is_refusal(game.get(game.ann, "/ground"), 403, "ground_hidden")
 
     // What someone does in another valley makes no difference.
-    expect game.hand_over(game.host, "Ida").status() == 200
-    expect game.hand_over(ida, "xann").status() == 200
+    expect hand_over(game.host, game.valley, "Ida").status() == 200
+    expect hand_over(ida, game.valley, "xann").status() == 200
     expect other.join(game.host).status() == 201
 
     kill()
@@ -566,7 +616,7 @@ test "after a handover the game goes on as it stood" with scenarios {
     expect game.publish(game.ann, goal).int_at("hikers.arrived") == 18
 
     told = [game.ann, game.bo, game.host].map(client => game.reads(client, goal))
-    expect game.hand_over(game.host, "Ida").status() == 200
+    expect hand_over(game.host, game.valley, "Ida").status() == 200
     expect [game.ann, game.bo, ida].map(client => game.reads(client, goal)) == told
     expect is_refusal(game.join(sign_up("jo")), 409, "entry_closed")
     expect is_refusal(game.walk(game.ann), 409, "already_walked")
@@ -583,12 +633,12 @@ test "a handover needs no hosting key, outlasts a kill, and can be handed back" 
   with_server(() => {
     (game, ida) = (Game(days: 3), sign_up("Ida"))
     start(["HOSTING_KEY=open sesame"])
-    expect game.hand_over(game.host, "Ida").status() == 200
+    expect hand_over(game.host, game.valley, "Ida").status() == 200
 
     kill()
     start(["HOSTING_KEY=open sesame"])
-    expect is_refusal(ida.post("/valleys", `{"name":"Far"}`), 403, "hosting_key")
-    expect game.hand_over(ida, "hal").text_at("host") == "hal"
+    expect is_refusal(open_valley(ida), 403, "hosting_key")
+    expect hand_over(ida, game.valley, "hal").text_at("host") == "hal"
     expect game.post(ida, "/nightfall", `{"day":1}`).status() == 404
     game.end_day()
     expect is_refusal(game.join(game.host), 409, "is_host")
@@ -599,7 +649,8 @@ test "of two handovers at once, just one is made" with scenarios {
   with_server(() => {
     (game, names) = (Game(days: 3), ["Ida", "jo"])
     heirs = names.map(name => sign_up(name))
-    replies = simulate(only: [], () => tasks.map_index(2, i => game.hand_over(game.host, names[i])))
+    replies =
+      simulate(only: [], () => tasks.map_index(2, i => hand_over(game.host, game.valley, names[i])))
     expect replies.map(it => it.status()).sorted() == [200, 404]
     for i, reply in replies {
       if reply.status() == 200 {
@@ -617,7 +668,7 @@ test "someone who joins as they're handed the valley either plays or hosts" with
   with_server(() => {
     (game, ida) = (Game(), sign_up("Ida"))
     replies = simulate(only: [], () => tasks.map_index(2, i => {
-      if i == 0 { game.hand_over(game.host, "Ida") } else { game.join(ida) }
+      if i == 0 { hand_over(game.host, game.valley, "Ida") } else { game.join(ida) }
     }))
 
     if replies[0].status() == 200 {
@@ -634,23 +685,17 @@ test "whatever fails, a valley has one host, and its handover is safe to retry" 
   with_server(() => {
     (game, ida) = (Game(), sign_up("Ida"))
     hal = game.host.with_header("idempotency-key", "k")
-    first = simulate(() => game.hand_over(hal, "Ida"))
+    first = simulate(() => hand_over(hal, game.valley, "Ida"))
     is_handed = valley_count(ida) == 1
     expect valley_count(game.host) + valley_count(ida) == 1
     expect is_refusal(game.join(game.host), 409, if is_handed { "was_host" } else { "is_host" })
     if first.end is :status(200) { expect is_handed }
-    expect game.hand_over(hal, "Ida").body == `{"host":"Ida"}`
+    expect hand_over(hal, game.valley, "Ida").body == `{"host":"Ida"}`
 
     // A late repeat doesn't take the valley from him again.
-    expect game.hand_over(ida, "hal").status() == 200
-    expect game.hand_over(hal, "Ida").status() == 200 and valley_count(ida) == 0
+    expect hand_over(ida, game.valley, "hal").status() == 200
+    expect hand_over(hal, game.valley, "Ida").status() == 200 and valley_count(ida) == 0
   })
-}
-
-fn open_valley(host: TestClient) -> Reply { host.post("/valleys", `{"name":"Far"}`) }
-
-fn hand_on(host: TestClient, opened: Reply, to: Str) -> Reply {
-  host.post("/valleys/{opened.text_at("id")}/host", json.object().put("to", to).finish())
 }
 
 test "a handed valley counts towards its new host's 200, and no longer the old one's"
@@ -659,23 +704,23 @@ test "a handed valley counts towards its new host's 200, and no longer the old o
   with_server(() => {
     (game, ida, jo) = (Game(days: 3), sign_up("Ida"), sign_up("jo"))
     spare = open_valley(game.host)
-    expect hand_on(game.host, spare, "Ida").status() == 200
+    expect hand_over(game.host, spare, "Ida").status() == 200
     for _ in 0..199 {
       for host in [game.host, ida] { expect open_valley(host).status() == 201 }
     }
 
     // That one is among her 200, so she can't open another until she hands it on.
     expect is_refusal(open_valley(ida), 409, "too_many_valleys")
-    expect hand_on(ida, spare, "jo").status() == 200
+    expect hand_over(ida, spare, "jo").status() == 200
     expect open_valley(ida).status() == 201
 
-    expect game.hand_over(game.host, "hal").status() == 200
-    expect is_refusal(game.hand_over(game.host, "Ida"), 409, "too_many_valleys")
+    expect hand_over(game.host, game.valley, "hal").status() == 200
+    expect is_refusal(hand_over(game.host, game.valley, "Ida"), 409, "too_many_valleys")
     expect game.join(ida).status() == 201
-    expect is_refusal(game.hand_over(game.host, "Ida"), 409, "too_many_valleys")
+    expect is_refusal(hand_over(game.host, game.valley, "Ida"), 409, "too_many_valleys")
     expect valley_count(game.host) == 200
 
-    expect game.hand_over(game.host, "jo").status() == 200 and valley_count(jo) == 2
+    expect hand_over(game.host, game.valley, "jo").status() == 200 and valley_count(jo) == 2
     expect [0, 1].map(_ => open_valley(game.host).status()) == [201, 409]
 
     // A missing hosting key is still the first refusal.
@@ -690,14 +735,17 @@ test "a stranger can hand a member 100 valleys, and they can still open 100 of t
   set_time_limit(120s)
   with_server(() => {
     (eve, hal) = (sign_up("eve"), sign_up("hal"))
-    for _ in 0..100 { expect hand_on(eve, open_valley(eve), "hal").status() == 200 }
-    expect is_refusal(hand_on(eve, open_valley(eve), "hal"), 409, "too_many_valleys")
+    for _ in 0..100 {
+      expect hand_over(eve, open_valley(eve), "hal").status() == 200
+    }
+
+    expect is_refusal(hand_over(eve, open_valley(eve), "hal"), 409, "too_many_valleys")
     expect valley_count(eve) == 1
 
     own = List.filled_by(100, _ => open_valley(hal))
     expect own.all(opened => opened.status() == 201)
     expect is_refusal(open_valley(hal), 409, "too_many_valleys")
-    expect hand_on(hal, own[0], "hal").status() == 200 and valley_count(hal) == 200
+    expect hand_over(hal, own[0], "hal").status() == 200 and valley_count(hal) == 200
   })
 }
 
@@ -707,7 +755,8 @@ test "of two handovers at once to a member who hosts 99, just one is made" with 
     (ida, hosts) = (sign_up("Ida"), [sign_up("eve"), sign_up("hal")])
     for _ in 0..99 { _ = open_valley(ida) }
     opened = hosts.map(host => open_valley(host))
-    replies = simulate(only: [], () => tasks.map_index(2, i => hand_on(hosts[i], opened[i], "Ida")))
+    replies =
+      simulate(only: [], () => tasks.map_index(2, i => hand_over(hosts[i], opened[i], "Ida")))
     expect replies.count(it => it.status() == 200) == 1 and valley_count(ida) == 100
     for i, reply in replies {
       expect valley_count(hosts[i])
@@ -795,7 +844,7 @@ test "walks fill in the walker's own map, and the next may start from anywhere o
 test "a landmark that's sighted but not fixed can't start a walk or end a trail" with scenarios {
   with_server(() => {
     game = Game()
-    _ = game.post(game.ann, "/walks", `{"from":"beacon_hill","legs":[]}`)
+    _ = game.walk(game.ann, legs: [])
     game.end_day()
     sighted = game.map(game.ann).unplaced[0].landmark.name
     _ = game.commission(sighted)
@@ -804,21 +853,10 @@ test "a landmark that's sighted but not fixed can't start a walk or end a trail"
   })
 }
 
-fn Game.on_ground(seed: u64) -> Game {
-  Luck.seed.answer_next(seed)
-  Game()
-}
-
-// Ann walks with this seed's errors, and the day ends.
-fn Game.day_out(self, seed: u64, from: Str, legs: List<Leg>) {
-  Luck.seed.answer_next(seed)
-  order = json.object().put("from", from).put("legs", legs).finish()
-  expect @post(@ann, "/walks", order).status() == 201
+// A day on which only Ann walks.
+fn Game.play_day(self, from: Str, legs: List<Leg>, luck: u64) {
+  expect @walk(@ann, from, legs, luck).status() == 201
   @end_day()
-}
-
-fn legs_on(bearings: [Bearing]) -> List<Leg> {
-  bearings.map(bearing => Leg { bearing, metres: 500 })
 }
 
 // The fitted landmarks on a mapmaker's map whose ellipses reach no further than this.
@@ -834,27 +872,27 @@ fn Game.expect_plans_to(self, client: TestClient, goals: [Landmark]) {
 
 test "a third walk and a fourth keep the landmarks that two fixed well" with scenarios {
   with_server(() => {
-    game = Game.on_ground(202_528)
-    game.day_out(411, "beacon_hill", legs_on([77.8; 4]))
-    game.day_out(412, "beacon_hill", legs_on([175.6; 4]))
+    game = Game(ground: 202_528)
+    game.play_day("beacon_hill", legs_on([77.8; 4]), luck: 411)
+    game.play_day("beacon_hill", legs_on([175.6; 4]), luck: 412)
     known = game.known_to(game.ann, 100)
     expect known == [:yew_tree, :viaduct, :eagle_rock, :gibbet, :juniper_cairn, :mine_chimney]
 
-    game.day_out(413, "needle", legs_on([195.5; 4]))
+    game.play_day("needle", legs_on([195.5; 4]), luck: 413)
     game.expect_plans_to(game.ann, known)
-    game.day_out(415, "beacon_hill", legs_on([0.0, 90.0, 180.0, 270.0]))
+    game.play_day("beacon_hill", square, luck: 415)
     game.expect_plans_to(game.ann, known)
   })
 }
 
 test "a second walk keeps the landmarks that the first fixed well" with scenarios {
   with_server(() => {
-    game = Game.on_ground(100_559)
-    game.day_out(261, "beacon_hill", legs_on([351.6, 328.4, 14.7, 219.1]))
+    game = Game(ground: 100_559)
+    game.play_day("beacon_hill", legs_on([351.6, 328.4, 14.7, 219.1]), luck: 261)
     known = game.known_to(game.ann, 100)
     expect known == [:gibbet, :iron_cross, :mine_chimney, :three_sisters, :watchtower]
 
-    game.day_out(262, "beacon_hill", legs_on([299.3, 155.4, 212.7, 77.2]))
+    game.play_day("beacon_hill", legs_on([299.3, 155.4, 212.7, 77.2]), luck: 262)
     game.expect_plans_to(game.ann, known)
   })
 }
@@ -862,19 +900,15 @@ test "a second walk keeps the landmarks that the first fixed well" with scenario
 test "a walk from one fitted landmark towards others keeps those that were fixed well"
     with scenarios {
   with_server(() => {
-    game = Game.on_ground(1_003_946)
-    game.day_out(461, "crown_hill", [
-      Leg { bearing: 8.7, metres: 400 },
-      Leg { bearing: 126.4, metres: 1_600 },
-    ])
+    game = Game(ground: 1_003_946)
+    out = [Leg { bearing: 8.7, metres: 400 }, Leg { bearing: 126.4, metres: 1_600 }]
+    game.play_day("crown_hill", out, luck: 461)
 
     known = game.known_to(game.ann, 100)
     expect known == [:shepherds_hut, :watchtower]
 
-    game.day_out(462, "yew_tree", [
-      Leg { bearing: 202.7, metres: 1_369 },
-      Leg { bearing: 350.1, metres: 631 },
-    ])
+    onward = [Leg { bearing: 202.7, metres: 1_369 }, Leg { bearing: 350.1, metres: 631 }]
+    game.play_day("yew_tree", onward, luck: 462)
 
     game.expect_plans_to(game.ann, known)
   })
@@ -882,10 +916,10 @@ test "a walk from one fitted landmark towards others keeps those that were fixed
 
 test "a traded note keeps the landmarks that were fixed well, whenever it comes" with scenarios {
   with_server(() => {
-    (game, cy) = (Game.on_ground(1_520), sign_up("cy"))
-    game.day_out(2, "beacon_hill", legs_on([100.0, 330.0, 220.0, 210.0]))
-    game.day_out(4, "beacon_hill", legs_on([350.0, 330.0, 150.0, 140.0]))
-    game.day_out(5, "crown_hill", legs_on([30.0, 220.0, 0.0, 310.0]))
+    (game, cy) = (Game(ground: 1_520), sign_up("cy"))
+    game.play_day("beacon_hill", legs_on([100.0, 330.0, 220.0, 210.0]), luck: 2)
+    game.play_day("beacon_hill", legs_on([350.0, 330.0, 150.0, 140.0]), luck: 4)
+    game.play_day("crown_hill", legs_on([30.0, 220.0, 0.0, 310.0]), luck: 5)
     _ = game.accept(game.bo, game.offer(game.ann, "bo", [1, 13], []))
     known = game.known_to(game.bo, 100)
     expect known == [:old_mill, :urn_column]
@@ -898,27 +932,21 @@ test "a traded note keeps the landmarks that were fixed well, whenever it comes"
   })
 }
 
-// How far out each spot on Ann's map is. `places` has where each of her notes was really written.
-fn Game.misses(self, places: [(Int, Int)]) -> List<F64> {
-  sites = json.decode<List<valleys.Site>>(@get(@host, "/ground").json_at("landmarks"))
-  drawn = @map(@ann)
-  of_landmarks = drawn.landmarks[2..].map(it => {
-    site = sites[Int(it.landmark)]
-    miss_of(vec2(F64(site.x), F64(site.y)), it.x, it.y, it.error)
-  })
-
-  of_landmarks + drawn.stops.map(it => {
-    (x, y) = places[it.note - 1]
-    miss_of(vec2(F64(x), F64(y)), it.x, it.y, it.error)
-  })
+// Where each landmark really is.
+fn sites_in(game: Game) -> List<Vector> {
+  json.decode<List<Point>>(game.get(game.host, "/ground").json_at("landmarks"))
+    .map(it => it.vector())
 }
+
+// Where each of a mapmaker's notes was really written.
+fn written_at(places: [(Int, Int)]) -> List<Vector> { places.map(((x, y)) => vec2(F64(x), F64(y))) }
 
 test "two walks that leave mine_chimney in doubt don't make a map sure of it" with scenarios {
   with_server(() => {
-    game = Game.on_ground(103_185)
-    game.day_out(201, "crown_hill", legs_on([108.4, 219.0, 144.1, 114.7]))
-    game.day_out(202, "crown_hill", legs_on([308.6, 83.9, 257.3, 128.7]))
-    misses = game.misses([
+    game = Game(ground: 103_185)
+    game.play_day("crown_hill", legs_on([108.4, 219.0, 144.1, 114.7]), luck: 201)
+    game.play_day("crown_hill", legs_on([308.6, 83.9, 257.3, 128.7]), luck: 202)
+    places = written_at([
       (2_112, 2_712),
       (2_579, 2_545),
       (2_245, 2_149),
@@ -931,17 +959,19 @@ test "two walks that leave mine_chimney in doubt don't make a map sure of it" wi
       (2_112, 2_712),
     ])
 
-    expect misses.size >= 10 and misses.filter(miss => miss > 2.0) == []
+    found = misses(game.map(game.ann), sites_in(game), places)
+    expect found.size >= 10 and found.filter(miss => miss > 2.0) == []
   })
 }
 
 test "a walk that leaves watchtower in doubt doesn't make a map sure of it" with scenarios {
   with_server(() => {
-    game = Game.on_ground(508)
-    game.day_out(301, "beacon_hill", legs_on([157.6, 290.9, 30.8, 130.7]))
-    misses =
-      game.misses([(1_387, 1_612), (1_555, 1_159), (1_114, 1_322), (1_358, 1_740), (1_737, 1_425)])
-    expect misses.size >= 4 and misses.filter(miss => miss > 2.0) == []
+    game = Game(ground: 508)
+    game.play_day("beacon_hill", legs_on([157.6, 290.9, 30.8, 130.7]), luck: 301)
+    places =
+      written_at([(1_387, 1_612), (1_555, 1_159), (1_114, 1_322), (1_358, 1_740), (1_737, 1_425)])
+    found = misses(game.map(game.ann), sites_in(game), places)
+    expect found.size >= 4 and found.filter(miss => miss > 2.0) == []
   })
 }
 
@@ -1056,7 +1086,7 @@ test "an offer is of held notes, to one rival at a time, and can be declined" wi
 
     declined = game.offer(game.ann, "bo", [1], [])
     expect is_refusal(game.offer(game.ann, "bo", [2], []), 409, "offer_open")
-    expect game.bo.delete("{game.path}/offers/{declined.text_at("id")}").status() == 204
+    expect game.drop_offer(game.bo, declined).status() == 204
 
     late = game.offer(game.ann, "bo", [2], [])
     game.end_day()
@@ -1064,7 +1094,7 @@ test "an offer is of held notes, to one rival at a time, and can be declined" wi
     expect game.note_count(game.bo) == 0
 
     // It can still be withdrawn, but no new one can be made.
-    expect game.ann.delete("{game.path}/offers/{late.text_at("id")}").status() == 204
+    expect game.drop_offer(game.ann, late).status() == 204
     expect is_refusal(game.offer(game.ann, "bo", [2], []), 409, "season_over")
     expect game.get(game.bo, "/offers").int_at("offers.size") == 0
   })
@@ -1077,11 +1107,7 @@ test "whatever fails, and though it's withdrawn at that moment, a trade is all o
     _ = [game.walk(game.ann), game.walk(game.bo)]
     offer = game.offer(game.ann, "bo", [1], [6])
     replies = simulate(() => tasks.map_index(2, i => {
-      if i == 0 {
-        game.accept(game.bo, offer)
-      } else {
-        game.ann.delete("{game.path}/offers/{offer.text_at("id")}")
-      }
+      if i == 0 { game.accept(game.bo, offer) } else { game.drop_offer(game.ann, offer) }
     }))
 
     counts = [game.note_count(game.ann), game.note_count(game.bo)]
@@ -1417,19 +1443,9 @@ test "the highest score is listed first, and equal scores by name" with scenario
   })
 }
 
-// Ann, `Bo` and Cy play in it.
-fn Game.with_capital_bo() -> Game {
-  (host, ann, bo) = (sign_up("hal"), sign_up("ann"), sign_up("Bo"))
-  opened = open_valley(host)
-  path = "/valleys/{opened.text_at("id")}"
-  game = Game { path, invitation: opened.text_at("invitation"), host, ann, bo }
-  for player in [sign_up("cy"), bo, ann] { expect game.join(player).status() == 201 }
-  game
-}
-
 test "a capital doesn't move a name up a list" with scenarios {
   with_server(() => {
-    game = Game.with_capital_bo()
+    game = Game(Cast(["cy", "Bo", "ann"]))
     expect game.get(game.ann, "").json_at("mapmakers") == `["ann","Bo","cy"]`
     expect game.ranking() == ["ann", "Bo", "cy"]
   })
@@ -1437,7 +1453,7 @@ test "a capital doesn't move a name up a list" with scenarios {
 
 test "a rival's name needs no capital, and is spelled in replies as they signed up" with scenarios {
   with_server(() => {
-    (game, _) = (Game.with_capital_bo(), sign_up("jo"))
+    (game, _) = (Game(Cast(["cy", "Bo", "ann"])), sign_up("jo"))
     _ = [game.walk(game.ann), game.walk(game.bo)]
     offered = game.offer(game.ann, " bO ", [1], [])
     expect offered.status() == 201 and offered.text_at("to") == "Bo"
@@ -1494,7 +1510,7 @@ test "when awards and trails come at once, there's one award and one trail each"
 // The access test below can't tell one valley's map or ground from another's, so this tries those.
 test "another valley's people can't see a map or the ground, even after the season" with scenarios {
   with_server(() => {
-    (game, other) = (Game(days: 1), Game(prefix: "x"))
+    (game, other) = (Game(days: 1), Game(Cast(prefix: "x")))
     game.end_day()
     ends = "?from=beacon_hill&to=crown_hill"
     for path in ["/map", "/map.txt", "/ground", "/check{ends}", "/plan{ends}"] {
@@ -1512,18 +1528,10 @@ test "another valley's people can't see a map or the ground, even after the seas
 // here.
 
 // Opens a valley on the ground of each seed, with the same host, and Ann, Bo and Cy as mapmakers.
+// Returns Cy too.
 fn twins(seeds: [u64; 2]) -> (List<Game>, TestClient) {
-  (host, ann, bo, cy) = (sign_up("hal"), sign_up("ann"), sign_up("bo"), sign_up("cy"))
-  games = seeds.map(seed => {
-    Luck.seed.answer_next(seed)
-    opened = host.post("/valleys", `{"name":"Far"}`)
-    path = "/valleys/{opened.text_at("id")}"
-    game = Game { path, invitation: opened.text_at("invitation"), host, ann, bo }
-    for player in [ann, bo, cy] { expect game.join(player).status() == 201 }
-    game
-  })
-
-  (games, cy)
+  cast = Cast(["ann", "bo", "cy"])
+  (seeds.map(seed => Game(cast, days: 10, ground: seed)), cast.mapmakers["cy"])
 }
 
 // Ids and invitations are 32 random digits, so they differ between twins anyway.
@@ -1777,8 +1785,7 @@ test "nobody can tell a rival's bearings, even once they're traded to someone el
     var goal = ""
     for i, game in games {
       // Ann only looks around, so her errors differ, but not what she sights.
-      Luck.seed.answer_next(u64(i))
-      expect game.post(game.ann, "/walks", `{"from":"beacon_hill","legs":[]}`).status() == 201
+      expect game.walk(game.ann, legs: [], luck: u64(i)).status() == 201
       expect game.accept(cy, game.offer(game.ann, "cy", [1], [])).status() == 200
 
       // Bo has a map of his own, and has asked for that note in vain.
@@ -1816,12 +1823,12 @@ test "nobody can tell where a rival's trail goes while its commission is open" w
 
 // To the next two tests, which find each route by themselves, a customer is one valley's people.
 fn set_up_valley(name: Str) -> Customer {
-  game = Game(days: 8, prefix: name)
+  game = Game(Cast(prefix: name), days: 8)
   game.survey([game.ann, game.bo])
   _ = game.accept(game.bo, game.offer(game.ann, "{name}bo", [1], [6]))
   _ = game.offer(game.ann, "{name}bo", [2], [7])
   _ = game.get(game.bo, "/mapmakers/{name}ann/notes")
-  _ = game.hand_over(game.host, "{name}hal")
+  _ = hand_over(game.host, game.valley, "{name}hal")
 
   _ = game.award(game.reach_somewhere().0)
 
@@ -1834,7 +1841,7 @@ fn set_up_valley(name: Str) -> Customer {
   via = `{"from":"crown_hill","via":[{"x":1,"y":2},{"x":3,"y":4}]}`
   _ = game.post(game.bo, "/commissions/{goal}/trails", via)
 
-  spare = sign_in_at("/login", "{name}hal")
+  spare = log_in("{name}hal")
   Customer {
     people: [game.host, game.ann, game.bo],
     leavers: [(spare, spare.new_request("POST", "/logout", ""))],
