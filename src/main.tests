@@ -11,23 +11,18 @@ import server/scenarios {
   Reply, TestClient, anonymous, as_user, count_files_containing, fill_in_path, kill, served_routes,
   start, stored_rows,
 }
-import ./chart { Chart }
-import ./compass { Bearing }
 import ./ground { Point }
 import ./luck { Luck, RealLuck }
 import ./landmarks { Landmark }
 import ./matrix { Vector }
 import ./miss { misses }
+import ./scenes/helpers {
+  Cast, enter, FixedLuck, Game, hand_over, is_refusal, legs_on, log_in, open_valley, sign_up,
+  square, with_server,
+}
 import ./state { Walk }
 import ./surveyor
 import ./travel { Leg }
-
-// Every valley gets the same ground, which the tests that compare two valleys rely on.
-data FixedLuck {}
-
-FixedLuck is Luck {
-  fn seed(self) -> u64 { 2 }
-}
 
 with Luck = FixedLuck {}
 
@@ -39,378 +34,6 @@ FreshLuck is Luck {
     @latest += 1
     @latest
   }
-}
-
-fn with_server(scene: fn()) { scenarios.run(main, scene) }
-
-// Sends a name to /join or /login. Unless it's given, each name has a password of its own.
-fn enter(path: Str, name: Str, password: Str? = none) -> Reply {
-  secret = password else "{name} password"
-  anonymous().post(path, "name={name.percent_encode()}&password={secret.percent_encode()}", :form)
-}
-
-fn sign_up(name: Str, password: Str? = none) -> TestClient {
-  as_user(name).with_login(enter("/join", name, password))
-}
-
-fn log_in(name: Str) -> TestClient { as_user(name).with_login(enter("/login", name)) }
-
-data Opening is Json { name: Text, days: Int?, key: Text? }
-
-fn open_valley(host: TestClient, name: Str = "Far", days: Int? = none, key: Str? = none) -> Reply {
-  host.post("/valleys", json.encode(Opening { name, days, key }))
-}
-
-// The members who take part in a game. Its mapmakers join in this order, and include Ann and Bo.
-data Cast { prefix: Text, host: TestClient, mapmakers: Map<Text, TestClient> }
-
-// Signs up Hal, who hosts, and the mapmakers. Everyone's name begins with `prefix`.
-fn Cast.new(mapmakers: [Str] = ["ann", "bo"], prefix: Str = "") -> Cast {
-  Cast {
-    prefix,
-    host: sign_up("{prefix}hal"),
-    mapmakers: Map.of(mapmakers, name => (name.lower_ascii(), sign_up("{prefix}{name}"))),
-  }
-}
-
-// A valley that's being played. `valley` is the reply to opening it, and `path` is where its routes
-// begin.
-data Game {
-  valley: Reply,
-  path: Text,
-  invitation: Text,
-  host: TestClient,
-  ann: TestClient,
-  bo: TestClient,
-}
-
-// `ground` is the seed of its ground, and `key` is the hosting key to send.
-fn Game.new(cast: Cast? = none, days: Int = 30, ground: u64? = none, key: Str? = none) -> Game {
-  Cast { prefix, host, mapmakers } = (cast else Cast())
-  if ground is some(seed) { Luck.seed.answer_next(seed) }
-  valley = open_valley(host, "{prefix}far", days, key)
-  game = Game {
-    valley,
-    path: "/valleys/{valley.text_at("id")}",
-    invitation: valley.text_at("invitation"),
-    host,
-    ann: mapmakers["ann"],
-    bo: mapmakers["bo"],
-  }
-
-  for _, player in mapmakers { expect game.join(player).status() == 201 }
-  game
-}
-
-fn Game.get(self, client: TestClient, path: Str) -> Reply { client.get("{@path}{path}") }
-
-fn Game.post(self, client: TestClient, path: Str, body: Str) -> Reply {
-  client.post("{@path}{path}", body)
-}
-
-fn Game.join(self, client: TestClient) -> Reply {
-  @post(client, "/mapmakers", json.object().put("invitation", @invitation).finish())
-}
-
-fn Game.set_entry(self, client: TestClient, takes_newcomers: Bool) -> Reply {
-  @post(client, "/entry", json.object().put("takes_newcomers", takes_newcomers).finish())
-}
-
-fn hand_over(client: TestClient, valley: Reply, to: Str) -> Reply {
-  client.post("/valleys/{valley.text_at("id")}/host", json.object().put("to", to).finish())
-}
-
-fn Game.end_day(self) {
-  day = @get(@host, "").int_at("day")
-  expect @post(@host, "/nightfall", json.object().put("day", day).finish()).status() == 200
-}
-
-fn Game.end_season(self) {
-  while @get(@host, "").json_at("is_over") == "false" { @end_day() }
-}
-
-fn legs_on(bearings: [Bearing]) -> List<Leg> {
-  bearings.map(bearing => Leg { bearing, metres: 500 })
-}
-
-const square: List<Leg> = legs_on([0.0, 90.0, 180.0, 270.0])
-
-// A square makes five notes. `luck` is the seed of the walk's errors.
-fn Game.walk(
-  self,
-  client: TestClient,
-  from: Str = "beacon_hill",
-  legs: List<Leg> = square,
-  luck: u64? = none,
-) -> Reply {
-  if luck is some(seed) { Luck.seed.answer_next(seed) }
-  @post(client, "/walks", json.object().put("from", from).put("legs", legs).finish())
-}
-
-fn Game.note_count(self, client: TestClient) -> Int { @get(client, "/notes").int_at("notes.size") }
-
-// Has the mapmakers walk from each hilltop, which takes two days.
-fn Game.survey(self, players: [TestClient]) {
-  for hilltop in ["beacon_hill", "crown_hill"] {
-    for player in players { expect @walk(player, hilltop).status() == 201 }
-    @end_day()
-  }
-}
-
-fn Game.map(self, client: TestClient) -> Chart {
-  json.try_decode<Chart>(@get(client, "/map").body) else panic("the reply is a map")
-}
-
-fn Game.offer(self, from: TestClient, to: Str, gives: List<Int>, wants: List<Int>) -> Reply {
-  @post(
-    from,
-    "/offers",
-    json.object().put("to", to).put("gives", gives).put("wants", wants).finish(),
-  )
-}
-
-fn Game.accept(self, client: TestClient, offer: Reply) -> Reply {
-  @post(client, "/offers/{offer.text_at("id")}/accept", "")
-}
-
-// Withdraws an offer, or declines it.
-fn Game.drop_offer(self, client: TestClient, offer: Reply) -> Reply {
-  client.delete("{@path}/offers/{offer.text_at("id")}")
-}
-
-fn Game.numbers(self, client: TestClient) -> List<Int> {
-  held = @get(client, "/notes")
-  List.filled_by(Size(held.int_at("notes.size")), i => held.int_at("notes.{i}.number"))
-}
-
-fn Game.commission(self, destination: Str) -> Reply {
-  @post(
-    @host,
-    "/commissions",
-    json.object().put("destination", destination).put("prize", 50).finish(),
-  )
-}
-
-fn Game.publish(self, client: TestClient, destination: Str, from: Str = "beacon_hill") -> Reply {
-  @post(client, "/commissions/{destination}/trails", json.object().put("from", from).finish())
-}
-
-// The landmarks that a mapmaker has fitted, with the best known first.
-fn Game.best_known(self, client: TestClient) -> List<Text> {
-  @map(client).landmarks[2..].sorted_by(it => it.error.major).map(it => copy it.landmark.name)
-}
-
-fn Game.award(self, destination: Str) -> Reply {
-  @post(@host, "/commissions/{destination}/award", "")
-}
-
-fn Game.ranking(self) -> List<Text> {
-  shown = @get(@host, "/standings")
-  List.filled_by(Size(shown.int_at("standings.size")), i => shown.text_at("standings.{i}.mapmaker"))
-}
-
-// Opens a commission for each landmark that Ann knows well, and has her try a straight trail to it,
-// one a day, until hikers arrive. Returns that destination, and how many did.
-fn Game.reach_somewhere(self) -> (Text, Int) {
-  for goal in @best_known(@ann) {
-    _ = @commission(goal)
-    arrived = @publish(@ann, goal).int_at("hikers.arrived")
-    if arrived > 0 { return (goal, arrived) }
-    @end_day()
-  }
-
-  panic("no hiker arrived anywhere")
-}
-
-fn is_refusal(reply: Reply, status: Int, code: Str) -> Bool {
-  reply.status() == status and reply.body.contains(code)
-}
-
-test "a valley is opened once for each idempotency key, even across a crash" with scenarios {
-  with_server(() => {
-    hal = sign_up("hal").with_header("idempotency-key", "k")
-    opened = open_valley(hal)
-    expect opened.status() == 201 and opened.int_at("day") == 1 and opened.int_at("last_day") == 10
-
-    kill()
-    start([])
-    expect open_valley(hal).text_at("id") == opened.text_at("id")
-  })
-}
-
-test "each valley has its own ground, and each walk its own errors"
-    with scenarios, Luck = RealLuck {} {
-  with_server(() => {
-    (game, other) = (Game(), Game(Cast(prefix: "x")))
-    expect game.get(game.host, "/ground").body != other.get(other.host, "/ground").body
-
-    (anns, bos) = (game.walk(game.ann), game.walk(game.bo))
-    expect anns.json_at("notes.0.sightings") != bos.json_at("notes.0.sightings")
-  })
-}
-
-test "a valley needs a name, and a season of 1 to 100 days" with scenarios {
-  with_server(() => {
-    hal = sign_up("hal")
-    for body in [`{"name":""}`, `{"name":"Far","days":0}`, `{"name":"Far","days":101}`] {
-      expect hal.post("/valleys", body).status() == 400
-    }
-  })
-}
-
-test "once there's a hosting key, strangers can't fill the server, and older valleys play on"
-    with scenarios {
-  with_server(() => {
-    game = Game()
-    start(["HOSTING_KEY=open sesame"])
-    for client in [sign_up("cy"), sign_up("di"), game.host] {
-      expect is_refusal(open_valley(client), 403, "hosting_key")
-    }
-
-    expect stored_rows("valleys").size == 1 and stored_rows("grounds").size == 1
-    expect game.walk(game.ann).status() == 201 and game.commission("needle").status() == 201
-    game.end_day()
-  })
-}
-
-test "only the exact hosting key opens a valley, and nothing else needs it or shows it"
-    with scenarios {
-  scenarios.run(main, settings: ["HOSTING_KEY=open sesame"], () => {
-    cast = Cast()
-    hal = cast.host
-    var refused: List<Reply> = [open_valley(hal)]
-    for key in ["Open Sesame", "", "open", "open sesame ", " open sesame", "open sesame\0"] {
-      refused.push(open_valley(hal, key: key))
-    }
-
-    for key in ["null", "true", `["open sesame"]`] {
-      refused.push(hal.post("/valleys", `{"name":"Far","key":KEY}`.replace("KEY", key)))
-    }
-
-    expect refused.all(it => is_refusal(it, 403, "hosting_key") and not it.contains("sesame"))
-    expect hal.get("/valleys").int_at("valleys.size") == 0
-    expect Luck.seed never called
-
-    game = Game(cast, key: "open sesame")
-    expect game.valley.json_at("takes_newcomers") == "true"
-    for reply in [game.valley, game.join(sign_up("cy")), game.walk(game.ann)] {
-      expect reply.status() == 201 and not reply.contains("sesame")
-    }
-
-    expect scenarios.Checkpoint {}.places_reached("sesame") == []
-    expect count_files_containing("sesame") == 0
-  })
-}
-
-test "with no hosting key, or an empty one, anyone may host and `key` is ignored" with scenarios {
-  with_server(() => {
-    if each(false, true) { start(["HOSTING_KEY="]) }
-    hal = sign_up("hal")
-    expect open_valley(hal).status() == 201
-    for key in [`"anything"`, `""`, "null", "7"] {
-      expect hal.post("/valleys", `{"name":"Far","key":KEY}`.replace("KEY", key)).status() == 201
-    }
-  })
-}
-
-test "a mapmaker joins once, by the host's invitation, and is given two hilltops" with scenarios {
-  with_server(() => {
-    (game, cy) = (Game(), sign_up("cy"))
-    expect game.get(cy, "").status() == 404 and cy.get("/valleys").int_at("valleys.size") == 0
-    expect game.post(cy, "/mapmakers", `{"invitation":"guess"}`).status() == 404
-    expect is_refusal(game.join(game.host), 409, "is_host")
-
-    joined = game.join(cy)
-    expect joined.json_at("mapmakers") == `["ann","bo","cy"]`
-      and not joined.contains(game.invitation)
-    expect joined.int_at("hilltops.size") == 2
-    expect joined.json_at("hilltops.1") == game.get(game.host, "/ground").json_at("landmarks.1")
-    expect cy.get("/valleys").json_at("valleys.0") == joined.body
-    expect is_refusal(game.join(cy), 409, "already_joined")
-  })
-}
-
-test "a closed valley takes no newcomers until its host opens it, and its mapmakers play on"
-    with scenarios {
-  with_server(() => {
-    (game, cy) = (Game(), sign_up("cy"))
-    for _ in 0..2 {
-      closed = game.set_entry(game.host, false)
-      expect closed.status() == 200 and closed.json_at("takes_newcomers") == "false"
-      expect closed.body == game.get(game.host, "").body
-    }
-
-    expect is_refusal(game.join(cy), 409, "entry_closed") and game.get(cy, "").status() == 404
-    expect game.post(cy, "/mapmakers", `{"invitation":"guess"}`).status() == 404
-    expect is_refusal(game.join(game.host), 409, "is_host")
-    expect is_refusal(game.join(game.ann), 409, "already_joined")
-    expect game.walk(game.ann).status() == 201
-    expect game.accept(game.bo, game.offer(game.ann, "bo", [1], [])).status() == 200
-
-    game.end_day()
-    kill()
-    start([])
-    expect is_refusal(game.join(cy), 409, "entry_closed")
-    expect game.ann.get("/valleys").json_at("valleys.0.takes_newcomers") == "false"
-
-    expect game.set_entry(game.host, true).json_at("takes_newcomers") == "true"
-    expect game.join(cy).status() == 201
-  })
-}
-
-test "only the host closes a valley, and only during the season" with scenarios {
-  with_server(() => {
-    (game, cy) = (Game(days: 1), sign_up("cy"))
-    expect is_refusal(game.set_entry(game.ann, false), 403, "host_only")
-    expect game.set_entry(cy, false).status() == 404
-    for body in [`{}`, `{"takes_newcomers":null}`, `{"takes_newcomers":"false"}`] {
-      expect game.post(game.host, "/entry", body).status() == 400
-    }
-
-    expect game.get(game.ann, "").json_at("takes_newcomers") == "true"
-
-    _ = game.set_entry(game.host, false)
-    game.end_day()
-    for late in [game.set_entry(game.host, true), game.set_entry(game.host, false), game.join(cy)] {
-      expect is_refusal(late, 409, "season_over")
-    }
-  })
-}
-
-test "when newcomers race the closing, the host's reply names everyone who got in" with scenarios {
-  with_server(() => {
-    (game, names) = (Game(), ["cy", "di"])
-    newcomers = names.map(name => sign_up(name))
-    replies = simulate(only: [], () => tasks.map_index(3, i => {
-      if i == 1 { game.set_entry(game.host, false) } else { game.join(newcomers[i / 2]) }
-    }))
-
-    playing = replies[1].json_at("mapmakers")
-    expect game.get(game.host, "").json_at("mapmakers") == playing
-    for i, joined in [replies[0], replies[2]] {
-      if playing.contains(names[i]) {
-        expect joined.status() == 201
-      } else {
-        expect is_refusal(joined, 409, "entry_closed")
-      }
-    }
-  })
-}
-
-test "the host ends each day once, and the ground is hidden until the last has ended"
-    with scenarios {
-  with_server(() => {
-    game = Game(days: 2)
-    expect is_refusal(game.post(game.ann, "/nightfall", `{"day":1}`), 403, "host_only")
-    expect game.post(game.host, "/nightfall", `{"day":1}`).int_at("day") == 2
-    expect is_refusal(game.post(game.host, "/nightfall", `{"day":1}`), 409, "wrong_day")
-    expect is_refusal(game.get(game.ann, "/ground"), 403, "ground_hidden")
-
-    game.end_day()
-    expect game.get(game.ann, "/ground").body == game.get(game.host, "/ground").body
-    expect is_refusal(game.post(game.host, "/nightfall", `{"day":2}`), 409, "season_over")
-    expect is_refusal(game.join(sign_up("cy")), 409, "season_over")
-  })
 }
 
 fn valley_count(client: TestClient) -> Int { client.get("/valleys").int_at("valleys.size") }
