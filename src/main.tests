@@ -1,12 +1,10 @@
 // These tests run the real server on a simulated network, disk and clock.
-import codec
 import json { Json }
 import random
 import tasks
 import vectors { vec2 }
 import server/access_test { Customer }
 import server/request_search
-import server/rules
 import server/scenarios {
   Reply, TestClient, anonymous, as_user, count_files_containing, fill_in_path, kill, served_routes,
   start, stored_rows,
@@ -20,8 +18,7 @@ import ./scenes/helpers {
   Cast, enter, FixedLuck, Game, hand_over, is_refusal, legs_on, log_in, open_valley, sign_up,
   square, with_server,
 }
-import ./state { Walk }
-import ./surveyor
+import ./scenes/routes { reads }
 import ./travel { Leg }
 
 with Luck = FixedLuck {}
@@ -52,7 +49,7 @@ test "a handover moves the valley to its new host, and the old one gets 404" wit
     expect game.get(ida, "/ground").body == ground.body
 
     expect valley_count(game.host) == 0
-    expect game.reads(game.host, "needle").all(told => told.split(' ').get(2) == "404")
+    expect reads(game, game.host, "needle").all(told => told.split(' ').get(2) == "404")
     for refused in [
       game.post(game.host, "/nightfall", `{"day":2}`),
       game.set_entry(game.host, false),
@@ -238,9 +235,9 @@ test "after a handover the game goes on as it stood" with scenarios {
     offer = game.offer(game.ann, "bo", [1], [])
     expect game.publish(game.ann, goal).int_at("hikers.arrived") == 18
 
-    told = [game.ann, game.bo, game.host].map(client => game.reads(client, goal))
+    told = [game.ann, game.bo, game.host].map(client => reads(game, client, goal))
     expect hand_over(game.host, game.valley, "Ida").status() == 200
-    expect [game.ann, game.bo, ida].map(client => game.reads(client, goal)) == told
+    expect [game.ann, game.bo, ida].map(client => reads(game, client, goal)) == told
     expect is_refusal(game.join(sign_up("jo")), 409, "entry_closed")
     expect is_refusal(game.walk(game.ann), 409, "already_walked")
     expect is_refusal(game.publish(game.ann, goal), 409, "already_published")
@@ -1127,320 +1124,6 @@ test "when awards and trails come at once, there's one award and one trail each"
     trails = game.get(game.bo, "/commissions/{goal}/trails").int_at("trails.size")
     expect trails == 1 + statuses.count(status => status == 201)
     expect game.get(game.bo, "/standings").int_at("standings.0.score.prizes") == 50
-  })
-}
-
-// The access test below can't tell one valley's map or ground from another's, so this tries those.
-test "another valley's people can't see a map or the ground, even after the season" with scenarios {
-  with_server(() => {
-    (game, other) = (Game(days: 1), Game(Cast(prefix: "x")))
-    game.end_day()
-    ends = "?from=beacon_hill&to=crown_hill"
-    for path in ["/map", "/map.txt", "/ground", "/check{ends}", "/plan{ends}"] {
-      expect game.get(game.ann, path).status() == 200
-      expect game.get(other.host, path).status() == 404
-        and game.get(other.ann, path).status() == 404
-      expect game.get(anonymous(), path).status() == 401
-    }
-  })
-}
-
-// The next tests play the same game in twin valleys that differ in one secret. Whoever isn't
-// in on it then tries every route of each, and has to get the same replies. server/two_worlds would
-// find the routes by itself, but it tries every pair of numbers in a reply, and never finishes
-// here.
-
-// Opens a valley on the ground of each seed, with the same host, and Ann, Bo and Cy as mapmakers.
-// Returns Cy too.
-fn twins(seeds: [u64; 2]) -> (List<Game>, TestClient) {
-  cast = Cast(["ann", "bo", "cy"])
-  (seeds.map(seed => Game(cast, days: 10, ground: seed)), cast.mapmakers["cy"])
-}
-
-// Ids and invitations are 32 random digits, so they differ between twins anyway.
-fn without_ids(body: Str) -> Text {
-  body.split('"')
-    .map(part => if part.size == 32 and codec.from_hex(part) is not none { "ID" } else { part })
-    .join("\"")
-}
-
-// The routes under a valley that read. Each has its case in `privacy.Get`.
-const read_paths: List<Text> = [
-  "",
-  "/ground",
-  "/notes",
-  "/map",
-  "/map.txt",
-  "/check",
-  "/plan",
-  "/mapmakers/:name/notes",
-  "/offers",
-  "/commissions",
-  "/commissions/:destination/trails",
-  "/standings",
-]
-
-const straight_trail = `{"from":"crown_hill"}`
-
-// The method, the path and a body of each that writes, apart from a walk.
-fn Game.write_requests(self, trail: Str = straight_trail) -> List<(Text, Text, Text)> {
-  [
-    ("POST", "/mapmakers", json.object().put("invitation", @invitation).finish()),
-    ("POST", "/offers/:id/accept", ""),
-    ("DELETE", "/offers/:id", ""),
-    ("POST", "/offers", `{"to":"ann","wants":[1]}`),
-    ("POST", "/commissions", `{"destination":"gibbet"}`),
-    ("POST", "/commissions/:destination/award", ""),
-    ("POST", "/commissions/:destination/trails", trail),
-    ("POST", "/entry", `{"takes_newcomers":true}`),
-    ("POST", "/host", `{"to":"hal"}`),
-    ("POST", "/nightfall", json.object().put("day", @get(@host, "").int_at("day")).finish()),
-  ]
-}
-
-fn Game.listed_routes(self) -> List<(Text, Text)> {
-  reads: List<(Text, Text)> = read_paths.map(path => ("GET", path))
-  reads + @write_requests().map(((method, path, _)) => (method, path))
-}
-
-// If this fails, add the new route to `read_paths` and `privacy.Get`, or to `write_requests`.
-test "no route is left out of the checks of secrets" with scenarios {
-  with_server(() => {
-    game = Game()
-    listed = game.listed_routes().map(((method, path)) => "{method} /valleys/:valley{path}")
-    tried_apart: List<Text> = ["GET /valleys", "POST /valleys/:valley/walks"]
-    outside_any_valley: List<Text> = [
-      "POST /join", "POST /login", "POST /logout", "POST /valleys", "GET /healthz",
-    ]
-
-    served = served_routes().map(((method, path)) => "{method} {path}")
-    expect served.sorted() == (listed + tried_apart + outside_any_valley).sorted()
-    expect game.get(game.ann, "/relief").status() == 404
-    expect is_refusal(game.get(game.ann, "/ground"), 403, "ground_hidden")
-  })
-}
-
-// What a client is told by every route that reads.
-fn Game.reads(self, client: TestClient, goal: Str) -> List<Text> {
-  ends = "?from=crown_hill&to={goal}"  // A route ignores these if it has no use for them.
-  read_paths.flat_map(pattern => {
-    query = if pattern == "/check" { "{ends}&via=200,0" } else { ends }
-    paths = fill_in_path(pattern.replace(":destination", goal), ["ann", "cy"])
-    paths.map(path => "GET {pattern} {told_by(@get(client, path + query))}")
-  })
-}
-
-fn headers_of(reply: Reply) -> Text {
-  reply.header_text.lines()[1..].filter(line => not line.starts_with("date:")).join("; ")
-}
-
-fn told_by(reply: Reply) -> Text {
-  "{reply.status()} {without_ids(reply.body)} {headers_of(reply)}"
-}
-
-// What a client is told by each of those writes, by sending it again, and by the reads after that.
-fn Game.writes(self, client: TestClient, goal: Str, trail: Str = straight_trail) -> List<Text> {
-  var told = List<Text>()
-  for (method, pattern, body) in @write_requests(trail) {
-    offers = @get(@bo, "/offers")
-    offer = if offers.int_at("offers.size") > 0 { offers.text_at("offers.0.id") } else { "none" }
-    path = pattern.replace(":id", offer).replace(":destination", goal)
-    for _ in 0..2 {
-      reply = client.call(method, "{@path}{path}", body)
-      told.push("{method} {pattern} {told_by(reply)}")
-    }
-
-    told += @reads(client, goal)
-  }
-
-  told
-}
-
-fn expect_kept(games: [Game], owner: TestClient, outsiders: [TestClient], goal: Str) {
-  expect games[0].reads(owner, goal) != games[1].reads(owner, goal)
-  for client in outsiders {
-    expect games[0].reads(client, goal) == games[1].reads(client, goal)
-    expect games[0].writes(client, goal) == games[1].writes(client, goal)
-
-    listed = client.get("/valleys")
-    if listed.status() == 200 and listed.int_at("valleys.size") > 0 {
-      expect without_ids(listed.json_at("valleys.0")) == without_ids(listed.json_at("valleys.1"))
-    }
-  }
-}
-
-test "a mapmaker who hasn't walked can't tell anything of the ground but its hilltops"
-    with scenarios {
-  with_server(() => {
-    // These two seeds make different ground, with its hilltops in the same places.
-    (games, _) = twins([7, 150])
-    for game in games { _ = game.commission("needle") }
-    expect_kept(games, games[0].host, [games[0].bo, anonymous(), sign_up("di")], "needle")
-  })
-}
-
-// Gives each mapmaker in every valley the notes of a walk on this seed's ground, and not on their
-// own. No route could, so it's done while the server is stopped.
-fn plant_walks(seed: u64, from: Landmark) {
-  var rng = random.new(seed)
-  visit = surveyor.walk(landscape.generate(seed), from, [], edit rng)[0]
-  kill()
-  scenarios.main_host().run_function(() => {
-    opened = database.open()
-    operator = opened.operator()
-    with saved_state.Store = take opened {
-      for ((valley, member), mapmaker) in database.state().mapmakers.all().to_list() {
-        database.change(rules.no_caller(), (state, tx) => {
-          tx.act_for(operator, member)
-          day = access.valley(state, valley, member).day
-          number = state.add_note(valley, mapmaker.name, day, visit)
-          state.walks.insert((valley, member, day), Walk { notes: [number] })
-          state.add_to_notebook(valley, member, [number])
-        })
-      }
-
-      database.close()
-    }
-  })
-
-  start([])
-}
-
-test "a mapmaker with a map can't tell more of the ground than their notes and hikers do"
-    with scenarios {
-  with_server(() => {
-    (games, cy) = twins([7, 150])
-    for hilltop in landmarks.hilltops {
-      plant_walks(7, hilltop)
-      for game in games { game.end_day() }
-    }
-
-    goal = games[0].best_known(games[0].bo)[0]
-    for game in games {
-      _ = game.commission(goal)
-      for rival in [game.ann, cy] { _ = game.offer(rival, "bo", game.numbers(rival), []) }
-    }
-
-    // On both grounds, every hiker meets a lake on the first leg.
-    trail = `{"from":"crown_hill","via":[{"x":200,"y":0}]}`
-    var told = List<Text>()
-    for client in [games[0].bo, sign_up("di")] {
-      in_first = games[0].writes(client, goal, trail)
-      expect in_first == games[1].writes(client, goal, trail)
-      told += in_first
-    }
-
-    // A walk's notes are meant to differ, but not its refusals.
-    refusals = games.map(game => {
-      unplaced = game.map(cy).unplaced[0].landmark.name
-      off_map = game.walk(cy, unplaced)
-      expect game.walk(cy).status() == 201
-      [told_by(off_map), told_by(game.walk(cy))]
-    })
-
-    expect refusals[0] == refusals[1]
-
-    // A request that's turned away early would hide a leak, so each route has to have served one of
-    // them, unless it's forbidden to mapmakers.
-    for (method, path) in games[0].listed_routes() {
-      expect told.any(it => {
-        it.starts_with("{method} {path} 20") or it.starts_with("{method} {path} 403")
-      })
-    }
-  })
-}
-
-// All that a walk and a trail may tell. They're written out here, so that a field that's added to
-// the program's own types isn't let through.
-data ToldSighting { landmark: Text, bearing: F64 }
-data ToldScout { bearing: F64, paced: Int, by: Text }
-
-data ToldNote {
-  number: Int,
-  author: Text,
-  day: Int,
-  at: Text?,
-  paced: Int,
-  halted_by: Text?,
-  sightings: List<ToldSighting>,
-  scouts: List<ToldScout>,
-}
-
-data ToldWalk is Json { notes: List<ToldNote> }
-data ToldLeg { bearing: F64, metres: Int }
-data ToldHoldup { leg: Int, by: Text, hikers: Int }
-data ToldHikers { arrived: Int, lost: Int, halted: List<ToldHoldup> }
-
-data ToldTrail is Json {
-  number: Int,
-  mapmaker: Text,
-  day: Int,
-  from: Text,
-  legs: List<ToldLeg>,
-  hikers: ToldHikers,
-}
-
-// These two replies are meant to depend on the ground, so twins can't judge all of them.
-test "a walk or a trail tells just what its list then shows, and that has no more than it should"
-    with scenarios {
-  with_server(() => {
-    game = Game()
-    walked = game.walk(game.bo)
-    listed = game.get(game.bo, "/notes")
-    expect walked.body == listed.body and headers_of(walked) == headers_of(listed)
-
-    game.survey([game.ann])
-    for goal in game.best_known(game.ann) {
-      expect json.decode_strict<ToldWalk>(game.walk(game.ann, goal).body).notes.size == 5
-
-      _ = game.commission(goal)
-      published = game.publish(game.ann, goal)
-      expect published.body == game.get(game.ann, "/commissions/{goal}/trails").json_at("trails.0")
-      expect json.decode_strict<ToldTrail>(published.body).mapmaker == "ann"
-      game.end_day()
-    }
-  })
-}
-
-test "nobody can tell a rival's bearings, even once they're traded to someone else" with scenarios {
-  with_server(() => {
-    (games, cy) = twins([2, 2])
-    var goal = ""
-    for i, game in games {
-      // Ann only looks around, so her errors differ, but not what she sights.
-      expect game.walk(game.ann, legs: [], luck: u64(i)).status() == 201
-      expect game.accept(cy, game.offer(game.ann, "cy", [1], [])).status() == 200
-
-      // Bo has a map of his own, and has asked for that note in vain.
-      game.survey([game.bo])
-      expect game.offer(game.ann, "bo", [], [3]).status() == 201
-      expect game.offer(game.bo, "cy", [2], [1]).status() == 201
-      goal = game.best_known(game.bo)[0]
-      _ = game.commission(goal)
-    }
-
-    expect_kept(games, games[0].ann, [games[0].host, games[0].bo, sign_up("di")], goal)
-    expect told_by(games[0].walk(games[0].bo)) == told_by(games[1].walk(games[1].bo))
-  })
-}
-
-test "nobody can tell where a rival's trail goes while its commission is open" with scenarios {
-  with_server(() => {
-    (games, _) = twins([2, 2])
-    var goal = ""
-    for i, game in games {
-      game.survey([game.ann, game.bo])
-      goal = game.best_known(game.ann)[0]
-      _ = game.commission(goal)
-
-      // Every hiker is halted on the first leg, so both parties report the same.
-      via = [`{"x":2700,"y":0}`, `{"x":2701,"y":5},{"x":9,"y":9}`][i]
-      trail = `{"from":"beacon_hill","via":[VIA]}`.replace("VIA", via)
-      expect game.post(game.ann, "/commissions/{goal}/trails", trail).status() == 201
-    }
-
-    expect_kept(games, games[0].ann, [games[0].host, games[0].bo, sign_up("di")], goal)
-    expect told_by(games[0].walk(games[0].bo)) == told_by(games[1].walk(games[1].bo))
   })
 }
 
