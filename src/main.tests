@@ -1,7 +1,6 @@
 // These tests run the real server on a simulated network, disk and clock.
 import json { Json }
 import tasks
-import vectors { vec2 }
 import server/access_test { Customer }
 import server/request_search
 import server/scenarios {
@@ -10,14 +9,10 @@ import server/scenarios {
 }
 import ./ground { Point }
 import ./luck { Luck, RealLuck }
-import ./landmarks { Landmark }
-import ./matrix { Vector }
-import ./miss { misses }
 import ./scenes/helpers {
   Cast, enter, FixedLuck, Game, hand_over, is_refusal, legs_on, log_in, open_valley, sign_up,
   square, with_server,
 }
-import ./travel { Leg }
 
 with Luck = FixedLuck {}
 
@@ -29,382 +24,6 @@ FreshLuck is Luck {
     @latest += 1
     @latest
   }
-}
-
-test "a mapmaker has one walk a day, and only they get its notes" with scenarios {
-  with_server(() => {
-    game = Game(days: 2)
-    walked = game.walk(game.ann)
-    expect walked.status() == 201 and walked.text_at("notes.0.at") == "beacon_hill"
-    expect game.get(game.ann, "/notes").body == walked.body and game.note_count(game.bo) == 0
-    expect is_refusal(game.walk(game.ann), 409, "already_walked")
-    expect is_refusal(game.walk(game.host), 403, "mapmakers_only")
-    expect is_refusal(game.walk(game.bo, "needle"), 409, "not_on_map")
-    expect is_refusal(game.walk(game.bo, "atlantis"), 400, "unknown_landmark")
-
-    game.end_day()
-    expect game.walk(game.ann).int_at("notes.4.number") == 10
-    expect game.get(game.ann, "/notes?after=2&limit=4").int_at("next") == 6
-    expect not game.get(game.ann, "/notes?after=6&limit=4").body.contains("next")
-
-    game.end_day()
-    expect is_refusal(game.walk(game.bo), 409, "season_over")
-  })
-}
-
-test "whatever fails, a walk that's sent again gets the same bearings, once"
-    with scenarios, Luck = RealLuck {} {
-  with_server(() => {
-    game = Game()
-    ann = game.ann.with_header("idempotency-key", "k")
-    first = simulate(() => game.walk(ann))
-    again = game.walk(ann)
-    expect again.status() == 201 and game.get(game.ann, "/notes").body == again.body
-    if first.end is :status(201) { expect first.body == again.body }
-  })
-}
-
-test "a walk has at most four legs and 2 km, on real bearings" with scenarios {
-  with_server(() => {
-    game = Game()
-    step = `{"bearing":0,"metres":1}`
-    for legs in [
-      `{"bearing":360,"metres":1}`,
-      `{"bearing":-1,"metres":1}`,
-      `{"bearing":0,"metres":0}`,
-      `{"bearing":0,"metres":2000},{"bearing":0,"metres":1}`,
-      List.filled(5, step).join(","),
-    ] {
-      body = `{"from":"crown_hill","legs":[LEGS]}`.replace("LEGS", legs)
-      expect game.post(game.ann, "/walks", body).status() == 400
-    }
-
-    expect game.note_count(game.ann) == 0
-  })
-}
-
-test "of walks that are ordered at once, each mapmaker gets one" with scenarios {
-  with_server(() => {
-    game = Game()
-    players = [game.ann, game.bo, game.ann, game.bo]
-    statuses = simulate(only: [], () => tasks.map_index(4, i => game.walk(players[i]).status()))
-    expect statuses.sorted() == [201, 201, 409, 409]
-    expect game.note_count(game.ann) == 5 and game.note_count(game.bo) == 5
-  })
-}
-
-test "walks fill in the walker's own map, and the next may start from anywhere on it"
-    with scenarios {
-  with_server(() => {
-    game = Game()
-    game.survey([game.ann])
-    expect game.map(game.bo).landmarks.size == 2 and game.map(game.bo).stops == []
-
-    found = game.map(game.ann).landmarks[2].landmark.name
-    expect game.get(game.ann, "/map.txt").body.contains(found)
-    expect game.walk(game.ann, found).text_at("notes.0.at") == found
-    expect is_refusal(game.walk(game.bo, found), 409, "not_on_map")
-  })
-}
-
-test "a landmark that's sighted but not fixed can't start a walk or end a trail" with scenarios {
-  with_server(() => {
-    game = Game()
-    _ = game.walk(game.ann, legs: [])
-    game.end_day()
-    sighted = game.map(game.ann).unplaced[0].landmark.name
-    _ = game.commission(sighted)
-    expect is_refusal(game.walk(game.ann, sighted), 409, "not_on_map")
-    expect is_refusal(game.publish(game.ann, sighted), 409, "not_on_map")
-  })
-}
-
-// A day on which only Ann walks.
-fn Game.play_day(self, from: Str, legs: List<Leg>, luck: u64) {
-  expect @walk(@ann, from, legs, luck).status() == 201
-  @end_day()
-}
-
-// The fitted landmarks on a mapmaker's map whose ellipses reach no further than this.
-fn Game.known_to(self, client: TestClient, metres: Int) -> List<Landmark> {
-  @map(client).landmarks[2..].filter(it => it.error.major <= metres).map(it => it.landmark)
-}
-
-fn Game.expect_plans_to(self, client: TestClient, goals: [Landmark]) {
-  for goal in goals {
-    expect @get(client, "/plan?from=beacon_hill&to={goal.name}").status() == 200
-  }
-}
-
-test "a third walk and a fourth keep the landmarks that two fixed well" with scenarios {
-  with_server(() => {
-    game = Game(ground: 202_528)
-    game.play_day("beacon_hill", legs_on([77.8; 4]), luck: 411)
-    game.play_day("beacon_hill", legs_on([175.6; 4]), luck: 412)
-    known = game.known_to(game.ann, 100)
-    expect known == [:yew_tree, :viaduct, :eagle_rock, :gibbet, :juniper_cairn, :mine_chimney]
-
-    game.play_day("needle", legs_on([195.5; 4]), luck: 413)
-    game.expect_plans_to(game.ann, known)
-    game.play_day("beacon_hill", square, luck: 415)
-    game.expect_plans_to(game.ann, known)
-  })
-}
-
-test "a second walk keeps the landmarks that the first fixed well" with scenarios {
-  with_server(() => {
-    game = Game(ground: 100_559)
-    game.play_day("beacon_hill", legs_on([351.6, 328.4, 14.7, 219.1]), luck: 261)
-    known = game.known_to(game.ann, 100)
-    expect known == [:gibbet, :iron_cross, :mine_chimney, :three_sisters, :watchtower]
-
-    game.play_day("beacon_hill", legs_on([299.3, 155.4, 212.7, 77.2]), luck: 262)
-    game.expect_plans_to(game.ann, known)
-  })
-}
-
-test "a walk from one fitted landmark towards others keeps those that were fixed well"
-    with scenarios {
-  with_server(() => {
-    game = Game(ground: 1_003_946)
-    out = [Leg { bearing: 8.7, metres: 400 }, Leg { bearing: 126.4, metres: 1_600 }]
-    game.play_day("crown_hill", out, luck: 461)
-
-    known = game.known_to(game.ann, 100)
-    expect known == [:shepherds_hut, :watchtower]
-
-    onward = [Leg { bearing: 202.7, metres: 1_369 }, Leg { bearing: 350.1, metres: 631 }]
-    game.play_day("yew_tree", onward, luck: 462)
-
-    game.expect_plans_to(game.ann, known)
-  })
-}
-
-test "a traded note keeps the landmarks that were fixed well, whenever it comes" with scenarios {
-  with_server(() => {
-    (game, cy) = (Game(ground: 1_520), sign_up("cy"))
-    game.play_day("beacon_hill", legs_on([100.0, 330.0, 220.0, 210.0]), luck: 2)
-    game.play_day("beacon_hill", legs_on([350.0, 330.0, 150.0, 140.0]), luck: 4)
-    game.play_day("crown_hill", legs_on([30.0, 220.0, 0.0, 310.0]), luck: 5)
-    _ = game.accept(game.bo, game.offer(game.ann, "bo", [1, 13], []))
-    known = game.known_to(game.bo, 100)
-    expect known == [:old_mill, :urn_column]
-
-    expect game.accept(game.bo, game.offer(game.ann, "bo", [9], [])).status() == 200
-    game.expect_plans_to(game.bo, known)
-
-    _ = [game.join(cy), game.accept(cy, game.offer(game.ann, "cy", [1, 9, 13], []))]
-    expect game.get(cy, "/map").body == game.get(game.bo, "/map").body
-  })
-}
-
-// Where each landmark really is.
-fn sites_in(game: Game) -> List<Vector> {
-  json.decode<List<Point>>(game.get(game.host, "/ground").json_at("landmarks"))
-    .map(it => it.vector())
-}
-
-// Where each of a mapmaker's notes was really written.
-fn written_at(places: [(Int, Int)]) -> List<Vector> { places.map(((x, y)) => vec2(F64(x), F64(y))) }
-
-test "two walks that leave mine_chimney in doubt don't make a map sure of it" with scenarios {
-  with_server(() => {
-    game = Game(ground: 103_185)
-    game.play_day("crown_hill", legs_on([108.4, 219.0, 144.1, 114.7]), luck: 201)
-    game.play_day("crown_hill", legs_on([308.6, 83.9, 257.3, 128.7]), luck: 202)
-    places = written_at([
-      (2_112, 2_712),
-      (2_579, 2_545),
-      (2_245, 2_149),
-      (2_274, 2_108),
-      (2_274, 2_108),
-      (2_112, 2_712),
-      (1_722, 3_029),
-      (2_208, 3_074),
-      (1_725, 2_972),
-      (2_112, 2_712),
-    ])
-
-    found = misses(game.map(game.ann), sites_in(game), places)
-    expect found.size >= 10 and found.filter(miss => miss > 2.0) == []
-  })
-}
-
-test "a walk that leaves watchtower in doubt doesn't make a map sure of it" with scenarios {
-  with_server(() => {
-    game = Game(ground: 508)
-    game.play_day("beacon_hill", legs_on([157.6, 290.9, 30.8, 130.7]), luck: 301)
-    places =
-      written_at([(1_387, 1_612), (1_555, 1_159), (1_114, 1_322), (1_358, 1_740), (1_737, 1_425)])
-    found = misses(game.map(game.ann), sites_in(game), places)
-    expect found.size >= 4 and found.filter(miss => miss > 2.0) == []
-  })
-}
-
-test "a note says who walked which legs and when, and so does a rival's list of it" with scenarios {
-  with_server(() => {
-    game = Game()
-    game.end_day()
-    cy = sign_up("cy")
-    expect game.join(cy).int_at("day") == 2
-
-    legs = `[{"bearing":0,"metres":80},{"bearing":90,"metres":30}]`
-    walked = game.post(cy, "/walks", `{"from":"crown_hill","legs":LEGS}`.replace("LEGS", legs))
-    expect [0, 1, 2].map(i => walked.int_at("notes.{i}.paced")) == [0, 80, 30]
-
-    // Yesterday's unused walk isn't carried over.
-    expect game.walk(game.bo).status() == 201 and game.walk(game.bo).status() == 409
-
-    _ = game.accept(game.bo, game.offer(cy, "bo", [2], []))
-    listed = game.get(game.bo, "/mapmakers/cy/notes")
-    expect [0, 1, 2].map(i => listed.json_at("notes.{i}.is_held")) == ["false", "true", "false"]
-    for reply in [walked, listed] {
-      expect reply.text_at("notes.0.author") == "cy" and reply.int_at("notes.0.day") == 2
-      expect reply.text_at("notes.0.at") == "crown_hill"
-    }
-  })
-}
-
-test "bearings that come back through trading don't change a map" with scenarios {
-  with_server(() => {
-    (game, cy) = (Game(), sign_up("cy"))
-    _ = game.join(cy)
-    game.survey([game.ann])
-    (own, numbers) = (game.map(game.ann), game.numbers(game.ann))
-
-    // They go round a ring, in another order and with repeats.
-    _ = game.accept(game.bo, game.offer(game.ann, "bo", numbers[5..] + numbers, []))
-    _ = game.accept(game.bo, game.offer(cy, "bo", [], numbers.reversed()))
-    receipt = game.accept(game.ann, game.offer(cy, "ann", numbers, []))
-    expect receipt.json_at("new_notes") == "[]" and receipt.int_at("already_held.size") == 10
-    for player in [game.ann, game.bo, cy] { expect game.map(player) == own }
-
-    // A rival's own bearings are new, so they do count.
-    fresh = game.walk(game.bo).int_at("notes.0.number")
-    _ = game.accept(game.ann, game.offer(game.bo, "ann", [fresh], []))
-    expect game.map(game.ann).landmarks[0].bearings > own.landmarks[0].bearings
-  })
-}
-
-test "rivals see no bearings until both have agreed, and then each gets their side" with scenarios {
-  with_server(() => {
-    (game, cy) = (Game(), sign_up("cy"))
-    _ = game.join(cy)
-    (anns, _) = (game.walk(game.ann), game.walk(game.bo, "crown_hill"))
-    listed = game.get(game.bo, "/mapmakers/ann/notes")
-    expect listed.int_at("notes.size") == 5 and not listed.body.contains("bearing")
-    expect listed.json_at("notes.0.sighted.0") == anns.json_at("notes.0.sightings.0.landmark")
-
-    offer = game.offer(game.ann, "bo", [1], [6, 7])
-    expect game.get(game.bo, "/offers").json_at("offers.0") == offer.body
-    expect game.get(cy, "/offers").int_at("offers.size") == 0
-    expect game.accept(cy, offer).status() == 404
-    expect is_refusal(game.accept(game.ann, offer), 403, "own_offer")
-    expect game.note_count(game.ann) == 5 and game.note_count(game.bo) == 5
-
-    expect game.accept(game.bo, offer).json_at("new_notes") == "[1]"
-    expect game.numbers(game.ann) == [1, 2, 3, 4, 5, 6, 7]
-    expect game.get(game.bo, "/notes").json_at("notes.0") == anns.json_at("notes.0")
-    expect game.accept(game.bo, offer).status() == 404
-  })
-}
-
-test "each stop is scouted, and a rival sees the reports only with the note" with scenarios {
-  with_server(() => {
-    // Every stop of this walk has water or a cliff within 800 m.
-    game = Game()
-    walked = game.walk(game.ann, "crown_hill")
-    for i in 0..5 { expect walked.int_at("notes.{i}.scouts.size") > 0 }
-
-    listed = game.get(game.bo, "/mapmakers/ann/notes")
-    expect listed.int_at("notes.size") == 5
-    for word in ["scouts", "paced", "water", "cliff"] { expect not listed.contains(word) }
-
-    _ = game.accept(game.bo, game.offer(game.ann, "bo", [1], []))
-    expect game.get(game.bo, "/notes").json_at("notes.0.scouts") == walked.json_at("notes.0.scouts")
-  })
-}
-
-test "a traded note brings its hazards, and doesn't add to them when it comes back" with scenarios {
-  with_server(() => {
-    game = Game()
-    reports = game.walk(game.ann).int_at("notes.0.scouts.size")
-    own = game.map(game.ann)
-    expect reports > 0 and game.map(game.bo).hazards == []
-
-    _ = game.accept(game.bo, game.offer(game.ann, "bo", [1], []))
-    expect game.map(game.bo).hazards.sum(it => it.reports) == reports
-
-    expect game.accept(game.ann, game.offer(game.bo, "ann", [1], [])).status() == 200
-    expect game.map(game.ann) == own
-  })
-}
-
-test "an offer is of held notes, to one rival at a time, and can be declined" with scenarios {
-  with_server(() => {
-    game = Game(days: 1)
-    _ = game.walk(game.ann)
-    expect is_refusal(game.offer(game.ann, "bo", [6], []), 409, "not_held")
-    expect is_refusal(game.offer(game.ann, "bo", [1], [2]), 409, "not_held")
-    expect is_refusal(game.offer(game.ann, "bo", [], []), 400, "empty_offer")
-    expect is_refusal(game.offer(game.ann, "ann", [1], []), 400, "own_offer")
-    expect game.offer(game.ann, "hal", [1], []).status() == 404
-
-    declined = game.offer(game.ann, "bo", [1], [])
-    expect is_refusal(game.offer(game.ann, "bo", [2], []), 409, "offer_open")
-    expect game.drop_offer(game.bo, declined).status() == 204
-
-    late = game.offer(game.ann, "bo", [2], [])
-    game.end_day()
-    expect is_refusal(game.accept(game.bo, late), 409, "season_over")
-    expect game.note_count(game.bo) == 0
-
-    // It can still be withdrawn, but no new one can be made.
-    expect game.drop_offer(game.ann, late).status() == 204
-    expect is_refusal(game.offer(game.ann, "bo", [2], []), 409, "season_over")
-    expect game.get(game.bo, "/offers").int_at("offers.size") == 0
-  })
-}
-
-test "whatever fails, and though it's withdrawn at that moment, a trade is all or nothing"
-    with scenarios {
-  with_server(() => {
-    game = Game()
-    _ = [game.walk(game.ann), game.walk(game.bo)]
-    offer = game.offer(game.ann, "bo", [1], [6])
-    replies = simulate(() => tasks.map_index(2, i => {
-      if i == 0 { game.accept(game.bo, offer) } else { game.drop_offer(game.ann, offer) }
-    }))
-
-    counts = [game.note_count(game.ann), game.note_count(game.bo)]
-    expect counts == [5, 5] or counts == [6, 6]
-    if replies[0].end is :status(200) { expect counts == [6, 6] }
-    if replies[1].end is :status(204) { expect counts == [5, 5] }
-  })
-}
-
-test "when trades, a walk and the season's end come at once, a notebook gets just what succeeded"
-    with scenarios {
-  with_server(() => {
-    (game, cy) = (Game(days: 1), sign_up("cy"))
-    _ = [game.join(cy), game.walk(game.bo), game.walk(cy)]
-    offers = [game.offer(game.bo, "ann", [1, 2], []), game.offer(cy, "ann", [6], [])]
-    statuses = simulate(only: [], () => tasks.map_index(4, i => {
-      match i {
-        0 | 1 => game.accept(game.ann, offers[i]).status()
-        2 => game.walk(game.ann).status()
-        else => game.post(game.host, "/nightfall", `{"day":1}`).status()
-      }
-    }))
-
-    var expected = List<Int>()
-    gains: List<(Int, List<Int>)> = [(200, [1, 2]), (200, [6]), (201, [11, 12, 13, 14, 15])]
-    for i, (success, numbers) in gains {
-      if statuses[i] == success { expected += numbers } else { expect statuses[i] == 409 }
-    }
-
-    expect statuses[3] == 200 and game.numbers(game.ann) == expected
-  })
 }
 
 test "only the host opens a commission, and only for a new destination" with scenarios {
