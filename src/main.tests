@@ -1,17 +1,10 @@
 // These two tests find each of the server's routes by themselves. The scenes of each subject are in
 // scenes/.
-import tasks
 import server/access_test { Customer }
 import server/request_search
-import server/scenarios {
-  Reply, TestClient, anonymous, as_user, count_files_containing, fill_in_path, kill, served_routes,
-  start, stored_rows,
-}
-import ./luck { Luck, RealLuck }
-import ./scenes/helpers {
-  Cast, enter, FixedLuck, Game, hand_over, is_refusal, legs_on, log_in, open_valley, sign_up,
-  square, with_server,
-}
+import server/scenarios
+import ./luck { Luck }
+import ./scenes/helpers { Cast, FixedLuck, Game, hand_over, log_in, with_server }
 
 with Luck = FixedLuck {}
 

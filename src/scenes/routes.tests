@@ -27,6 +27,7 @@ const straight_trail = `{"from":"crown_hill"}`
 
 // The method, the path and a body of each that writes, apart from a walk.
 fn write_requests(game: Game, trail: Str = straight_trail) -> List<(Text, Text, Text)> {
+  today = game.get(game.host, "").int_at("day")
   [
     ("POST", "/mapmakers", json.object().put("invitation", game.invitation).finish()),
     ("POST", "/offers/:id/accept", ""),
@@ -37,34 +38,13 @@ fn write_requests(game: Game, trail: Str = straight_trail) -> List<(Text, Text, 
     ("POST", "/commissions/:destination/trails", trail),
     ("POST", "/entry", `{"takes_newcomers":true}`),
     ("POST", "/host", `{"to":"hal"}`),
-    (
-      "POST",
-      "/nightfall",
-      json.object().put("day", game.get(game.host, "").int_at("day")).finish(),
-    ),
+    ("POST", "/nightfall", json.object().put("day", today).finish()),
   ]
 }
 
 pub fn listed_routes(game: Game) -> List<(Text, Text)> {
   gets: List<(Text, Text)> = read_paths.map(path => ("GET", path))
   gets + write_requests(game).map(((method, path, _)) => (method, path))
-}
-
-// If this fails, add the new route to `read_paths` and `privacy.Get`, or to `write_requests`.
-test "no route is left out of the checks of secrets" {
-  with_server(() => {
-    game = Game()
-    listed = listed_routes(game).map(((method, path)) => "{method} /valleys/:valley{path}")
-    tried_apart: List<Text> = ["GET /valleys", "POST /valleys/:valley/walks"]
-    outside_any_valley: List<Text> = [
-      "POST /join", "POST /login", "POST /logout", "POST /valleys", "GET /healthz",
-    ]
-
-    served = served_routes().map(((method, path)) => "{method} {path}")
-    expect served.sorted() == (listed + tried_apart + outside_any_valley).sorted()
-    expect game.get(game.ann, "/relief").status() == 404
-    expect is_refusal(game.get(game.ann, "/ground"), 403, "ground_hidden")
-  })
 }
 
 // Ids and invitations are 32 random digits, so they differ between twins anyway.
@@ -113,4 +93,21 @@ pub fn writes(
   }
 
   told
+}
+
+// If this fails, add the new route to `read_paths` and `privacy.Get`, or to `write_requests`.
+test "no route is left out of the checks of secrets" {
+  with_server(() => {
+    game = Game()
+    listed = listed_routes(game).map(((method, path)) => "{method} /valleys/:valley{path}")
+    tried_apart: List<Text> = ["GET /valleys", "POST /valleys/:valley/walks"]
+    outside_any_valley: List<Text> = [
+      "POST /join", "POST /login", "POST /logout", "POST /valleys", "GET /healthz",
+    ]
+
+    served = served_routes().map(((method, path)) => "{method} {path}")
+    expect served.sorted() == (listed + tried_apart + outside_any_valley).sorted()
+    expect game.get(game.ann, "/relief").status() == 404
+    expect is_refusal(game.get(game.ann, "/ground"), 403, "ground_hidden")
+  })
 }
