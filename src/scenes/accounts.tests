@@ -3,7 +3,9 @@ import json
 import random
 import server/scenarios { as_user }
 import ../luck { Luck }
-import ./helpers { Cast, enter, FixedLuck, Game, hand_over, is_refusal, sign_up, with_server }
+import ./helpers {
+  Cast, enter, FixedLuck, Game, hand_over, is_refusal, log_in, sign_up, with_server,
+}
 
 with scenarios, Luck = FixedLuck {}
 
@@ -137,5 +139,15 @@ test "a capital doesn't move a name up a list" {
     game = Game(Cast(["cy", "Bo", "ann"]))
     expect game.get(game.ann, "").json_at("mapmakers") == `["ann","Bo","cy"]`
     expect game.ranking() == ["ann", "Bo", "cy"]
+  })
+}
+
+test "logging out ends just the token that it's sent with" {
+  with_server(() => {
+    game = Game()
+    again = log_in("ann")
+    expect game.ann.post("/logout", "").status() == 204
+    expect game.get(game.ann, "/notes").status() == 401
+    expect game.get(again, "/notes").status() == 200
   })
 }

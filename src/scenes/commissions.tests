@@ -41,6 +41,30 @@ test "only the host opens a commission, and only for a new destination" {
   })
 }
 
+test "commissions are listed by destination, and no other place has trails or an award" {
+  with_server(() => {
+    game = Game()
+    for body in [
+      `{"destination":"yew_tree","prize":1}`,
+      `{"destination":"needle","prize":1000}`,
+      `{"destination":"dovecote"}`,
+    ] {
+      expect game.post(game.host, "/commissions", body).status() == 201
+    }
+
+    listed = game.get(game.ann, "/commissions")
+    expect listed.int_at("commissions.size") == 3
+    expect [0, 1, 2].map(i => listed.text_at("commissions.{i}.destination"))
+      == ["dovecote", "needle", "yew_tree"]
+    expect game.get(game.ann, "/commissions/needle/trails").body == `{"trails":[]}`
+
+    for place in ["gibbet", "atlantis"] {
+      expect is_refusal(game.get(game.ann, "/commissions/{place}/trails"), 404, "not_found")
+      expect is_refusal(game.award(place), 404, "not_found")
+    }
+  })
+}
+
 test "a mapmaker has one trail a day, to where their map puts the destination" {
   with_server(() => {
     game = Game()

@@ -141,10 +141,11 @@ pub fn Game.note_count(self, client: TestClient) -> Int {
   @get(client, "/notes").int_at("notes.size")
 }
 
-pub fn Game.numbers(self, client: TestClient) -> List<Int> {
-  held = @get(client, "/notes")
-  List.filled_by(Size(held.int_at("notes.size")), i => held.int_at("notes.{i}.number"))
+pub fn numbers_in(page: Reply) -> List<Int> {
+  List.filled_by(Size(page.int_at("notes.size")), i => page.int_at("notes.{i}.number"))
 }
+
+pub fn Game.numbers(self, client: TestClient) -> List<Int> { numbers_in(@get(client, "/notes")) }
 
 pub fn Game.map(self, client: TestClient) -> Chart {
   json.try_decode<Chart>(@get(client, "/map").body) else panic("the reply is a map")

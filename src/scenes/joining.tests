@@ -69,6 +69,22 @@ test "only the host closes a valley, and only during the season" {
   })
 }
 
+test "a valley with 16 mapmakers is full, and that's the last refusal" {
+  with_server(() => {
+    (game, jo) = (Game(), sign_up("jo"))
+    for i in 0..14 { expect game.join(sign_up("player{i}")).status() == 201 }
+
+    refused = game.join(jo)
+    expect is_refusal(refused, 409, "conflict")
+    expect refused.text_at("message") == "The valley is full."
+    expect game.get(jo, "").status() == 404
+    expect is_refusal(game.join(game.ann), 409, "already_joined")
+
+    _ = game.set_entry(game.host, false)
+    expect is_refusal(game.join(jo), 409, "entry_closed")
+  })
+}
+
 test "when newcomers race the closing, the host's reply names everyone who got in" {
   with_server(() => {
     (game, names) = (Game(), ["cy", "di"])

@@ -38,6 +38,20 @@ fn sites_in(game: Game) -> List<Vector> {
 // Where each of a mapmaker's notes was really written.
 fn written_at(places: [(Int, Int)]) -> List<Vector> { places.map(((x, y)) => vec2(F64(x), F64(y))) }
 
+test "a mapmaker who hasn't walked has a sheet with just the two hilltops" {
+  with_server(() => {
+    game = Game()
+    sheet = game.get(game.bo, "/map.txt").body
+    lines = sheet.lines()
+    expect lines.size == 48
+
+    inside_border = lines[1..41].map(line => line[1..81]).join("")
+    expect inside_border.replace(" ", "").bytes.sorted() == "BC".bytes
+    expect lines[46].starts_with(" B beacon_hill ") and lines[46].ends_with("known")
+    expect lines[47].starts_with(" C crown_hill ") and lines[47].ends_with("known")
+  })
+}
+
 test "walks fill in the walker's own map, and the next may start from anywhere on it" {
   with_server(() => {
     game = Game()

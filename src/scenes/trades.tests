@@ -1,8 +1,9 @@
 // Offering notes, and trading them.
+import json
 import tasks
 import server/scenarios
 import ../luck { Luck }
-import ./helpers { FixedLuck, Game, is_refusal, sign_up, with_server }
+import ./helpers { FixedLuck, Game, is_refusal, numbers_in, sign_up, with_server }
 
 with scenarios, Luck = FixedLuck {}
 
@@ -50,6 +51,29 @@ test "rivals see no bearings until both have agreed, and then each gets their si
   })
 }
 
+test "a rival's notes are listed a page at a time" {
+  with_server(() => {
+    (game, path) = (Game(), "/mapmakers/ann/notes")
+    _ = game.walk(game.ann)
+    pages: List<(Str, List<Int>, Int?)> = [
+      ("limit=2", [1, 2], 2),
+      ("after=2&limit=3", [3, 4, 5], none),
+      ("after=5", [], none),
+      ("limit=1000", [1, 2, 3, 4, 5], none),
+    ]
+
+    for (query, numbers, next) in pages {
+      page = game.get(game.bo, "{path}?{query}")
+      expect page.status() == 200 and numbers_in(page) == numbers
+      expect json.parse(page.body).at("next").opt_int() == next
+    }
+
+    for limit in [0, 1_001] {
+      expect game.get(game.bo, "{path}?limit={limit}").status() == 400
+    }
+  })
+}
+
 test "a traded note brings its hazards, and doesn't add to them when it comes back" {
   with_server(() => {
     game = Game()
@@ -88,6 +112,20 @@ test "an offer is of held notes, to one rival at a time, and can be declined" {
     expect game.drop_offer(game.ann, late).status() == 204
     expect is_refusal(game.offer(game.ann, "bo", [2], []), 409, "season_over")
     expect game.get(game.bo, "/offers").int_at("offers.size") == 0
+  })
+}
+
+test "an offer names each note once, and two that cross can both be accepted" {
+  with_server(() => {
+    game = Game()
+    _ = [game.walk(game.ann), game.walk(game.bo, legs: [])]
+    anns = game.offer(game.ann, "bo", [3, 1, 3], [])
+    expect anns.status() == 201 and anns.json_at("gives") == "[1,3]"
+
+    bos = game.offer(game.bo, "ann", [6], [1])
+    expect bos.status() == 201
+    expect game.accept(game.ann, bos).json_at("new_notes") == "[6]"
+    expect game.accept(game.bo, anns).body == `{"new_notes":[3],"already_held":[1]}`
   })
 }
 

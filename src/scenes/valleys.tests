@@ -37,6 +37,14 @@ test "a valley needs a name, and a season of 1 to 100 days" {
   })
 }
 
+test "a valley's name has up to 80 characters, however many bytes they take" {
+  with_server(() => {
+    hal = sign_up("hal")
+    expect open_valley(hal, "é".repeat(80)).status() == 201
+    expect open_valley(hal, "é".repeat(81)).status() == 400
+  })
+}
+
 test "once there's a hosting key, strangers can't fill the server, and older valleys play on" {
   with_server(() => {
     game = Game()

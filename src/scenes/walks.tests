@@ -2,6 +2,7 @@
 import tasks
 import server/scenarios
 import ../luck { Luck, RealLuck }
+import ../travel { Leg }
 import ./helpers { FixedLuck, Game, is_refusal, sign_up, with_server }
 
 with scenarios, Luck = FixedLuck {}
@@ -55,6 +56,22 @@ test "a walk has at most four legs and 2 km, on real bearings" {
     }
 
     expect game.note_count(game.ann) == 0
+  })
+}
+
+test "a walk's refusals come in order" {
+  with_server(() => {
+    (game, jo) = (Game(days: 1), sign_up("jo"))
+    expect game.walk(game.ann).status() == 201
+    expect is_refusal(game.walk(jo, legs: [Leg { bearing: 0.0, metres: 2_001 }]), 400, "too_far")
+    expect game.walk(jo, legs: []).status() == 404
+
+    off_map = game.map(game.ann).unplaced[0].landmark.name
+    expect is_refusal(game.walk(game.ann, off_map), 409, "already_walked")
+
+    game.end_day()
+    expect is_refusal(game.walk(game.ann, off_map), 409, "season_over")
+    expect is_refusal(game.walk(game.host, off_map), 403, "mapmakers_only")
   })
 }
 
