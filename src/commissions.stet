@@ -5,6 +5,7 @@ import server/http { Created, Reply, Request, Response, SignedIn }
 import server/verbs { Verbs }
 import ./access { Seat }
 import ./accounts
+import ./awards
 import ./course { Waypoints }
 import ./hikers { Report }
 import ./judging { Contest, Score }
@@ -200,7 +201,7 @@ fn award(caller: SignedIn<Text>, request: Request, valley: Str, destination: Str
   database.write(request, caller, (state, tx) => {
     _ = access.hosted_valley(state, valley, tx.user_id)
     check_open(state, valley, find(state, valley, destination))
-    awarded = state.award(valley, destination)
+    awarded = awards.award(edit state, valley, destination)
     if awarded.winner is none {
       fail error.conflict("no hiker has arrived yet", code: "no_arrivals")
     }

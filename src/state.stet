@@ -1,4 +1,6 @@
 // The stored data, and the rules that every change to it has to follow.
+part state/rows
+
 import server/saved_state { Tx }
 import server/store
 import ./ground { Ground, Point }
@@ -9,101 +11,8 @@ import ./notes { Note, Notebook, Stop }
 import ./surveyor { Visit }
 import ./travel { Leg }
 
-pub const longest_season = 100
 pub const most_hosted = 200
 pub const most_hosted_after_handover = 100
-
-pub type Day = Int where 1 <= it <= longest_season
-pub type ValleyName = Text where 1 <= it.char_count() <= 80
-
-// One game. `host` is a member's id.
-pub data Valley {
-  name: ValleyName,
-  host: Text,
-  invitation: Text,
-  hilltops: [Point; 2],
-  last_day: Day,
-  day: Day = 1,
-  is_over: Bool = false,
-  takes_newcomers: Bool = true,
-}
-
-fn Valley.is_at_or_just_after(self, was: Valley) -> Bool {
-  if @day == was.day and @is_over == was.is_over { return true }
-  if was.is_over { return false }
-  if @is_over {
-    @day == was.day and was.day >= was.last_day
-  } else {
-    @day == was.day + 1 and @day <= was.last_day
-  }
-}
-
-pub data ValleyIndexes { host: store.Index<Text> }
-
-pub ValleyIndexes is store.Indexes<Text, Valley> {
-  fn add_keys(edit self, _id: Text, valley: Valley) { @host.add(valley.host) }
-}
-
-// Someone who has handed a valley over. They may have been given it back since.
-pub data FormerHost {}
-
-// `name` is the member's, which is unique and never changes.
-pub data Mapmaker { name: Text, notebook: Notebook = Notebook.empty() }
-
-pub data MapmakerIndexes { member: store.Index<Text> }
-
-pub MapmakerIndexes is store.Indexes<(Text, Text), Mapmaker> {
-  fn add_keys(edit self, key: (Text, Text), _mapmaker: Mapmaker) { @member.add(key.1) }
-}
-
-// The numbers of the notes that were written on a walk.
-pub data Walk { notes: List<Int> }
-
-// An open offer, from one member to another, of some notes for others. It's removed once it's
-// settled.
-pub data Offer { from: Text, to: Text, gives: List<Int>, wants: List<Int> }
-
-pub fn Offer.involves(self, member: Str) -> Bool { member == @from or member == @to }
-
-// Whether the offer would get this member that note.
-pub spec fn Offer.owes(self, member: Str, number: Int) -> Bool {
-  (member == @to and @gives.has(number)) or (member == @from and @wants.has(number))
-}
-
-pub data OfferIndexes { parties: store.Index<(Text, Text, Text)> }
-
-pub OfferIndexes is store.Indexes<(Text, Text), Offer> {
-  fn add_keys(edit self, key: (Text, Text), offer: Offer) {
-    @parties.add_unique((key.0, offer.from, offer.to))
-  }
-}
-
-pub type Prize = Int where 1 <= it <= 1_000
-
-// `party` is the secret seed of its hikers. The same ones try every trail, so luck can't separate
-// two that are alike. `winner` is a member's id.
-pub data Commission { destination: Landmark, prize: Prize, party: u64, winner: Text? = none }
-
-pub data Trail {
-  maker: Text,
-  day: Day,
-  from: Landmark,
-  destination: Landmark,
-  legs: List<Leg>,
-  report: Report,
-}
-
-pub data TrailIndexes {
-  maker_day: store.Index<(Text, Text, Int)>,
-  destination: store.Index<(Text, Text)>,
-}
-
-pub TrailIndexes is store.Indexes<(Text, Int), Trail> {
-  fn add_keys(edit self, key: (Text, Int), trail: Trail) {
-    @maker_day.add_unique((key.0, trail.maker, trail.day))  // A mapmaker has one trail a day.
-    @destination.add((key.0, trail.destination.name))
-  }
-}
 
 // Every key begins with a valley's id.
 pub type State {
@@ -252,45 +161,6 @@ pub fn State.commission(self, valley: Str, destination: Str) -> Commission? {
   found = try @commissions.get((valley, destination))
   if found.destination.name != destination { panic("a commission is kept under its destination") }
   found
-}
-
-// How many hikers the trail with this number brought to the destination.
-spec fn State.arrivals(self, valley: Str, number: Int, destination: Landmark) -> Int {
-  trail = @trails.row((valley, number)) else return 0
-  if trail.destination == destination { trail.report.arrived } else { 0 }
-}
-
-spec fn State.is_best_trail(self, valley: Str, number: Int, goal: Landmark, maker: Str) -> Bool {
-  most = @arrivals(valley, number, goal)
-  most > 0 and @trails.row((valley, number))?.maker == maker and every other: Int {
-    if other < number {
-      @arrivals(valley, other, goal) < most
-    } else {
-      @arrivals(valley, other, goal) <= most
-    }
-  }
-}
-
-// Gives a commission to its best trail. If it has a winner, or no hiker has arrived, it stays as it
-// is.
-pub fn State.award(edit self, valley: Str, destination: Str) -> Commission {
-  // It goes to the maker of a trail to it that brought somebody, and that no other trail beat, nor
-  // equalled earlier. It's left unpaid only if no trail brought anybody.
-  claim if (old self).commissions.row((valley, destination))?.winner is none {
-    if result.winner is some(maker) {
-      any number: Int { @is_best_trail(valley, number, result.destination, maker) }
-    } else {
-      every number: Int { @arrivals(valley, number, result.destination) <= 0 }
-    }
-  }
-
-  claim @commissions.row((valley, destination)) == result
-
-  var commission = @commission(valley, destination) else panic("the commission exists")
-  if commission.winner is not none { return commission }
-  commission.winner = judging.winner(entries(@trails, valley, commission.destination))
-  @commissions.put((valley, destination), commission)
-  commission
 }
 
 fn State.holds(self, valley: Str, member: Str, numbers: [Int]) -> Bool {

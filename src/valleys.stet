@@ -9,6 +9,7 @@ import server/members { Member }
 import server/verbs { Verbs }
 import ./access { Hosting }
 import ./accounts
+import ./awards
 import ./ground { cell_size, cells_across, Point, width }
 import ./landmarks { hilltops, Landmark }
 import ./landscape
@@ -235,7 +236,7 @@ fn end_day(caller: SignedIn<Text>, request: Request, valley: Str, night: Nightfa
     } else {
       found.is_over = true
       for (_, destination) in state.commissions.keys_in(:under(valley)) {
-        _ = state.award(valley, destination)
+        _ = awards.award(edit state, valley, destination)
       }
     }
 
