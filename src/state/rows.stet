@@ -18,16 +18,6 @@ pub data Valley {
   takes_newcomers: Bool = true,
 }
 
-fn Valley.is_at_or_just_after(self, was: Valley) -> Bool {
-  if @day == was.day and @is_over == was.is_over { return true }
-  if was.is_over { return false }
-  if @is_over {
-    @day == was.day and was.day >= was.last_day
-  } else {
-    @day == was.day + 1 and @day <= was.last_day
-  }
-}
-
 pub data ValleyIndexes { host: store.Index<Text> }
 
 pub ValleyIndexes is store.Indexes<Text, Valley> {
