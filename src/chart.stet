@@ -3,8 +3,8 @@
 import json { Json }
 import vectors { vec2 }
 import ./compass { Bearing }
-import ./fit { Estimate, first_stop, Fit }
-import ./fixing { is_well_founded, Ray }
+import ./fit { Estimate, Fit }
+import ./fixing { first_stop, is_well_founded, Ray }
 import ./ground { Obstacle, Point }
 import ./hazards { Finding, Hazard }
 import ./landmarks { Landmark }

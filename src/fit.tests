@@ -1,4 +1,5 @@
 import random
+import vectors { vec2 }
 import ./compass { Bearing }
 
 const two_hills = [vec2(0.0, 0.0), vec2(2_000.0, 0.0)]

@@ -2,9 +2,13 @@
 // can't be left to the fit, because faulty bearings never quite agree, and so seem to pin down
 // spots that are really free to slide.
 import ./compass { Bearing }
+import ./landmarks { Landmark }
 
 // A spot is a landmark or a surveyor's stop, by number. The first two are the known hilltops.
 pub const known_spots = 2
+
+// The landmarks are the spots below this number, and the stops are the rest.
+pub const first_stop = Landmark.all.size
 
 // One bearing, taken at one spot to another.
 pub data Ray { from: Size, to: Size, bearing: Bearing }
