@@ -1,8 +1,8 @@
 import random
+import vectors { Vec2 }
 import ./compass { Degrees }
 import ./ground { Ground }
 import ./landscape
-import ./matrix { Vector }
 import ./miss { misses }
 import ./notes { ScoutReport, Sighting }
 import ./surveyor
@@ -155,7 +155,7 @@ fn explore(real: Ground, seed: Int, days: Int, metres: travel.Metres) -> List<Ch
   charts
 }
 
-fn sites_of(real: Ground) -> List<Vector> { real.sites.map(site => site.vector()) }
+fn sites_of(real: Ground) -> List<Vec2<F64>> { real.sites.map(site => site.vector()) }
 
 test "on real ground, 19 landmarks in 20 are inside their ellipses, and a week places most" {
   set_time_limit(120s)
@@ -196,21 +196,21 @@ test "a landmark isn't placed with confidence at the feet of a surveyor who saw 
 }
 
 // A survey on flat ground, with its truth: each landmark's site, and where each note was written.
-data Survey { sites: List<Vector>, places: List<Vector> = [], book: List<(Int, Stop)> = [] }
+data Survey { sites: List<Vec2<F64>>, places: List<Vec2<F64>> = [], book: List<(Int, Stop)> = [] }
 
-fn Survey.new(edit rng: random.Rng, site: fn(edit random.Rng) -> Vector) -> Survey {
+fn Survey.new(edit rng: random.Rng, site: fn(edit random.Rng) -> Vec2<F64>) -> Survey {
   Survey { sites: two_hills.map(hill => hill.vector()) + List.filled_by(22, _ => site(edit rng)) }
 }
 
-fn anywhere(edit rng: random.Rng) -> Vector { vec2(rng.float(), rng.float()).scale(4_000.0) }
+fn anywhere(edit rng: random.Rng) -> Vec2<F64> { vec2(rng.float(), rng.float()).scale(4_000.0) }
 
-fn step_from(here: Vector, metres: F64, edit rng: random.Rng) -> Vector {
+fn step_from(here: Vec2<F64>, metres: F64, edit rng: random.Rng) -> Vec2<F64> {
   here + compass.direction(360.0 * rng.float()).scale(metres)
 }
 
 // Writes a note, unless the surveyor would have gone and stood at a landmark. Each one is sighted
 // `percent` times in 100.
-fn Survey.look_from(edit self, here: Vector, percent: Int, edit rng: random.Rng) {
+fn Survey.look_from(edit self, here: Vec2<F64>, percent: Int, edit rng: random.Rng) {
   if @sites.any(site => (site - here).length() <= 60.0) { return }
 
   var seen = List<(Landmark, Bearing)>()
@@ -255,7 +255,7 @@ test "in cramped surveys, 19 spots in 20 are inside their ellipses, and none is 
   expect found.count(miss => miss > 2.0) < found.size / 2_000
 }
 
-fn up_a_glen(edit rng: random.Rng) -> Vector {
+fn up_a_glen(edit rng: random.Rng) -> Vec2<F64> {
   heading = compass.direction(20.0 + 20.0 * rng.float())
   two_hills[0].vector() + heading.scale(300.0 + 2_600.0 * rng.float())
 }

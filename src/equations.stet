@@ -3,9 +3,9 @@
 // All the spots are solved together, so a landmark's uncertainty includes that of the stops that it
 // was sighted from. There may be thousands of stops, but each is tied only to landmarks. So this
 // eliminates the stops, solves a small system for the landmarks, and then moves the stops.
-import vectors { vec2 }
+import vectors { Vec2, vec2 }
 import ./fixing { first_stop, known_spots, Ray }
-import ./matrix { Block, Matrix, Vector }
+import ./matrix { Block, Matrix }
 import ./springs { heading_of, Spring }
 
 // As if everything were already known to within 10 km. That's too weak to move a fit, but it keeps
@@ -16,10 +16,10 @@ const damping = 1e-8
 data Station { springs: List<Spring>, covariance: Block }
 
 // One round's answer: the landmarks' moves and their joint covariance, and each stop's station.
-pub type Solution { moves: List<Vector>, covariance: Matrix, stations: Map<Size, Station> }
+pub type Solution { moves: List<Vec2<F64>>, covariance: Matrix, stations: Map<Size, Station> }
 
 // The normal equations for the landmarks' moves.
-data Equations { matrix: Matrix, totals: List<Vector> }
+data Equations { matrix: Matrix, totals: List<Vec2<F64>> }
 
 fn Equations.add_from_landmark(edit self, spring: Spring) {
   for (a, b) in [(spring.from, spring.to), (spring.to, spring.from)] {
@@ -90,7 +90,7 @@ fn covariance_given_hilltops(take matrix: Matrix) -> Matrix {
 }
 
 // Moves every spot, and returns the longest move.
-pub fn Solution.move(self, edit positions: [Vector]) -> F64 {
+pub fn Solution.move(self, edit positions: [Vec2<F64>]) -> F64 {
   var longest = 0.0
   for spot, step in @moves {
     positions[spot] += step

@@ -3,20 +3,21 @@
 // fixing.stet decides which spots the bearings fix, settling.stet finds their positions, and
 // widening.stet their covariances. Those two treat each bearing as a spring (springs.stet), and
 // solve for all of the spots together (equations.stet).
+import vectors { Vec2 }
 import ./fixing { Fix, is_complete, is_well_founded, known_spots, Ray }
-import ./matrix { Block, Vector }
+import ./matrix { Block }
 import ./settling { settle }
 import ./widening { covariances_of }
 
 // The covariance is in square metres.
-pub data Estimate { position: Vector, covariance: Block }
+pub data Estimate { position: Vec2<F64>, covariance: Block }
 
 // It has an estimate for each fix, in the same order.
 pub data Fit { fixes: List<Fix>, estimates: List<Estimate> }
 
 // No bearing between fixed spots is set aside, since a whole map may rest on it. One that can't be
 // trusted widens the covariances instead.
-pub fn estimate(hilltops: [Vector; 2], rays: [Ray], spot_count: Size) -> Fit {
+pub fn estimate(hilltops: [Vec2<F64>; 2], rays: [Ray], spot_count: Size) -> Fit {
   claim is_well_founded(result.fixes, rays)
 
   // Whatever the fit makes of the bearings, every spot that they fix gets an estimate.

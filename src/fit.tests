@@ -4,7 +4,7 @@ import ./compass { Bearing }
 
 const two_hills = [vec2(0.0, 0.0), vec2(2_000.0, 0.0)]
 
-fn fit_all(rays: [Ray], hills: [Vector; 2] = two_hills) -> Map<Size, Estimate> {
+fn fit_all(rays: [Ray], hills: [Vec2<F64>; 2] = two_hills) -> Map<Size, Estimate> {
   Fit { fixes, estimates } = estimate(hills, rays, 30)
   Map.of_pairs(List.filled_by(fixes.size, i => (fixes[i].spot, estimates[i])))
 }
@@ -31,7 +31,7 @@ test "fresh bearings along the same rays halve the variance, and are averaged" {
 }
 
 // Landmarks 2 and 3 are only seen from the stops 24 to 26, and stop 27 only sees those two.
-const places: List<(Size, Vector)> = [
+const places: List<(Size, Vec2<F64>)> = [
   (0, two_hills[0]),
   (1, two_hills[1]),
   (2, vec2(300.0, 1_900.0)),

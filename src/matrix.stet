@@ -2,15 +2,13 @@
 // of 2 by 2 blocks.
 import vectors { Vec2, vec2 }
 
-pub type Vector = Vec2<F64>
-
 // `xy` is in row x and column y.
 pub data Block { xx: F64 = 0.0, xy: F64 = 0.0, yx: F64 = 0.0, yy: F64 = 0.0 }
 
 pub fn Block.diagonal(value: F64) -> Block { Block { xx: value, yy: value } }
 
 // The column `a` times the row `b`.
-pub fn Block.outer(a: Vector, b: Vector) -> Block {
+pub fn Block.outer(a: Vec2<F64>, b: Vec2<F64>) -> Block {
   Block { xx: a.x * b.x, xy: a.x * b.y, yx: a.y * b.x, yy: a.y * b.y }
 }
 
@@ -22,7 +20,9 @@ pub fn Block.minus(self, other: Block) -> Block {
   Block { xx: @xx - other.xx, xy: @xy - other.xy, yx: @yx - other.yx, yy: @yy - other.yy }
 }
 
-pub fn Block.apply(self, v: Vector) -> Vector { vec2(@xx * v.x + @xy * v.y, @yx * v.x + @yy * v.y) }
+pub fn Block.apply(self, v: Vec2<F64>) -> Vec2<F64> {
+  vec2(@xx * v.x + @xy * v.y, @yx * v.x + @yy * v.y)
+}
 
 pub fn Block.times(self, other: Block) -> Block {
   (left, right) = (@apply(vec2(other.xx, other.yx)), @apply(vec2(other.xy, other.yy)))
@@ -56,7 +56,7 @@ pub fn Matrix.add(edit self, row: Int, column: Int, block: Block) {
   @set(row, column, @at(row, column).plus(block))
 }
 
-pub fn Matrix.apply(self, vectors: [Vector]) -> List<Vector> {
+pub fn Matrix.apply(self, vectors: [Vec2<F64>]) -> List<Vec2<F64>> {
   List.filled_by(@size, row => {
     var total = vec2(0.0, 0.0)
     for column, v in vectors { total += @at(row, column).apply(v) }

@@ -1,15 +1,15 @@
 // A bearing as a spring between two spots, which pulls them towards where it says they are.
-import vectors { vec2 }
+import vectors { Vec2, vec2 }
 import ./compass { compass_error, Degrees }
 import ./fixing { Ray }
-import ./matrix { Block, Vector }
+import ./matrix { Block }
 
 // What a ray asks for, in compass errors: that `slope · (to's move - from's move)` be `miss`.
-pub data Pull { slope: Vector, miss: F64 }
+pub data Pull { slope: Vec2<F64>, miss: F64 }
 
 // A ray's pulls taken together. `force` acts on `to`, and its opposite on `from`. It falls by
 // `stiffness` times however far `to` moves from `from`.
-pub data Spring { from: Size, to: Size, stiffness: Block, force: Vector }
+pub data Spring { from: Size, to: Size, stiffness: Block, force: Vec2<F64> }
 
 pub fn Spring.new(ray: Ray, pulls: [Pull]) -> Spring {
   var stiffness = Block {}, force = vec2(0.0, 0.0)
@@ -36,18 +36,18 @@ const least_brake = 0.5
 const widest_fair_miss = 3.0
 
 // Every round needs each ray's heading, and working that out would take much of the time.
-const headings: List<Vector> =
+const headings: List<Vec2<F64>> =
   List.filled_by(3_600, tenths => compass.direction(compass.degrees_of(Degrees.units(tenths))))
 
-pub fn heading_of(ray: Ray) -> Vector { headings[ray.bearing.units] }
+pub fn heading_of(ray: Ray) -> Vec2<F64> { headings[ray.bearing.units] }
 
 // How far the ray's end is ahead of its start. It's negative if that's behind.
-fn distance_ahead(ray: Ray, positions: [Vector]) -> F64 {
+fn distance_ahead(ray: Ray, positions: [Vec2<F64>]) -> F64 {
   heading_of(ray).dot(positions[ray.to] - positions[ray.from])
 }
 
 // A ray pulls less the longer it is, or may be.
-pub fn Pull.across(ray: Ray, positions: [Vector], may_reach: F64 = 0.0) -> Pull {
+pub fn Pull.across(ray: Ray, positions: [Vec2<F64>], may_reach: F64 = 0.0) -> Pull {
   (offset, heading) = (positions[ray.to] - positions[ray.from], heading_of(ray))
   length = max(offset.length(), least_length)
   weight = 1.0 / (max(length, may_reach) * compass_error.to_radians())
@@ -63,7 +63,7 @@ pub fn Pull.across(ray: Ray, positions: [Vector], may_reach: F64 = 0.0) -> Pull 
 // feet. Left at that, a survey with a short baseline can shrink to a point, and look very sure of
 // it. So this pushes the ends apart if they're too close, or the wrong way round. It's gentle,
 // since a hard push would throw the rest of the map about.
-fn Pull.forward(ray: Ray, positions: [Vector]) -> Pull {
+fn Pull.forward(ray: Ray, positions: [Vec2<F64>]) -> Pull {
   shortfall = least_length - distance_ahead(ray, positions)
   weight = if shortfall > 0.0 { push_per_metre } else { 0.0 }
   Pull { slope: heading_of(ray).scale(weight), miss: shortfall * weight }
@@ -80,7 +80,7 @@ fn Pull.brake(across: Pull) -> Pull {
   }
 }
 
-pub fn pulls_of(ray: Ray, positions: [Vector]) -> [Pull; 3] {
+pub fn pulls_of(ray: Ray, positions: [Vec2<F64>]) -> [Pull; 3] {
   across = Pull.across(ray, positions)
   [across, Pull.forward(ray, positions), Pull.brake(across)]
 }

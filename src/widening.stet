@@ -1,8 +1,9 @@
 // Works out how uncertain the settled positions are. Least squares alone is too sure of a doubtful
 // survey, so this widens its ellipses. The constants here decide how honest a map is.
+import vectors { Vec2 }
 import ./equations { Solution, solve }
 import ./fixing { Ray }
-import ./matrix { Block, Vector }
+import ./matrix { Block }
 import ./springs { Pull, pulls_of, Spring }
 
 // A ray might be this many standard deviations longer than it was fitted.
@@ -19,7 +20,7 @@ const settled_growth = 1.05
 const most_widening_rounds = 50
 
 // Returns each spot's covariance.
-pub fn covariances_of(rays: [Ray], positions: [Vector]) -> List<Block> {
+pub fn covariances_of(rays: [Ray], positions: [Vec2<F64>]) -> List<Block> {
   least_lengths = longest_lengths(rays, positions).map(length => length / most_times_shorter)
   solution = solve_as_if(rays, positions, least_lengths)
 
@@ -32,7 +33,7 @@ pub fn covariances_of(rays: [Ray], positions: [Vector]) -> List<Block> {
 // How long each ray might really be. A longer ray holds its ends more loosely, so that it and its
 // neighbours might be longer still. That soon dies away if the bearings fix them well. If they
 // don't, it goes on until they hold nothing.
-fn longest_lengths(rays: [Ray], positions: [Vector]) -> List<F64> {
+fn longest_lengths(rays: [Ray], positions: [Vec2<F64>]) -> List<F64> {
   fitted = rays.map(ray => (positions[ray.to] - positions[ray.from]).length())
   var longest = copy fitted
   for _ in 0..most_widening_rounds {
@@ -52,7 +53,7 @@ fn longest_lengths(rays: [Ray], positions: [Vector]) -> List<F64> {
 }
 
 // Solves as if each ray had at least the length that it's given here.
-fn solve_as_if(rays: [Ray], positions: [Vector], lengths: [F64]) -> Solution {
+fn solve_as_if(rays: [Ray], positions: [Vec2<F64>], lengths: [F64]) -> Solution {
   solve(List.filled_by(rays.size, i => {
     Spring(rays[i], [Pull.across(rays[i], positions, may_reach: lengths[i])])
   }))

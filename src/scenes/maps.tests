@@ -1,11 +1,10 @@
 // What a map shows, that it keeps what was known well, and that it's honest about its doubts.
 import json
-import vectors { vec2 }
+import vectors { Vec2, vec2 }
 import server/scenarios { TestClient }
 import ../ground { Point }
 import ../landmarks { Landmark }
 import ../luck { Luck }
-import ../matrix { Vector }
 import ../miss { misses }
 import ../travel { Leg }
 import ./helpers { FixedLuck, Game, is_refusal, legs_on, sign_up, square, with_server }
@@ -30,13 +29,15 @@ fn Game.expect_plans_to(self, client: TestClient, goals: [Landmark]) {
 }
 
 // Where each landmark really is.
-fn sites_in(game: Game) -> List<Vector> {
+fn sites_in(game: Game) -> List<Vec2<F64>> {
   json.decode<List<Point>>(game.get(game.host, "/ground").json_at("landmarks"))
     .map(it => it.vector())
 }
 
 // Where each of a mapmaker's notes was really written.
-fn written_at(places: [(Int, Int)]) -> List<Vector> { places.map(((x, y)) => vec2(F64(x), F64(y))) }
+fn written_at(places: [(Int, Int)]) -> List<Vec2<F64>> {
+  places.map(((x, y)) => vec2(F64(x), F64(y)))
+}
 
 test "a mapmaker who hasn't walked has a sheet with just the two hilltops" {
   with_server(() => {
