@@ -5,7 +5,6 @@ import json { Json }
 import ./chart { Chart }
 import ./ground { Point }
 import ./hazards { Hazard }
-import ./hikers
 import ./landmarks { Landmark }
 import ./notes { Barrier }
 import ./stretch { comes_close, Position, Stretch }
@@ -30,7 +29,8 @@ pub fn lay_out(drawn: Chart, from: Landmark, via: [Point], destination: Landmark
 
 fn Course.points(self) -> List<Position> { [@start] + @via.map(point => Position(point)) + [@end] }
 
-pub fn Course.legs(self) -> List<Leg> { hikers.legs_through(@points().map(it => it.vector())) }
+// There's a leg for each stretch, which is how a warning can give its leg's number.
+pub fn Course.legs(self) -> List<Leg> { stretches_through(@points()).map(line => line.leg()) }
 
 // Where each leg runs. A point that repeats the one before it makes no leg.
 fn stretches_through(points: [Position]) -> List<Stretch> {
@@ -40,9 +40,7 @@ fn stretches_through(points: [Position]) -> List<Stretch> {
 
   var stretches = List<Stretch>()
   for i in 1..points.size {
-    if points[i - 1] != points[i] {
-      stretches.push(Stretch { from: points[i - 1], to: points[i] })
-    }
+    if Stretch.between(points[i - 1], points[i]) is some(line) { stretches.push(line) }
   }
 
   stretches

@@ -1,3 +1,5 @@
+import ./compass
+
 // Checks a trail from (1000, 2000) to (2000, 2000).
 fn check_eastward(via: [(Int, Int)], hazards: [(Int, Int, Barrier)]) -> Check {
   (start, end) = (Position { x: 1_000, y: 2_000 }, Position { x: 2_000, y: 2_000 })
@@ -15,6 +17,12 @@ test "a straight trail is warned of water that's 75 m away, and not 125 m" {
   }
 
   expect check_eastward([], [(1_525, 2_125, :water)]).warnings == []
+}
+
+test "points become legs, and one that's repeated adds none" {
+  via: List<Point> = [Point { x: 0, y: 0 }, Point { x: 300, y: 400 }]
+  laid = Course { start: Position { x: 0, y: 0 }, via, end: Position { x: 0, y: 400 } }
+  expect laid.legs() == [Leg { bearing: 36.9, metres: 500 }, Leg { bearing: 270.0, metres: 300 }]
 }
 
 test "a repeated point makes no leg, and a hazard is a warning on each leg that it's near" {
@@ -50,6 +58,7 @@ test "each stretch has its own leg, however close the points are" (steps: [(Bool
   laid = Course { start: origin, via, end: origin }
   stretches = stretches_through(laid.points())
   expect laid.legs().size == stretches.size
-  expect laid.legs()
-    == stretches.flat_map(it => hikers.legs_through([it.from.vector(), it.to.vector()]))
+  expect laid.legs() == stretches.map(it => {
+    Leg { bearing: compass.bearing_along(it.to.vector() - it.from.vector()), metres: 1 }
+  })
 }

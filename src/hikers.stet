@@ -2,11 +2,10 @@
 // the real ground.
 import json { Json }
 import random
-import vectors { Vec2 }
 import ./compass { slight_error }
 import ./ground { Ground, Obstacle, Point }
 import ./landmarks { Landmark }
-import ./travel { Drift, Leg, Metres }
+import ./travel { Drift, Leg }
 
 pub const party_size = 20
 
@@ -16,21 +15,6 @@ const arrival_radius = 75
 // The standard deviations of a hiker's compass, in degrees, and of their stride.
 const compass_error = 0.7
 const stride_error = 0.012
-
-// The legs that lead from each point of a map to the next.
-pub fn legs_through(points: [Vec2<F64>]) -> List<Leg> {
-  var legs = List<Leg>()
-  for i in 1..points.size {
-    offset = points[i] - points[i - 1]
-    metres =
-      offset.length().round().to_int(0, 10_000) else panic("a map is about the valley's size")
-    if metres > 0 {
-      legs.push(Leg { bearing: compass.bearing_along(offset), metres })
-    }
-  }
-
-  legs
-}
 
 // `leg` counts from 1.
 data Halt { leg: Int, by: Obstacle }

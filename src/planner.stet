@@ -2,7 +2,6 @@
 import ./ground { Point, width }
 import ./hazard_grid { HazardGrid }
 import ./hazards { Hazard }
-import ./hikers
 import ./stretch { Position, Stretch }
 
 const spacing = 200
@@ -24,9 +23,8 @@ fn Cost.plus(self, other: Cost) -> Cost {
 fn Cost.rank(self, waypoints: Int) -> (Int, Int, Int) { (@warnings, waypoints, @metres) }
 
 fn cost_between(grid: HazardGrid, from: Position, to: Position) -> Cost {
-  [leg] = hikers.legs_through([from.vector(), to.vector()])
-    else return Cost { warnings: 0, metres: 0 }
-  Cost { warnings: grid.count_near(Stretch { from, to }), metres: leg.metres }
+  line = Stretch.between(from, to) else return Cost { warnings: 0, metres: 0 }
+  Cost { warnings: grid.count_near(line), metres: line.metres() }
 }
 
 pub fn choose_via(hazards: [Hazard], start: Position, end: Position) -> List<Point> {

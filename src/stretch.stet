@@ -1,7 +1,9 @@
 // Straight lines on a map, and what they pass near. The arithmetic is exact, so a hazard that's
 // just 75 m away is never missed.
 import vectors { Vec2, vec2 }
+import ./compass
 import ./ground { Point }
+import ./travel { Leg, Metres }
 
 // A trail is warned of a hazard whose centre is within this many metres.
 pub const clearance = 75
@@ -14,6 +16,23 @@ pub fn Position.new(point: Point) -> Position { Position { x: point.x, y: point.
 pub fn Position.vector(self) -> Vec2<F64> { vec2(F64(@x), F64(@y)) }
 
 pub data Stretch { from: Position, to: Position }
+
+// Returns none if the two are the same, since a trail has no leg there.
+pub fn Stretch.between(from: Position, to: Position) -> Stretch? {
+  if from == to { none } else { Stretch { from, to } }
+}
+
+fn Stretch.offset(self) -> Vec2<F64> { @to.vector() - @from.vector() }
+
+pub fn Stretch.metres(self) -> Metres {
+  @offset().length().round().to_int(1, 10_000)
+    else panic("a leg joins two places in or near the valley")
+}
+
+// The instruction to walk along it.
+pub fn Stretch.leg(self) -> Leg {
+  Leg { bearing: compass.bearing_along(@offset()), metres: @metres() }
+}
 
 // Whether some point of the way from one position to another is within 75 m of (x, y). This calls
 // none of the code's helpers, so a slip in one of those can't change it too.
