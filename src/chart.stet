@@ -10,6 +10,7 @@ import ./hazards { Finding, Hazard }
 import ./landmarks { Landmark }
 import ./matrix { Block }
 import ./notes { Stop }
+import ./position { Position }
 
 // A spot whose bearings leave it more uncertain than this many metres isn't put on the map yet.
 const widest_error = 300
@@ -21,10 +22,17 @@ const widest_error_for_scouts = 100
 // metres, and `bearing` is the direction of the longer.
 pub data Ellipse is Json { major: Int, minor: Int, bearing: Bearing }
 
+// Where the map puts a spot, and how far out that may be.
+data Plot { at: Position, error: Ellipse }
+
 // `bearings` counts those that were taken to the landmark or from it.
 pub data Placed is Json { landmark: Landmark, x: Int, y: Int, error: Ellipse, bearings: Int }
 pub data Unplaced is Json { landmark: Landmark, bearings: Int }
 pub data PlacedStop is Json { note: Int, x: Int, y: Int, error: Ellipse, halted_by: Obstacle? }
+
+pub fn Placed.position(self) -> Position { Position { x: @x, y: @y } }
+
+pub fn PlacedStop.position(self) -> Position { Position { x: @x, y: @y } }
 
 pub data Chart is Json {
   landmarks: List<Placed>,
@@ -76,49 +84,43 @@ pub fn draw(hilltops: [Point; 2], notes: [(Int, Stop)]) -> Chart {
   claim before fit.estimate(_, fitted, _) { are_bearings_in(fitted, notes) }
 
   rays = rays_in(notes)
-  Fit { fixes, estimates } = fit_to(hilltops, notes)
+  plots = plot_spots(hilltops, fit_to(hilltops, notes), first_stop + notes.size)
 
   var landmarks = List<Placed>(), unplaced = List<Unplaced>()
   for landmark in Landmark.all {
     spot = Int(landmark)
     bearings = rays.count(ray => ray.from == spot or ray.to == spot)
-    estimate = if landmark.is_hilltop() {
-      some(Estimate { position: hilltops[spot].vector(), covariance: Block {} })
-    } else {
-      fixes.find_where(fix => fix.spot == spot).map(i => estimates[i])
-    }
-
-    if estimate is some(found) and plot(found) is some((x, y, error)) {
-      landmarks.push(Placed { landmark, x, y, error, bearings })
+    if plots[spot] is some(Plot { at, error }) {
+      landmarks.push(Placed { landmark, x: at.x, y: at.y, error, bearings })
     } else if bearings > 0 {
       unplaced.push(Unplaced { landmark, bearings })
     }
   }
 
   var stops = List<PlacedStop>()
-  for i, fix in fixes {
-    if fix.spot < first_stop { continue }
-    (x, y, error) = plot(estimates[i]) else continue
-    (note, stop) = notes[fix.spot - first_stop]
-    stops.push(PlacedStop { note, x, y, error, halted_by: stop.halted_by })
+  for i, (note, stop) in notes {
+    if plots[first_stop + i] is some(Plot { at, error }) {
+      stops.push(PlacedStop { note, x: at.x, y: at.y, error, halted_by: stop.halted_by })
+    }
   }
 
   stops.sort_by(stop => stop.note)
-  Chart { landmarks, unplaced, stops, hazards: hazards.tally(findings_in(notes, landmarks, stops)) }
+  Chart { landmarks, unplaced, stops, hazards: hazards.tally(findings_in(notes, plots)) }
+}
+
+// The spot where the note at index `i` was written.
+fn spot_at(i: Size, stop: Stop) -> Size {
+  if stop.at is some(landmark) { Int(landmark) } else { first_stop + i }
 }
 
 // Where each report falls, if it's from a spot that's on the map and known well enough.
-fn findings_in(notes: [(Int, Stop)], landmarks: [Placed], stops: [PlacedStop]) -> List<Finding> {
+fn findings_in(notes: [(Int, Stop)], plots: [Plot?]) -> List<Finding> {
   claim result.size <= notes.sum(note => note.1.scouts.size)
 
-  by_landmark = Map.of(landmarks, it => (it.landmark, (it.x, it.y, it.error)))
-  by_note = Map.of(stops, it => (it.note, (it.x, it.y, it.error)))
-
   var findings = List<Finding>()
-  for (number, stop) in notes {
-    shown = if stop.at is some(landmark) { by_landmark.get(landmark) } else { by_note.get(number) }
-    if shown is some((x, y, error)) and error.major <= widest_error_for_scouts {
-      findings += stop.scouts.filter_map(report => hazards.locate(report, x, y))
+  for i, (_, stop) in notes {
+    if plots[spot_at(i, stop)] is some(start) and start.error.major <= widest_error_for_scouts {
+      findings += stop.scouts.filter_map(report => hazards.locate(report, start.at))
     }
   }
 
@@ -133,7 +135,7 @@ fn rays_in(notes: [(Int, Stop)]) -> List<Ray> {
   for i, (_, stop) in notes {
     invariant are_bearings_in(rays, notes[..i])
 
-    from = if stop.at is some(landmark) { Int(landmark) } else { first_stop + i }
+    from = spot_at(i, stop)
     for sighting in stop.sightings {
       rays.push(Ray { from, to: Int(sighting.landmark), bearing: sighting.bearing })
     }
@@ -149,9 +151,26 @@ fn fit_to(hilltops: [Point; 2], notes: [(Int, Stop)]) -> Fit {
   fit.estimate(given, rays_in(notes), first_stop + notes.size)
 }
 
-// Returns x, y and their error, or none if that's too wide for the map.
-fn plot(estimate: Estimate) -> (Int, Int, Ellipse)? {
-  claim if result is some((_, _, error)) { error.major <= 300 }
+// Returns each spot's plot, or none for one that isn't on the map.
+fn plot_spots(hilltops: [Point; 2], fitted: Fit, spot_count: Size) -> List<Plot?> {
+  claim every spot, shown in result {
+    if shown is some(it) {
+      it.error.major <= 300 and (spot < 2 or fitted.fixes.any(fix => fix.spot == spot))
+    }
+  }
+
+  var plots = List.filled<Plot?>(spot_count, none)
+  for spot, hilltop in hilltops {
+    plots[spot] = plot(Estimate { position: hilltop.vector(), covariance: Block {} })
+  }
+
+  for i, fix in fitted.fixes { plots[fix.spot] = plot(fitted.estimates[i]) }
+  plots
+}
+
+// Returns none if the error is too wide for the map.
+fn plot(estimate: Estimate) -> Plot? {
+  claim if result is some(it) { it.error.major <= 300 }
 
   Block { xx, xy, yy, .. } = estimate.covariance
   (mean, spread) = ((xx + yy) / 2.0, vec2((xx - yy) / 2.0, xy).length())
@@ -162,7 +181,8 @@ fn plot(estimate: Estimate) -> (Int, Int, Ellipse)? {
   minor = whole((variances * (mean - spread)).sqrt().ceil())
   angle = (2.0 * xy).atan2(xx - yy) / 2.0
   error = Ellipse { major, minor, bearing: compass.bearing_along(vec2(angle.cos(), angle.sin())) }
-  (whole(estimate.position.x.round()), whole(estimate.position.y.round()), error)
+  at = Position { x: whole(estimate.position.x.round()), y: whole(estimate.position.y.round()) }
+  Plot { at, error }
 }
 
 fn whole(metres: F64) -> Int { metres.to_int() else panic("a fit is finite") }

@@ -63,7 +63,8 @@ test "a landmark or a stop is on the map with an ellipse of up to 300 m, and no 
 
   for (reach, plotted) in [(299.9, some(300)), (300.1, none)] {
     covariance = Block.diagonal(reach * reach / 5.991)
-    expect plot(Estimate { position: vec2(0.0, 0.0), covariance }).map(it => it.2.major) == plotted
+    expect plot(Estimate { position: vec2(0.0, 0.0), covariance }).map(it => it.error.major)
+      == plotted
   }
 }
 
@@ -111,10 +112,12 @@ test "reports count from a landmark or a stop with an ellipse of up to 100 m, an
   (major, eastings) = each((100, "510 720"), (101, ""))
   error = Ellipse { major, minor: 1, bearing: 0.0 }
   scouts: List<ScoutReport> = [water_at(90.0, 10)]
+  var plots = List.filled<Plot?>(first_stop + 2, none)
+  plots[Int(Landmark.needle)] = Plot { at: Position { x: 500, y: 0 }, error }
+  plots[first_stop + 1] = Plot { at: Position { x: 710, y: 0 }, error }
   findings = findings_in(
     [(4, Stop { ..stop_at(:needle, []), scouts }), (9, Stop { ..stop_at(none, []), scouts })],
-    [Placed { landmark: :needle, x: 500, y: 0, error, bearings: 2 }],
-    [PlacedStop { note: 9, x: 710, y: 0, error, halted_by: none }],
+    plots,
   )
 
   expect findings.map(it => "{it.at.x}").join(" ") == eastings

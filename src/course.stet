@@ -7,7 +7,8 @@ import ./ground { Point }
 import ./hazards { Hazard }
 import ./landmarks { Landmark }
 import ./notes { Barrier }
-import ./stretch { comes_close, Position, Stretch }
+import ./position { Position }
+import ./stretch { comes_close, Stretch }
 import ./travel { Leg }
 
 pub type Waypoints = List<Point> where it.size <= 12, "a trail has at most 12 waypoints"
@@ -24,7 +25,7 @@ pub fn start_named(name: Str) -> Landmark {
 pub fn lay_out(drawn: Chart, from: Landmark, via: [Point], destination: Landmark) -> Course {
   (some(start), some(end)) = (drawn.find(from), drawn.find(destination))
     else fail error.conflict("the destination isn't on your map", code: "not_on_map")
-  Course { start: Position { x: start.x, y: start.y }, via, end: Position { x: end.x, y: end.y } }
+  Course { start: start.position(), via, end: end.position() }
 }
 
 fn Course.points(self) -> List<Position> { [@start] + @via.map(point => Position(point)) + [@end] }
@@ -99,7 +100,7 @@ fn warnings_along(stretches: [Stretch], hazards: [Hazard]) -> List<Warning> {
   var warnings = List<Warning>()
   for i, line in stretches {
     for hazard in hazards {
-      if line.passes_near(hazard.x, hazard.y) {
+      if line.passes_near(hazard.position()) {
         warnings.push(Warning { leg: i + 1, x: hazard.x, y: hazard.y, by: hazard.by })
       }
     }

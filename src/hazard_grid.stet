@@ -1,6 +1,7 @@
 // Counts the hazards near a stretch without looking at them all. A plan may try 130,000 stretches,
 // on a map with 12,800 hazards.
 import ./hazards { centre_of, Hazard, square_size, squares_across }
+import ./position { Position }
 import ./stretch { clearance, Stretch }
 
 // How many hazards each square has, column by column.
@@ -26,7 +27,7 @@ pub fn HazardGrid.count_near(self, line: Stretch) -> Int {
     (south, north) = line.span_at(centre_of(column))
     (first_row, end_row) = squares_between(south, north)
     for row in first_row..end_row {
-      if line.passes_near(centre_of(column), centre_of(row)) {
+      if line.passes_near(Position { x: centre_of(column), y: centre_of(row) }) {
         count += @counts[column * squares_across + row]
       }
     }

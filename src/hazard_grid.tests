@@ -1,6 +1,5 @@
 import random { Rng }
 import ./notes { Barrier }
-import ./stretch { Position }
 
 // It may be a little outside the valley.
 fn any_position(edit rng: Rng, step: Int) -> Position {
@@ -30,7 +29,7 @@ test "the grid counts just the hazards that a look at each of them does" (seed: 
       (from.x - 30, from.y + 40),
     ] {
       line = Stretch { from, to: Position { x, y } }
-      expect grid.count_near(line) == all.count(it => line.passes_near(it.x, it.y))
+      expect grid.count_near(line) == all.count(it => line.passes_near(it.position()))
     }
   }
 }

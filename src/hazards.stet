@@ -3,6 +3,7 @@ import json { Json }
 import ./compass
 import ./ground { Coordinate, Point, width }
 import ./notes { Barrier, ScoutReport }
+import ./position { Position }
 
 pub const square_size = 50
 pub const squares_across = width / square_size
@@ -10,13 +11,16 @@ pub const squares_across = width / square_size
 // The reports of one kind that fall in one square. `x` and `y` are its centre.
 pub data Hazard is Json { x: Coordinate, y: Coordinate, by: Barrier, reports: Int }
 
+pub fn Hazard.position(self) -> Position { Position { x: @x, y: @y } }
+
 // Where a map puts one report.
 pub data Finding { at: Point, by: Barrier }
 
-// `x` and `y` are where the map puts the scout's start. Returns none outside the valley.
-pub fn locate(report: ScoutReport, x: Int, y: Int) -> Finding? {
+// `start` is where the map puts the spot that the scout left. Returns none outside the valley.
+pub fn locate(report: ScoutReport, start: Position) -> Finding? {
   offset = compass.direction(compass.degrees_of(report.bearing)).scale(F64(report.paced))
-  at = Point { x: try nearest_metre(F64(x) + offset.x), y: try nearest_metre(F64(y) + offset.y) }
+  end = start.vector() + offset
+  at = Point { x: try nearest_metre(end.x), y: try nearest_metre(end.y) }
   Finding { at, by: report.by }
 }
 

@@ -1,7 +1,7 @@
 import ./compass { Bearing }
 
 fn end_of(x: Int, y: Int, bearing: Bearing, paced: Int) -> (Int, Int)? {
-  found = try locate(ScoutReport { bearing, paced, by: :water }, x, y)
+  found = try locate(ScoutReport { bearing, paced, by: :water }, Position { x, y })
   (found.at.x, found.at.y)
 }
 

@@ -1,8 +1,8 @@
 import vectors { Vec2, vec2 }
 import ./course { Course }
 import ./ground { Cell, Terrain }
+import ./position { Position }
 import ./scatter { scatter_by }
-import ./stretch { Position }
 
 // Beacon Hill is at (1000, 1000), and every other landmark is 1 km east of it.
 fn ground_of(height_of: fn(Cell) -> u16) -> Ground {

@@ -2,7 +2,8 @@
 import ./ground { Point, width }
 import ./hazard_grid { HazardGrid }
 import ./hazards { Hazard }
-import ./stretch { Position, Stretch }
+import ./position { Position }
+import ./stretch { Stretch }
 
 const spacing = 200
 const points_across = width / spacing - 1

@@ -8,8 +8,8 @@ import ./ground { Coordinate, Point }
 import ./landmarks
 import ./maps
 import ./planner
+import ./position { Position }
 import ./state { database, State }
-import ./stretch { Position }
 
 pub fn add_routes(edit router: http.Router<Text>) {
   router.read("GET /valleys/:valley/check", show_check)

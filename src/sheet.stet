@@ -3,6 +3,7 @@ import ./chart { Chart, Placed }
 import ./ground { Obstacle, width }
 import ./landmarks { Landmark }
 import ./notes { Barrier }
+import ./position { Position }
 
 // A character is about twice as tall as it's wide.
 const columns = 80
@@ -28,14 +29,14 @@ pub fn draw(drawn: Chart) -> Text {
 
   // Later marks cover earlier ones, so cliffs go before water, and plain stops before halted ones.
   for hazard in drawn.hazards.sorted_by(it => it.by is :water) {
-    put(edit grid, hazard.x, hazard.y, hazard_mark(hazard.by))
+    put(edit grid, hazard.position(), hazard_mark(hazard.by))
   }
 
   for stop in drawn.stops.sorted_by(it => it.halted_by is not none) {
-    put(edit grid, stop.x, stop.y, mark_of(stop.halted_by))
+    put(edit grid, stop.position(), mark_of(stop.halted_by))
   }
 
-  for placed in drawn.landmarks { put(edit grid, placed.x, placed.y, initial(placed.landmark)) }
+  for placed in drawn.landmarks { put(edit grid, placed.position(), initial(placed.landmark)) }
 
   border = "+{"-".repeat(columns)}+"
   var lines: List<Text> = [border]
@@ -60,8 +61,8 @@ pub fn draw(drawn: Chart) -> Text {
 }
 
 // A spot near the edge may be fitted just outside the valley, and is then drawn at the edge.
-fn put(edit grid: List<List<u8>>, x: Int, y: Int, mark: u8) {
-  grid[y.clamp(0, width - 1) * rows / width][x.clamp(0, width - 1) * columns / width] = mark
+fn put(edit grid: List<List<u8>>, at: Position, mark: u8) {
+  grid[at.y.clamp(0, width - 1) * rows / width][at.x.clamp(0, width - 1) * columns / width] = mark
 }
 
 fn key_line(placed: Placed) -> Text {

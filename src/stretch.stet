@@ -1,19 +1,12 @@
 // Straight lines on a map, and what they pass near. The arithmetic is exact, so a hazard that's
 // just 75 m away is never missed.
-import vectors { Vec2, vec2 }
+import vectors { Vec2 }
 import ./compass
-import ./ground { Point }
+import ./position { Position }
 import ./travel { Leg, Metres }
 
 // A trail is warned of a hazard whose centre is within this many metres.
 pub const clearance = 75
-
-// Whole metres on a map, which may put a landmark just outside the valley.
-pub data Position { x: Int, y: Int }
-
-pub fn Position.new(point: Point) -> Position { Position { x: point.x, y: point.y } }
-
-pub fn Position.vector(self) -> Vec2<F64> { vec2(F64(@x), F64(@y)) }
 
 pub data Stretch { from: Position, to: Position }
 
@@ -51,13 +44,13 @@ spec fn is_close_at(east: Int, north: Int, dx: Int, dy: Int, part: Int, whole: I
     and gap_east * gap_east + gap_north * gap_north <= 75 * 75 * whole * whole
 }
 
-// Whether some point of the stretch, including its ends, is within the clearance of (x, y).
-pub fn Stretch.passes_near(self, x: Int, y: Int) -> Bool {
-  claim result == comes_close(@from, @to, x, y)
+// Whether some point of the stretch, including its ends, is within the clearance of the place.
+pub fn Stretch.passes_near(self, place: Position) -> Bool {
+  claim result == comes_close(@from, @to, place.x, place.y)
 
   // From here on, the stretch starts at 0, 0.
   (dx, dy) = (@to.x - @from.x, @to.y - @from.y)
-  (east, north) = (x - @from.x, y - @from.y)
+  (east, north) = (place.x - @from.x, place.y - @from.y)
 
   // These are the metres along the stretch and to one side of it, multiplied by its length.
   (ahead, aside) = (east * dx + north * dy, east * dy - north * dx)

@@ -1,8 +1,8 @@
 // This stretch is 500 m long, so (45, 60) is 75 m along it, and (60, -45) is 75 m to one side.
 fn is_near_slope(x: Int, y: Int) -> Bool {
   (low, high) = (Position { x: 0, y: 0 }, Position { x: 300, y: 400 })
-  is_near = Stretch { from: low, to: high }.passes_near(x, y)
-  expect Stretch { from: high, to: low }.passes_near(x, y) == is_near
+  is_near = Stretch { from: low, to: high }.passes_near(Position { x, y })
+  expect Stretch { from: high, to: low }.passes_near(Position { x, y }) == is_near
   is_near
 }
 
