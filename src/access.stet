@@ -1,5 +1,5 @@
-// Who may do what in a valley. To anyone who's neither its host nor one of its mapmakers, a valley
-// doesn't exist.
+// Who may do what in a valley, and when. To anyone who's neither its host nor one of its mapmakers,
+// a valley doesn't exist.
 import error
 import json { Json }
 import settings
@@ -41,6 +41,38 @@ pub fn hosted_valley(state: State, id: Str, member: Str) -> Valley {
   }
 
   found
+}
+
+pub fn check_in_season(found: Valley) {
+  if found.is_over {
+    fail error.conflict("the season is over", code: "season_over")
+  }
+}
+
+pub fn invitation_to_show(found: Valley, member: Str) -> Text? {
+  if member == found.host { found.invitation } else { none }
+}
+
+// Fails unless this member may join the valley. `State.rules` refuses them if it's full.
+pub fn check_newcomer(state: State, id: Str, member: Str, invitation: Str) {
+  found = error.found(state.valleys.get(id))
+  if not sha256.constant_time_eq(found.invitation, invitation) { fail error.not_found() }
+  check_in_season(found)
+  if found.host == member {
+    fail error.conflict("the host has seen the ground, so can't play", code: "is_host")
+  }
+
+  if state.former_hosts.has((id, member)) {
+    fail error.conflict("a former host has seen the ground, so can't play", code: "was_host")
+  }
+
+  if state.mapmakers.has((id, member)) {
+    fail error.conflict("you have already joined", code: "already_joined")
+  }
+
+  if not found.takes_newcomers {
+    fail error.conflict("the host has closed the valley to newcomers", code: "entry_closed")
+  }
 }
 
 // A mapmaker's place in a valley.

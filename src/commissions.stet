@@ -14,7 +14,6 @@ import ./maps
 import ./luck { Luck }
 import ./state { Commission, database, entries, Prize, State, Trail, trails_to }
 import ./travel { Leg }
-import ./valleys
 
 pub fn add_routes(edit router: http.Router<Text>) {
   router.write("POST /valleys/:valley/commissions", open)
@@ -47,7 +46,7 @@ fn open(caller: SignedIn<Text>, request: Request, valley: Str, new: NewCommissio
   party = Luck.seed()
 
   database.write(request, caller, (state, tx) => {
-    valleys.check_in_season(access.hosted_valley(state, valley, tx.user_id))
+    access.check_in_season(access.hosted_valley(state, valley, tx.user_id))
     if destination.is_hilltop() or state.commissions.has((valley, destination.name)) {
       fail error.conflict("a commission needs a new destination", code: "not_new")
     }

@@ -67,3 +67,10 @@ pub fn Terrain.obstacle(self, from: Cell, to: Cell) -> Obstacle? {
 pub data Ground { terrain: Terrain, sites: List<Point> } where sites.size == Landmark.all.size
 
 pub fn Ground.site(self, landmark: Landmark) -> Point { @sites[Int(landmark)] }
+
+// Where a landmark really is, as a reply gives it.
+pub data Site is Json { landmark: Landmark, x: Int, y: Int }
+
+pub fn Site.new(landmark: Landmark, point: Point) -> Site {
+  Site { landmark, x: point.x, y: point.y }
+}

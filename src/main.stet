@@ -12,8 +12,12 @@ import server/saved_state
 import ./access { Hosting }
 import ./accounts
 import ./commissions
+import ./grounds
+import ./handovers
+import ./joining
 import ./landscape
 import ./maps
+import ./nightfall
 import ./planning
 import ./privacy
 import ./round_trip
@@ -35,7 +39,7 @@ claim never uses State.note except [access.notes_held, access.stops_held, access
 
 // Each of those ways to the ground belongs to one route, so no other can use it in the host's name,
 // or try out a walk or a trail for nothing.
-claim never uses access.ground_to_show except [valleys.show_ground]
+claim never uses access.ground_to_show except [grounds.show]
 claim never uses walks.take_walk except [walks.order]
 claim never uses commissions.enter_trail except [commissions.publish]
 
@@ -46,6 +50,10 @@ claim before State.add_valley(_, _, _, _) inside http.run_route { Hosting.admits
 fn add_routes(edit router: http.Router<Text>) {
   accounts.add_routes(edit router)
   valleys.add_routes(edit router)
+  joining.add_routes(edit router)
+  handovers.add_routes(edit router)
+  nightfall.add_routes(edit router)
+  grounds.add_routes(edit router)
   walks.add_routes(edit router)
   maps.add_routes(edit router)
   planning.add_routes(edit router)

@@ -7,13 +7,14 @@ import ./chart { Chart }
 import ./commissions { CommissionsReply, StandingsReply, TrailsReply }
 import ./course { Check }
 import ./ground { Ground }
+import ./grounds { GroundReply }
 import ./maps
 import ./notes { Stop }
 import ./paging { Page }
 import ./planning { TrailQuery }
 import ./state { State }
 import ./trades { Catalogue, OffersReply }
-import ./valleys { GroundReply, ValleyReply, ValleysReply }
+import ./valleys { ValleyReply, ValleysReply }
 import ./walks { NotesReply }
 
 // Every GET route that reads the stored data. /map.txt is drawn from the reply to /map.
@@ -50,7 +51,7 @@ fn reply_to(state: State, valley: Str, member: Str, get: Get) -> Outcome {
   match get {
     :valleys => :valleys(valleys.valleys_for(state, member))
     :valley => :valley(valleys.describe(state, valley, member))
-    :ground => :ground(valleys.ground_for(state, valley, member))
+    :ground => :ground(grounds.ground_for(state, valley, member))
     :notes(page) => :notes(walks.notes_for(state, valley, member, page))
     :map => :map(maps.map_for(state, valley, member))
     :check(asked) => :check(planning.check_for(state, valley, member, asked))

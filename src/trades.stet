@@ -9,7 +9,6 @@ import ./access { Listing }
 import ./accounts
 import ./paging { Page }
 import ./state { database, Mapmaker, Offer, State }
-import ./valleys
 
 pub fn add_routes(edit router: http.Router<Text>) {
   router.read("GET /valleys/:valley/mapmakers/:name/notes", browse)
@@ -77,7 +76,7 @@ fn propose(caller: SignedIn<Text>, request: Request, valley: Str, proposal: Prop
 
   database.write(request, caller, (state, tx) => {
     seat = access.seat(state, valley, tx.user_id)
-    valleys.check_in_season(seat.valley)
+    access.check_in_season(seat.valley)
     (to, rival) = find_mapmaker(state, valley, accounts.named(tx.members, proposal.to))
     error.check(to != tx.user_id, "you can't trade with yourself", code: "own_offer")
 
@@ -139,7 +138,7 @@ pub fn make_trade(edit state: State, valley: Str, member: Str, id: Str) -> Recei
 
   seat = access.seat(state, valley, member)
   offer = access.offer_to_accept(state, seat, id)
-  valleys.check_in_season(seat.valley)
+  access.check_in_season(seat.valley)
 
   state.add_to_notebook(valley, offer.to, offer.gives)
   state.add_to_notebook(valley, offer.from, offer.wants)

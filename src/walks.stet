@@ -14,7 +14,6 @@ import ./luck { Luck }
 import ./state { database, State, Walk }
 import ./surveyor
 import ./travel { Leg }
-import ./valleys
 
 pub fn add_routes(edit router: http.Router<Text>) {
   router.write("POST /valleys/:valley/walks", order)
@@ -62,7 +61,7 @@ fn order(caller: SignedIn<Text>, request: Request, valley: Str, wanted: Order) -
 
   database.write(request, caller, (state, tx) => {
     seat = access.seat(state, valley, tx.user_id)
-    valleys.check_in_season(seat.valley)
+    access.check_in_season(seat.valley)
     if state.walks.has((valley, tx.user_id, seat.valley.day)) {
       fail error.conflict("you have had today's walk", code: "already_walked")
     }
