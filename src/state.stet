@@ -19,6 +19,8 @@ import ./notes { Note, Notebook, Stop }
 import ./surveyor { Visit }
 import ./travel { Leg }
 
+pub type Trails = store.Table<(Text, Int), Trail, store.InMemory, TrailIndexes>
+
 // Every key begins with a valley's id.
 pub type State {
   pub valleys: store.Table<Text, Valley, store.InMemory, ValleyIndexes> = store.Table(),
@@ -44,7 +46,7 @@ pub type State {
   pub commissions: store.Table<(Text, Text), Commission> = store.Table(),
 
   // By number, in the order that they were published.
-  pub trails: store.Table<(Text, Int), Trail, store.InMemory, TrailIndexes> = store.Table(),
+  pub trails: Trails = store.Table(),
 }
 
 pub State is store.Tables
@@ -117,10 +119,8 @@ pub fn State.is_open(self, valley: Str, commission: Commission) -> Bool {
   commission.winner is none and @valleys.get(valley) is some(it) and not it.is_over
 }
 
-// The next two take just this table, so a proof can see that an award doesn't change their answers.
-pub type Trails = store.Table<(Text, Int), Trail, store.InMemory, TrailIndexes>
-
-// Returns each trail with its number, earliest first.
+// Returns each trail with its number, earliest first. This and `entries` take just the one table,
+// so a proof can see that an award doesn't change their answers.
 pub fn trails_to(trails: Trails, valley: Str, destination: Landmark) -> List<(Int, Trail)> {
   claim every (number, trail) in result {
     trails.row((valley, number)) == trail and trail.destination == destination
