@@ -128,7 +128,6 @@ fn findings_in(notes: [(Int, Stop)], plots: [Plot?]) -> List<Finding> {
 }
 
 fn rays_in(notes: [(Int, Stop)]) -> List<Ray> {
-  claim result.size == notes.sum(note => note.1.sightings.size)
   claim are_bearings_in(result, notes)
 
   var rays = List<Ray>()

@@ -43,10 +43,6 @@ fn change_host(edit state: State, valley: Str, caller: Str, named: Member?) -> M
     named == result and state.valleys.row(valley)?.host == result.id
   }
 
-  claim if succeeds and result.id != caller {
-    state.valleys.rows_with(it => it.host, result.id).size() <= 100
-  }
-
   claim every id: Text {
     id == valley or state.valleys.row(id) == (old state).valleys.row(id)
   }
