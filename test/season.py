@@ -1,43 +1,13 @@
 #!/usr/bin/env python3
 """Plays the largest season that the limits allow against the built server, and then kills it."""
-import http.client
-import json
 import math
-import os
 import random
-import subprocess
 import time
 from concurrent.futures import ThreadPoolExecutor
 
+from harness import call, serving, sign_in, slowest
+
 PLAYERS, DAYS = 16, 100
-slowest = {}
-
-
-def start():
-    server = subprocess.Popen([os.environ["PROGRAM"]], stdout=subprocess.PIPE, stderr=subprocess.DEVNULL)
-    assert server.stdout.readline(), "the server didn't start"
-    return server
-
-
-def call(token, method, path, body=None, expect=(200, 201)):
-    connection = http.client.HTTPConnection("127.0.0.1", int(os.environ["PORT"]), timeout=60)
-    headers = {"content-type": "application/json"}
-    if token:
-        headers["authorization"] = "Bearer " + token
-    began = time.monotonic()
-    connection.request(method, path, None if body is None else json.dumps(body), headers)
-    reply = connection.getresponse()
-    text = reply.read().decode()
-    connection.close()
-    route = path.split("?")[0].split("/")[-1]
-    if route.isalpha():
-        slowest[method, route] = max(slowest.get((method, route), 0), time.monotonic() - began)
-    assert reply.status in expect, (method, path, reply.status, text)
-    return json.loads(text)
-
-
-def sign_up(name):
-    return call(None, "POST", "/join", {"name": name, "password": "a long password"})["token"]
 
 
 def numbers_held(token, valley):
@@ -51,10 +21,10 @@ def numbers_held(token, valley):
 
 def play():
     """Returns the valley's path, the host's token and the mapmakers', on the last day."""
-    host = sign_up("host")
+    host = sign_in("/join", "host")
     opened = call(host, "POST", "/valleys", {"name": "Far", "days": DAYS})
     valley = "/valleys/" + opened["id"]
-    players = [sign_up(f"player{i}") for i in range(PLAYERS)]
+    players = [sign_in("/join", f"player{i}") for i in range(PLAYERS)]
     for player in players:
         call(player, "POST", valley + "/mapmakers", {"invitation": opened["invitation"]})
 
@@ -111,7 +81,7 @@ def check(valley, host, players):
     drawn = call(players[0], "GET", valley + "/map")
 
     # A new host takes over, and every note comes back. Neither changes the map.
-    heir = sign_up("heir")
+    heir = sign_in("/join", "heir")
     assert call(host, "POST", valley + "/host", {"to": "heir"}) == {"host": "heir"}
     host = heir
     assert trade(valley, players[-1], players[0], "player0")["new_notes"] == []
@@ -145,20 +115,14 @@ def check(valley, host, players):
     return drawn
 
 
-server = start()
-try:
+with serving():
     valley, host, players = play()
     drawn = check(valley, host, players)
 
-    server.kill()
-    server.wait()
-    server = start()
+with serving() as server:
     assert call(players[0], "GET", valley + "/map") == drawn, "the map is lost"
-
     server.terminate()
     assert server.wait(20) == 0, "the server didn't stop cleanly"
-finally:
-    server.kill()
 
 for (method, route), seconds in sorted(slowest.items()):
     print(f"{method} {route}: at most {seconds * 1000:.0f} ms")

@@ -5,35 +5,12 @@ saved/mid_season.zip is from before hosts could close a valley, saved/unscouted.
 scouts, and saved/one_host.zip from before handovers. Each has the data folder that its program left
 on day 3, after walks, a trade and an award. Its shown.json has what that program then replied.
 """
-import contextlib
 import json
 import os
 import pathlib
-import subprocess
-import urllib.error
-import urllib.request
 import zipfile
 
-
-def call(token, path, body=None):
-    headers = {"content-type": "application/json"}
-    if token:
-        headers["authorization"] = "Bearer " + token
-    data = None if body is None else json.dumps(body).encode()
-    request = urllib.request.Request(os.environ["URL"] + path, data, headers)
-    with urllib.request.build_opener(urllib.request.ProxyHandler({})).open(request, timeout=60) as reply:
-        return json.load(reply)
-
-
-def refusal(token, path, body):
-    try:
-        call(token, path, body)
-    except urllib.error.HTTPError as refused:
-        return refused.code, json.load(refused)["error"]
-
-
-def sign_in(path, name):
-    return call(None, path, {"name": name, "password": "a long password"})["token"]
+from harness import call, serving, sign_in
 
 
 def upgraded(path, reply):
@@ -41,37 +18,32 @@ def upgraded(path, reply):
     if path == "/notes":
         return {**reply, "notes": [{"scouts": [], **note} for note in reply["notes"]]}
     if path == "/map":
-        return without_doubtful_needle({"hazards": [], **reply})
+        return {"hazards": [], **reply}
     return reply
 
 
-def without_doubtful_needle(drawn):
-    """One saved map has the needle on just two bearings. Its ellipse now reaches over 300 m."""
+def unplace_doubtful_needle(drawn):
+    """This map has the needle on just two bearings. Its ellipse now reaches over 300 m."""
     error = {"major": 297, "minor": 37, "bearing": 124.1}
-    needle = {"landmark": "needle", "x": 3032, "y": 1330, "error": error, "bearings": 2}
-    if needle not in drawn["landmarks"]:
-        return drawn
-    unplaced = drawn["unplaced"] + [{"landmark": "needle", "bearings": 2}]
-    return {
-        **drawn,
-        "landmarks": [it for it in drawn["landmarks"] if it != needle],
-        "unplaced": sorted(unplaced, key=lambda it: it["landmark"]),
-    }
+    drawn["landmarks"].remove({"landmark": "needle", "x": 3032, "y": 1330, "error": error, "bearings": 2})
+    drawn["unplaced"].append({"landmark": "needle", "bearings": 2})
+    drawn["unplaced"].sort(key=lambda it: it["landmark"])
 
 
 def check(shown):
     valley = "/valleys/" + shown["valley"]["id"]
-    assert call(sign_in("/login", "hal"), valley) == {**shown["valley"], "takes_newcomers": True}
+    assert call(sign_in("/login", "hal"), "GET", valley) == {**shown["valley"], "takes_newcomers": True}
     for name, replies in shown["replies"].items():
         token = sign_in("/login", name)
         for path, reply in replies.items():
-            assert call(token, valley + path) == upgraded(path, reply), (name, path)
+            assert call(token, "GET", valley + path) == upgraded(path, reply), (name, path)
 
-    joined = call(sign_in("/join", "cy"), valley + "/mapmakers", {"invitation": shown["valley"]["invitation"]})
+    joining = {"invitation": shown["valley"]["invitation"]}
+    joined = call(sign_in("/join", "cy"), "POST", valley + "/mapmakers", joining)
     assert joined["mapmakers"] == ["ann", "bo", "cy"]
 
     legs = [{"bearing": bearing, "metres": 500} for bearing in (0, 90, 180, 270)]
-    walked = call(sign_in("/login", "ann"), valley + "/walks", {"from": "beacon_hill", "legs": legs})
+    walked = call(sign_in("/login", "ann"), "POST", valley + "/walks", {"from": "beacon_hill", "legs": legs})
     assert any(note["scouts"] for note in walked["notes"])
 
 
@@ -79,32 +51,23 @@ def check_handed_over(shown):
     """Ida is the host, until she hands the valley back."""
     valley = "/valleys/" + shown["valley"]["id"]
     hal, ida = sign_in("/login", "hal"), sign_in("/login", "Ida")
-    assert refusal(hal, valley + "/mapmakers", {"invitation": shown["valley"]["invitation"]}) == (409, "was_host")
-    assert call(ida, valley + "/host", {"to": "hal"}) == {"host": "hal"}
-    assert refusal(ida, valley + "/nightfall", {"day": 3}) == (404, "not_found")
-    call(hal, valley + "/nightfall", {"day": 3})
-
-
-@contextlib.contextmanager
-def serving(folder):
-    """Runs the server with a hosting key, and then kills it."""
-    env = {**os.environ, "HOSTING_KEY": "open sesame"}
-    server = subprocess.Popen([env["PROGRAM"]], cwd=folder, env=env, stdout=subprocess.PIPE, stderr=subprocess.DEVNULL)
-    try:
-        assert server.stdout.readline(), "the server didn't start"
-        yield
-    finally:
-        server.kill()
-        server.wait()
+    joining = {"invitation": shown["valley"]["invitation"]}
+    assert call(hal, "POST", valley + "/mapmakers", joining, expect=[409])["error"] == "was_host"
+    assert call(ida, "POST", valley + "/host", {"to": "hal"}) == {"host": "hal"}
+    assert call(ida, "POST", valley + "/nightfall", {"day": 3}, expect=[404])["error"] == "not_found"
+    call(hal, "POST", valley + "/nightfall", {"day": 3})
 
 
 os.umask(0o077)
 for saved in ["mid_season", "unscouted", "one_host"]:
     zipfile.ZipFile(pathlib.Path(__file__).parent / f"saved/{saved}.zip").extractall(saved)
     shown = json.loads(pathlib.Path(saved, "shown.json").read_text())
-    with serving(saved):
+    if saved == "unscouted":
+        unplace_doubtful_needle(shown["replies"]["bo"]["/map"])
+
+    with serving(saved, HOSTING_KEY="open sesame"):
         check(shown)
         sign_in("/join", "Ida")
-        call(sign_in("/login", "hal"), f"/valleys/{shown['valley']['id']}/host", {"to": "Ida"})
-    with serving(saved):
+        call(sign_in("/login", "hal"), "POST", f"/valleys/{shown['valley']['id']}/host", {"to": "Ida"})
+    with serving(saved, HOSTING_KEY="open sesame"):
         check_handed_over(shown)
